@@ -1,0 +1,199 @@
+// Outlines in a plane, and how much of one lies on or near another.
+//
+// An outline is a closed polygon that may be concave or cross itself, as freehand ones do. Whatever
+// it winds around is inside it. Areas are measured in horizontal rows, so nothing has to be
+// clipped.
+
+// These are far beyond any image or object, and keep every area finite and above zero.
+const max_coordinate = 1e9
+const min_extent = 1e-9
+
+// No row spans more of an edge than this share of the outline's size.
+const row_share = 1.0 / 64.0
+
+pub data Point { x: F64, y: F64 }
+
+// In JSON, a point is [x, y].
+pub Point is StandIn {
+  fn stand_in(self) -> (F64, F64) { (@x, @y) }
+  fn from_stand_in(take pair: (F64, F64)) -> Point? { Point { x: pair.0, y: pair.1 } }
+}
+
+pub fn Point.is_in_range(self) -> Bool { @x.abs() <= max_coordinate and @y.abs() <= max_coordinate }
+
+data Bounds { left: F64, right: F64, low: F64, high: F64 }
+
+// `winding` is 1 if the edge was drawn from its low end to its high end, and otherwise -1.
+data Edge { low: Point, high: Point, winding: Int }
+
+// A stretch of one row.
+data Span { left: F64, right: F64 }
+
+pub type Shape { edges: List<Edge>, bounds: Bounds }  // The edges are in order of their low ends.
+
+// Returns none if the points enclose nothing, or one is out of range.
+pub fn Shape.of(points: [Point]) -> Shape? {
+  first = try points.first()
+  if not points.all(point => point.is_in_range()) { return none }
+
+  var edges = List<Edge>()
+  var bounds = Bounds { left: first.x, right: first.x, low: first.y, high: first.y }
+  for at, from in points {
+    to = points[(at + 1) % points.size]
+    edges.push(
+      if from.y <= to.y {
+        Edge { low: from, high: to, winding: 1 }
+      } else {
+        Edge { low: to, high: from, winding: -1 }
+      }
+    )
+
+    bounds = Bounds {
+      left: min(bounds.left, from.x),
+      right: max(bounds.right, from.x),
+      low: min(bounds.low, from.y),
+      high: max(bounds.high, from.y),
+    }
+  }
+
+  edges.sort_by(edge => edge.low.y)
+  shape = Shape { edges, bounds }
+  if shape.extent() < min_extent { return none }
+
+  // Rounding can give points on one line a trace of an area.
+  if shape.area() > 1e-9 * shape.extent().powi(2) { shape } else { none }
+}
+
+fn Shape.extent(self) -> F64 {
+  max(@bounds.right - @bounds.left, @bounds.high - @bounds.low)
+}
+
+pub fn Shape.area(self) -> F64 {
+  var sweep = Sweep { reach: 0.0 }, area = 0.0
+  @each_row((y, height) => {
+    sweep.move_to(@edges, y)
+    area += height * total_length(sweep.spans)
+  })
+
+  area
+}
+
+// A quick test, which is false only if no part of this shape is within `reach` of the other.
+pub fn Shape.may_touch(self, other: Shape, reach: F64) -> Bool {
+  @bounds.left <= other.bounds.right + reach
+    and other.bounds.left <= @bounds.right + reach
+    and @bounds.low <= other.bounds.high + reach
+    and other.bounds.low <= @bounds.high + reach
+}
+
+// The share of this shape's area, from 0 to 1, that's inside the other or within `reach` of it.
+// Here and below, reach is measured along each axis.
+pub fn Shape.share_near(self, other: Shape, reach: F64) -> F64 {
+  var own = Sweep { reach: 0.0 }, theirs = Sweep { reach }, area = 0.0, near = 0.0
+  @each_row((y, height) => {
+    own.move_to(@edges, y)
+    theirs.move_to(other.edges, y)
+    area += height * total_length(own.spans)
+    near += height * common_length(own.spans, theirs.spans)
+  })
+
+  near / area
+}
+
+// Whether the point is inside this shape, on its outline or within `reach` of it.
+pub fn Shape.is_near(self, point: Point, reach: F64) -> Bool {
+  var sweep = Sweep { reach }
+  sweep.move_to(@edges, point.y)
+  sweep.spans.any(span => span.left <= point.x <= span.right)
+}
+
+// Passes on the middle and the height of each row, from the lowest. Rows end at every corner, and
+// at short steps along every edge, so even a hairline that's nearly level gets many of them.
+fn Shape.each_row(self, visit: fn(F64, F64)) {
+  longest_step = @extent() * row_share
+  var cuts = List<F64>()
+  for edge in @edges {
+    cuts.extend([edge.low.y, edge.high.y])
+    rise = edge.high.y - edge.low.y
+    length = max(rise, (edge.high.x - edge.low.x).abs())
+    steps = (length / longest_step).ceil().to_int() else panic("a shape is larger than a dot")
+    for step in 1..steps { cuts.push(edge.low.y + rise * F64(step) / F64(steps)) }
+  }
+
+  cuts.sort_by(y => y)
+  for at in 1..cuts.size {
+    height = cuts[at] - cuts[at - 1]
+    if height > 0.0 { visit(cuts[at - 1] + height / 2.0, height) }
+  }
+}
+
+// Moves up through a shape, and finds the parts of each row that are within `reach` of it.
+data Sweep {
+  reach: F64,
+  next_edge: Size = 0,
+  nearby: List<Edge> = [],
+  crossings: List<(F64, Int)> = [],
+  spans: List<Span> = [],  // These are in order, and don't overlap.
+}
+
+fn Sweep.move_to(edit self, edges: [Edge], y: F64) {
+  (bottom, top) = (y - @reach, y + @reach)
+  while edges.get(@next_edge) is some(edge) and edge.low.y <= top {
+    @nearby.push(edge)
+    @next_edge += 1
+  }
+
+  @nearby.retain(edge => edge.high.y >= bottom)
+  @crossings.clear()
+  @spans.clear()
+  for edge in @nearby {
+    if edge.low.y <= y < edge.high.y { @crossings.push((edge.x_at(y), edge.winding)) }
+    from = if edge.low.y < bottom { edge.x_at(bottom) } else { edge.low.x }
+    to = if edge.high.y > top { edge.x_at(top) } else { edge.high.x }
+    @spans.push(Span { left: min(from, to) - @reach, right: max(from, to) + @reach })
+  }
+
+  @crossings.sort_by(((x, _)) => x)
+  var winding = 0
+  for at in 1..@crossings.size {
+    winding += @crossings[at - 1].1
+    if winding != 0 {
+      @spans.push(Span { left: @crossings[at - 1].0, right: @crossings[at].0 })
+    }
+  }
+
+  join_overlaps(edit @spans)
+}
+
+// The edge mustn't be level.
+fn Edge.x_at(self, y: F64) -> F64 {
+  @low.x + (@high.x - @low.x) * ((y - @low.y) / (@high.y - @low.y))
+}
+
+fn join_overlaps(edit spans: List<Span>) {
+  spans.sort_by(span => span.left)
+  var kept = 0
+  for at in 0..spans.size {
+    span = spans[at]
+    if kept > 0 and span.left <= spans[kept - 1].right {
+      spans[kept - 1].right = max(spans[kept - 1].right, span.right)
+    } else {
+      spans[kept] = span
+      kept += 1
+    }
+  }
+
+  spans.truncate(kept)
+}
+
+fn total_length(spans: [Span]) -> F64 { spans.sum(span => span.right - span.left) }
+
+fn common_length(first: [Span], second: [Span]) -> F64 {
+  var in_first = 0, in_second = 0, length = 0.0
+  while first.get(in_first) is some(a) and second.get(in_second) is some(b) {
+    length += max(min(a.right, b.right) - max(a.left, b.left), 0.0)
+    if a.right < b.right { in_first += 1 } else { in_second += 1 }
+  }
+
+  length
+}

@@ -1,0 +1,72 @@
+import math { tau }
+import ./samples { is_close, outline, point, rectangle }
+
+fn shape(points: [Point]) -> Shape { Shape.of(points) else panic("the sample encloses something") }
+
+test "a concave outline has its exact area, whichever way it's drawn" {
+  corner = outline([(0, 0), (10, 0), (10, 2), (2, 2), (2, 10), (0, 10)])
+  expect is_close(shape(corner).area(), 36.0)
+  expect is_close(shape(corner.reversed()).area(), 36.0)
+  expect is_close(shape(corner + [corner[0]]).area(), 36.0)
+}
+
+test "an outline that crosses itself holds all that it winds around" {
+  expect is_close(shape(outline([(0, 0), (10, 10), (0, 10), (10, 0)])).area(), 50.0)
+  expect is_close(shape(rectangle(0, 0, 4, 4) + rectangle(0, 0, 4, 4)).area(), 16.0)
+}
+
+test "points that enclose nothing, or are out of range, make no shape" {
+  expect Shape.of([]) is none
+  expect Shape.of(outline([(1, 1), (1, 1), (1, 1)])) is none
+  expect Shape.of(outline([(0, 0), (5, 5)])) is none
+  expect Shape.of(outline([(0, 0), (1, 3), (7, 21)])) is none
+  expect Shape.of(outline([(0, 0), (1, 0), (0, 2_000_000_000)])) is none
+  expect Shape.of(rectangle(0, 0, 1, 1) + [Point { x: F64.infinity(), y: 0.0 }]) is none
+}
+
+test "reach joins hairlines that just miss each other" {
+  (first, second) = (shape(rectangle(0, 0, 500, 1)), shape(rectangle(0, 2, 500, 3)))
+  expect first.share_near(second, 0.0) == 0.0
+  expect is_close(first.share_near(second, 2.0), 1.0)
+}
+
+test "the nearly level arm of a tall crack is measured along its length" {
+  crack = shape(outline([(0, 0), (1000, 9), (1000, 10), (1, 1), (1, 1000), (0, 1000)]))
+  expect is_close(crack.share_near(shape(rectangle(750, 0, 1000, 20)), 0.0), 0.125, within: 0.005)
+}
+
+type Place = Int where 0 <= it <= 20
+type Length = Int where 1 <= it <= 20
+type Reach = Int where 0 <= it <= 3
+data Patch { x: Place, y: Place, width: Length, height: Length }
+
+fn Patch.turned(self, angle: F64) -> Shape {
+  shape(rectangle(@x, @y, @x + @width, @y + @height).map(p => Point {
+    x: p.x * angle.cos() - p.y * angle.sin(),
+    y: p.x * angle.sin() + p.y * angle.cos(),
+  }))
+}
+
+fn exact_share(a: Patch, b: Patch, reach: Int) -> F64 {
+  width = min(a.x + a.width, b.x + b.width + reach) - max(a.x, b.x - reach)
+  height = min(a.y + a.height, b.y + b.height + reach) - max(a.y, b.y - reach)
+  F64(max(width, 0) * max(height, 0)) / F64(a.width * a.height)
+}
+
+test "a share is within 2% of the exact one" (a: Patch, b: Patch, reach: Reach) {
+  (first, second) = (a.turned(0.0), b.turned(0.0))
+  exact = exact_share(a, b, reach)
+  expect is_close(first.share_near(second, F64(reach)), exact, within: 0.02)
+  expect exact == 0.0 or first.may_touch(second, F64(reach))
+}
+
+test "turning both shapes doesn't change their share" (a: Patch, b: Patch, turn: u8) {
+  angle = tau * F64(turn) / 256.0
+  share = a.turned(angle).share_near(b.turned(angle), 0.0)
+  expect is_close(share, exact_share(a, b, 0), within: 0.02)
+}
+
+test "a point is near if it's inside or in reach" (a: Patch, x: Place, y: Place, reach: Reach) {
+  expect a.turned(0.0).is_near(point(x, y), F64(reach))
+    == (a.x - reach <= x <= a.x + a.width + reach and a.y - reach <= y <= a.y + a.height + reach)
+}

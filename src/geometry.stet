@@ -21,6 +21,11 @@ pub Point is StandIn {
 
 pub fn Point.is_in_range(self) -> Bool { @x.abs() <= max_coordinate and @y.abs() <= max_coordinate }
 
+pub fn Point.plus(self, other: Point) -> Point { Point { x: @x + other.x, y: @y + other.y } }
+pub fn Point.minus(self, other: Point) -> Point { Point { x: @x - other.x, y: @y - other.y } }
+pub fn Point.times(self, factor: F64) -> Point { Point { x: @x * factor, y: @y * factor } }
+pub fn Point.dot(self, other: Point) -> F64 { @x * other.x + @y * other.y }
+
 data Bounds { left: F64, right: F64, low: F64, high: F64 }
 
 // `winding` is 1 if the edge was drawn from its low end to its high end, and otherwise -1.

@@ -2,6 +2,7 @@
 //
 // The mapping is affine, so it can shift, turn, scale, shear and mirror. It's fitted by least
 // squares, and checked by how far each landmark would be missed by a fit to all the others.
+import json { Json }
 import ./geometry { Point }
 
 // No landmark is placed perfectly, so the error counts as at least this share of the tolerance.
@@ -18,11 +19,17 @@ pub data Registration {
   tolerance: F64 = 2.0,  // This is the largest error that isn't poor, in shared units.
 }
 
+pub Registration is Json
+
 pub table Unfit     | message: Str {
   too_few_landmarks | "a registration needs at least 3 landmarks"
   out_of_range      | "a landmark is more than a billion from the origin"
   landmarks_in_line | "the landmarks lie along one line, or map the image onto one"
   bad_tolerance     | "the tolerance must be above 0, and at most a billion"
+}
+
+pub Unfit is Shown {
+  fn text(self) -> Text { @message }
 }
 
 // How far to look around a place to allow for misalignment, and whether to trust what's found.

@@ -1,6 +1,9 @@
 // Sample values that several modules' tests share.
+import time
 import ./geometry { Point }
+import ./record { Change, Entry, Record }
 import ./registration { Landmark, Registration }
+import ./survey { Region, RegionId, Survey }
 
 pub fn point(x: Int, y: Int) -> Point { Point { x: F64(x), y: F64(y) } }
 
@@ -25,4 +28,25 @@ pub fn sloppy() -> Registration {
   var registration = shifted(0)
   registration.landmarks[2].image.x += 4.0
   registration
+}
+
+// A stain from `left` to `right`. All of these are equally tall, so only that range matters.
+pub fn stain(name: Str, left: Int, right: Int) -> Region {
+  Region { id: name, kind: "stain", outline: rectangle(left, 0, right, 100) }
+}
+
+// A well aligned survey, whose id is its year.
+pub fn survey_in(year: Int, take regions: List<Region>) -> Survey {
+  date = time.Date.of(year, 1, 1) else panic("that's a date")
+  Survey { id: "{year}", date, registration: shifted(0), regions }
+}
+
+pub fn id(text: Str) -> RegionId { RegionId.read(text) else panic("that's a region's id") }
+
+pub fn entry_for(take change: Change) -> Entry { Entry { at: Moment.epoch(), by: "Ana", change } }
+
+pub fn record_of(surveys: [Survey]) -> Record {
+  var record = Record.new()
+  for survey in surveys { record.add(entry_for(:survey(survey))) }
+  record
 }

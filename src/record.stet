@@ -1,0 +1,125 @@
+// The record of one object: a list of entries that only ever grows. All else is worked out from it.
+import json { Json }
+import ./registration { Alignment, Registration }
+import ./survey { Name, Region, RegionId, Survey }
+
+pub data Entry { at: Moment, by: Name, note: Text? = none, change: Change }
+
+pub type Change = survey(Survey) | correction(Correction)
+
+// A new registration for a survey. It's used in place of the earlier ones, which are kept.
+pub data Correction { survey: Text, registration: Registration }
+
+pub Entry is Json
+pub Change is Json { tag = :member("type") }
+
+// Entries are numbered from 1.
+pub type EntryNumber = Int where it >= 1
+
+pub type Refusal =
+  | survey_exists(Text)
+  | repeated_region(RegionId)
+  | no_such_survey(Text)
+  | no_such_region(RegionId)
+  | no_such_entry(Int)
+
+pub Refusal is Shown {
+  fn text(self) -> Text {
+    match self {
+      :survey_exists(id) => "there is already a survey {id}"
+      :repeated_region(id) => "two regions are called {id}"
+      :no_such_survey(id) => "there is no survey {id}"
+      :no_such_region(id) => "there is no region {id}"
+      :no_such_entry(number) => "there is no entry {number}"
+    }
+  }
+}
+
+// Where to find a survey, its regions and its current registration.
+data Filing { entry: EntryNumber, regions: Map<Text, Size>, registered_in: EntryNumber }
+
+pub type Record { pub readonly entries: List<Entry> = [], filings: Map<Text, Filing> = Map() }
+  // No entry is ever changed, moved or removed.
+  claim every method {
+    @entries.size >= (old @entries).size
+      and identical(@entries[..(old @entries).size], (old @entries)[..])
+  }
+
+pub fn Record.new() -> Record { Record {} }
+
+pub fn Record.add(edit self, take entry: Entry) {
+  // An entry is kept just as it was given, and one that's refused changes nothing.
+  claim if succeeds { identical(@entries, old @entries + [old entry]) }
+  claim if fails { identical(self, old self) }
+
+  number = @entries.size + 1
+  match entry.change {
+    :survey(survey) => {
+      if @filings.has(survey.id) { fail Refusal.survey_exists(survey.id) }
+      regions = index_regions(survey)
+      check_placement(survey, survey.registration)
+      @filings[survey.id] = Filing { entry: number, regions, registered_in: number }
+    }
+    :correction(correction) => {
+      check_placement(@survey(correction.survey), correction.registration)
+      @filings[correction.survey].registered_in = number
+    }
+  }
+
+  @entries.push(entry)
+}
+
+fn index_regions(survey: Survey) -> Map<Text, Size> {
+  var positions = Map<Text, Size>()
+  for at, region in survey.regions {
+    if positions.has(region.id) {
+      fail Refusal.repeated_region(RegionId { survey: survey.id, region: region.id })
+    }
+
+    positions[region.id] = at
+  }
+
+  positions
+}
+
+fn check_placement(survey: Survey, registration: Registration) {
+  alignment = Alignment.fit(registration)
+  for region in survey.regions { _ = region.placed(alignment) }
+}
+
+// The record as it stood just after one of its entries.
+pub fn Record.as_of(self, number: Int) -> Record {
+  if not 0 <= number <= @entries.size { fail Refusal.no_such_entry(number) }
+  var past = Record.new()
+  for entry in @entries[..number] {
+    past.add(entry) catch _ { panic("these entries were accepted in this order before") }
+  }
+
+  past
+}
+
+pub fn Record.entry(self, number: EntryNumber) -> read Entry { @entries[number - 1] }
+
+fn Record.filing(self, id: Str) -> read Filing {
+  @filings.get(id) else fail Refusal.no_such_survey(id)
+}
+
+// A survey just as it was imported.
+pub fn Record.survey(self, id: Str) -> read Survey {
+  :survey(survey) = @entry(@filing(id).entry).change else panic("a filing leads to its survey")
+  survey
+}
+
+// A region just as it was drawn.
+pub fn Record.region(self, id: RegionId) -> read Region {
+  at = @filing(id.survey).regions.get(id.region) else fail Refusal.no_such_region(id)
+  @survey(id.survey).regions[at]
+}
+
+// The latest registration of a survey.
+pub fn Record.registration(self, id: Str) -> read Registration {
+  match @entry(@filing(id).registered_in).change {
+    :survey(survey) => survey.registration
+    :correction(correction) => correction.registration
+  }
+}

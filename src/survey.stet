@@ -1,0 +1,60 @@
+// A survey as the conservator drew it, and its outlines' places in the shared coordinates.
+import json { Json }
+import time
+import ./geometry { Point, Shape }
+import ./registration { Accuracy, Alignment, Registration }
+
+pub type Name = Text where not it.is_blank(), "can't be blank"
+pub type SurveyId = Name where not it.contains("/"), "can't contain a slash"
+
+pub data Region {
+  id: Name,
+  kind: Name,            // This is the conservator's own word, such as "crack".
+  outline: List<Point>,  // This is in the image's coordinates.
+  note: Text? = none,
+}
+
+pub data Survey {
+  id: SurveyId,
+  date: time.Date,
+  image: Text? = none,
+  treatment: Text? = none,  // This is what was done to the object since the survey before.
+  registration: Registration,
+  regions: List<Region>,
+}
+
+pub Region is Json
+pub Survey is Json
+
+// Names one region of one survey. It's written as SURVEY/REGION.
+pub data RegionId { survey: Text, region: Text }
+
+pub RegionId is Shown {
+  fn text(self) -> Text { "{@survey}/{@region}" }
+}
+
+pub RegionId is FromText {
+  misfit = "must be SURVEY/REGION"
+
+  fn read(text: Str) -> RegionId? {
+    (survey, region) = text.cut('/')
+    RegionId { survey, region: try region }
+  }
+}
+
+pub data BadOutline { region: Text }
+
+pub BadOutline is Shown {
+  fn text(self) -> Text {
+    "the outline of {@region} encloses no area, or lies out of range"
+  }
+}
+
+// Where a region is in the shared coordinates, and how sure that is.
+pub data Placement { shape: Shape, accuracy: Accuracy }
+
+pub fn Region.placed(self, alignment: Alignment) -> Placement {
+  shape = Shape.of(@outline.map(point => alignment.to_shared(point)))
+    else fail BadOutline { region: @id }
+  Placement { shape, accuracy: alignment.accuracy(@outline) }
+}

@@ -1,0 +1,145 @@
+// Compares the aligned regions of two surveys, and says which pairs may be the same damage.
+import ./survey { Placement }
+
+// Each threshold is a share of a region's area that lies on another, allowing for misalignment.
+const slight = 0.1  // If both shares are below this, the regions are just neighbors.
+const clear = 0.6  // If either share reaches this, one region lies mostly on the other.
+const whole = 0.9  // One partner that covers this much of a region leaves no room for a second.
+const too_much = 1.5  // Partners that cover this much between them are rivals, and not pieces.
+const too_little = 0.2  // Partners that cover less than this between them don't account for it.
+
+// A region in the shared coordinates. Kinds are compared exactly, so spell them alike.
+pub data Patch { kind: Text, placement: Placement }
+
+// The share of each region that lies on the other, from 0 to 1.
+pub data Overlap { of_earlier: F64, of_later: F64 }
+
+pub fn Overlap.is_clear(self) -> Bool { @of_earlier >= clear or @of_later >= clear }
+
+// Why a link has to wait for a conservator.
+pub table Doubt   | message: Str {
+  different_kind  | "the kind of damage differs"
+  poor_alignment  | "the alignment is poor"
+  partial_overlap | "the outlines only partly overlap"
+  tangle          | "several regions overlap several others"
+  rival           | "another region accounts for the same area"
+  size_change     | "the size has changed drastically"
+}
+
+// The regions are given by their positions in the list of patches.
+pub data Pair { earlier: Size, later: Size, overlap: Overlap }
+
+pub data Match { pair: Pair, doubt: Doubt? }
+
+// What it takes, at the least, for two regions to be linked without asking.
+pub spec fn is_convincing(earlier: Patch, later: Patch, overlap: Overlap) -> Bool {
+  not earlier.placement.accuracy.is_poor
+    and not later.placement.accuracy.is_poor
+    and earlier.kind == later.kind
+    and (overlap.of_earlier >= 0.6 or overlap.of_later >= 0.6)
+}
+
+// Compares each patch at the `earlier` positions with each at the `later` ones.
+pub fn compare(patches: [Patch], earlier: [Size], later: [Size]) -> List<Match> {
+  claim every found in result {
+    if found.doubt is none {
+      found.pair.earlier < patches.size
+        and found.pair.later < patches.size
+        and is_convincing(
+          patches[found.pair.earlier],
+          patches[found.pair.later],
+          found.pair.overlap,
+        )
+    }
+  }
+
+  pairs = overlapping_pairs(patches, earlier, later)
+  partners = tally(pairs.filter(pair => {
+    pair.overlap.is_clear() and patches[pair.earlier].kind == patches[pair.later].kind
+  }))
+
+  var matches = List<Match>()
+  for pair in pairs {
+    (from, to) = (patches[pair.earlier], patches[pair.later])
+    if from.kind != to.kind {
+      // A crack can run through a stain, so only ask if one kind seems to have become the other.
+      is_unexplained = not partners.has(pair.earlier) and not partners.has(pair.later)
+      if pair.overlap.is_clear() and is_unexplained {
+        matches.push(Match { pair, doubt: :different_kind })
+      }
+    } else if from.placement.accuracy.is_poor or to.placement.accuracy.is_poor {
+      matches.push(Match { pair, doubt: :poor_alignment })
+    } else if not pair.overlap.is_clear() {
+      matches.push(Match { pair, doubt: :partial_overlap })
+    } else {
+      doubt = ambiguity(pair.overlap, partners[pair.earlier], partners[pair.later])
+      matches.push(Match { pair, doubt })
+    }
+  }
+
+  matches
+}
+
+fn overlapping_pairs(patches: [Patch], earlier: [Size], later: [Size]) -> List<Pair> {
+  var pairs = List<Pair>()
+  for later_at in later {
+    to = patches[later_at].placement
+    for earlier_at in earlier {
+      from = patches[earlier_at].placement
+      reach = from.accuracy.reach + to.accuracy.reach
+      if not from.shape.may_touch(to.shape, reach) { continue }
+      overlap = Overlap {
+        of_earlier: from.shape.share_near(to.shape, reach),
+        of_later: to.shape.share_near(from.shape, reach),
+      }
+
+      if overlap.of_earlier >= slight or overlap.of_later >= slight {
+        pairs.push(Pair { earlier: earlier_at, later: later_at, overlap })
+      }
+    }
+  }
+
+  pairs
+}
+
+// The regions of its own kind, in the other survey, that a region clearly overlaps.
+data Partners {
+  count: Int = 0,
+  covered: F64 = 0.0,       // This adds up the shares of the region that lie on each.
+  whole_count: Int = 0,     // This many of them cover it whole.
+  is_shared: Bool = false,  // One of them has another partner too.
+}
+
+fn Partners.add(edit self, share: F64) {
+  @count += 1
+  @covered += share
+  if share >= whole { @whole_count += 1 }
+}
+
+// Whether the partner that covers `share` of the region competes with the others for it.
+fn Partners.has_rival(self, share: F64) -> Bool {
+  @covered > too_much or @whole_count > (if share >= whole { 1 } else { 0 })
+}
+
+fn tally(clear_pairs: [Pair]) -> Map<Size, Partners> {
+  var partners = Map<Size, Partners>()
+  for pair in clear_pairs {
+    partners.get_or_insert(pair.earlier, Partners {}).add(pair.overlap.of_earlier)
+    partners.get_or_insert(pair.later, Partners {}).add(pair.overlap.of_later)
+  }
+
+  for pair in clear_pairs {
+    if partners[pair.later].count > 1 { partners[pair.earlier].is_shared = true }
+    if partners[pair.earlier].count > 1 { partners[pair.later].is_shared = true }
+  }
+
+  partners
+}
+
+// A clear overlap stands by itself only as part of a plain continuation, split or merge.
+fn ambiguity(overlap: Overlap, earlier: Partners, later: Partners) -> Doubt? {
+  if earlier.is_shared and later.is_shared { return :tangle }
+  if earlier.has_rival(overlap.of_earlier) or later.has_rival(overlap.of_later) { return :rival }
+  if earlier.covered < too_little or later.covered < too_little { return :size_change }
+  none
+}

@@ -24,6 +24,7 @@ pub table Doubt   | message: Str {
   tangle          | "several regions overlap several others"
   rival           | "another region accounts for the same area"
   size_change     | "the size has changed drastically"
+  gap             | "it went unseen, and a more recent region fits too"
 }
 
 // The regions are given by their positions in the list of patches.

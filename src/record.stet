@@ -1,5 +1,6 @@
 // The record of one object: a list of entries that only ever grows. All else is worked out from it.
 import json { Json }
+import time
 import ./registration { Alignment, Registration }
 import ./survey { Name, Region, RegionId, Survey }
 
@@ -36,7 +37,12 @@ pub Refusal is Shown {
 }
 
 // Where to find a survey, its regions and its current registration.
-data Filing { entry: EntryNumber, regions: Map<Text, Size>, registered_in: EntryNumber }
+data Filing {
+  entry: EntryNumber,
+  date: time.Date,
+  regions: Map<Text, Size>,
+  registered_in: EntryNumber,
+}
 
 pub type Record { pub readonly entries: List<Entry> = [], filings: Map<Text, Filing> = Map() }
   // No entry is ever changed, moved or removed.
@@ -58,7 +64,12 @@ pub fn Record.add(edit self, take entry: Entry) {
       if @filings.has(survey.id) { fail Refusal.survey_exists(survey.id) }
       regions = index_regions(survey)
       check_placement(survey, survey.registration)
-      @filings[survey.id] = Filing { entry: number, regions, registered_in: number }
+      @filings[survey.id] = Filing {
+        entry: number,
+        date: survey.date,
+        regions,
+        registered_in: number,
+      }
     }
     :correction(correction) => {
       check_placement(@survey(correction.survey), correction.registration)
@@ -123,3 +134,8 @@ pub fn Record.registration(self, id: Str) -> read Registration {
     :correction(correction) => correction.registration
   }
 }
+
+// The surveys' ids in order of date, and those of one date in the order that they were imported.
+pub fn Record.timeline(self) -> List<Text> { @filings.keys().sorted_by(id => @filings[id].rank()) }
+
+fn Filing.rank(self) -> (time.Date, Int) { (@date, @entry) }

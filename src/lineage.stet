@@ -1,0 +1,161 @@
+// Works out from a record which regions continued, split, merged or appeared.
+//
+// Regions are numbered in order of time, and a link always leads to a higher number, so the links
+// can't form a cycle. A lineage is never saved, and never changes once it's built.
+import time
+import unicode
+import ./matching { Doubt, Match, Overlap, Patch, is_convincing }
+import ./record { EntryNumber, Record, Refusal }
+import ./registration { Alignment }
+import ./survey { RegionId }
+
+// A survey, with its current alignment. Its regions are those from `first` up to `end`.
+pub data Stage {
+  id: Text,
+  date: time.Date,
+  treatment: Text?,
+  alignment: Alignment,
+  first: Size,
+  end: Size,
+}
+
+pub data Node { id: RegionId, kind: Text, stage: Size }
+
+pub type Standing = automatic | waiting(Doubt)
+
+pub data Link { earlier: Size, later: Size, standing: Standing, overlap: Overlap }
+  where earlier < later
+
+// Whether the link makes one region the other's parent.
+pub fn Link.holds(self) -> Bool { @standing is :automatic }
+
+pub fn Link.is_waiting(self) -> Bool { @standing is :waiting(_) }
+
+pub spec fn is_justified(link: Link, patches: [Patch]) -> Bool {
+  if link.standing is :automatic {
+    link.later < patches.size
+      and is_convincing(patches[link.earlier], patches[link.later], link.overlap)
+  }
+}
+
+// Every list but `stages` has one item for each region.
+pub type Lineage {
+  pub readonly stages: List<Stage>,
+  pub readonly nodes: List<Node>,
+  pub readonly patches: List<Patch>,
+  pub readonly incoming: List<List<Link>>,
+  pub readonly outgoing: List<List<Link>>,
+}
+  claim every region, links in @incoming {
+    every link in links { link.later == region }
+  }
+
+  // Nothing is linked without asking, unless it's well aligned and clearly overlaps its own kind.
+  claim every links in @incoming {
+    every link in links { is_justified(link, @patches) }
+  }
+
+pub fn Lineage.of(record: Record) -> Lineage {
+  var lineage = unlinked(record)
+  for stage in 1..lineage.stages.size {
+    // The most recent surveys come first, so that they get the first claim on each region.
+    for past in reverse 0..stage { lineage.link_stages(past, stage) }
+  }
+
+  lineage
+}
+
+fn unlinked(record: Record) -> Lineage {
+  var stages = List<Stage>(), nodes = List<Node>(), patches = List<Patch>()
+  {
+    for id in record.timeline() {
+      survey = record.survey(id)
+      alignment = Alignment.fit(record.registration(id))
+      first = nodes.size
+      for region in survey.regions {
+        nodes.push(Node {
+          id: RegionId { survey: id, region: region.id },
+          kind: region.kind,
+          stage: stages.size,
+        })
+
+        patches.push(Patch {
+          kind: unicode.name_key(region.kind),
+          placement: region.placed(alignment),
+        })
+      }
+
+      stages.push(Stage {
+        id,
+        date: survey.date,
+        treatment: survey.treatment,
+        alignment,
+        first,
+        end: nodes.size,
+      })
+    }
+  } catch _ {
+    panic("a record only takes surveys that can be placed")
+  }
+
+  no_links = List.filled(nodes.size, List<Link>())
+  Lineage { stages, nodes, patches, incoming: no_links, outgoing: no_links }
+}
+
+pub fn Stage.regions(self) -> List<Size> { List.filled_by(@end - @first, at => Size(@first + at)) }
+
+// Links a survey to the regions of a past one that have no successor yet. A region may only have
+// been hidden or out of the picture, so it's looked for in every later survey.
+fn Lineage.link_stages(edit self, past: Size, stage: Size) {
+  open = @stages[past].regions().filter(region => @outgoing[region].is_empty())
+  if open.is_empty() { return }
+  later = @stages[stage].regions()
+  explained = Set.of(later.filter(region => not @incoming[region].is_empty()))
+  matches = matching.compare(@patches, open, later)
+  for found in matches {
+    invariant identical(@patches, old @patches)
+
+    matching.Pair { earlier, later: region, overlap } = found.pair
+    is_explained = explained.has(region)
+    if is_explained and found.doubt is some(:different_kind) { continue }
+    @connect(Link {
+      earlier,
+      later: region,
+      standing: standing(found.doubt, is_explained),
+      overlap,
+    })
+  }
+}
+
+// `is_explained` says that the later region also matches one from a more recent survey.
+fn standing(doubt: Doubt?, is_explained: Bool) -> Standing {
+  if doubt is some(reason) { return :waiting(reason) }
+  if is_explained { :waiting(:gap) } else { :automatic }
+}
+
+fn Lineage.connect(edit self, link: Link) {
+  proved require is_justified(link, @patches)
+
+  @incoming[link.later].push(link)
+  @outgoing[link.earlier].push(link)
+}
+
+// The number of the region with this id.
+pub fn Lineage.find(self, id: RegionId) -> Size {
+  @nodes.find_where(node => node.id == id) else fail Refusal.no_such_region(id)
+}
+
+pub fn Lineage.stage(self, id: Str) -> read Stage {
+  @stages.first_where(stage => stage.id == id) else fail Refusal.no_such_survey(id)
+}
+
+// Every link, in the order of the later regions.
+pub fn Lineage.links(self) -> List<Link> { @incoming.flat_map(links => links) }
+
+pub fn Lineage.parents(self, region: Size) -> List<Size> {
+  @incoming[region].filter(link => link.holds()).map(link => link.earlier)
+}
+
+pub fn Lineage.children(self, region: Size) -> List<Size> {
+  @outgoing[region].filter(link => link.holds()).map(link => link.later)
+}

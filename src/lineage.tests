@@ -1,0 +1,75 @@
+import ./record { Correction }
+import ./samples { entry_for, id, record_of, shifted, sloppy, stain, survey_in }
+import ./survey { Region, Survey }
+
+fn links(record: Record) -> List<Text> {
+  lineage = Lineage.of(record)
+  lineage.links().map(link => {
+    verdict = match link.standing {
+      :automatic => "automatic"
+      :waiting(doubt) => doubt.name
+    }
+
+    "{lineage.nodes[link.earlier].id} {lineage.nodes[link.later].id} {verdict}"
+  })
+}
+
+// Surveys of the years 1, 2, 3 and so on.
+fn yearly(regions: [List<Region>]) -> Record {
+  record_of(List.filled_by(regions.size, at => survey_in(at + 1, regions[at])))
+}
+
+test "split pieces keep their parent, and a merged region keeps all of its own" {
+  lineage = Lineage.of(yearly([
+    [stain("a", 0, 300)],
+    [stain("l", 0, 100), stain("r", 200, 300), stain("new", 320, 400)],
+    [stain("m", 0, 400)],
+  ]))
+  expect lineage.children(lineage.find(id("1/a"))) == [1, 2]
+  expect lineage.parents(1) == [0] and lineage.parents(2) == [0] and lineage.parents(3) == []
+  expect lineage.parents(lineage.find(id("3/m"))) == [1, 2, 3]
+}
+
+test "outlines are compared where their registrations put them, whatever their kinds' case" {
+  moved = Survey {
+    ..survey_in(2, [Region { ..stain("b", 500, 600), kind: "Stain" }, stain("c", 0, 100)]),
+    registration: shifted(500),
+  }
+
+  expect links(record_of([survey_in(1, [stain("a", 0, 100)]), moved])) == ["1/a 2/b automatic"]
+}
+
+test "a correction redoes the links, and the old ones can still be seen" {
+  var record = yearly([[stain("a", 0, 100)], [stain("b", 0, 100), stain("c", 500, 600)]])
+  record.add(entry_for(:correction(Correction { survey: "2", registration: sloppy() })))
+  record.add(entry_for(:correction(Correction { survey: "2", registration: shifted(500) })))
+  expect links(record) == ["1/a 2/c automatic"]
+  expect links(record.as_of(3)) == ["1/a 2/b poor_alignment"]
+  expect links(record.as_of(2)) == ["1/a 2/b automatic"]
+}
+
+test "surveys are ordered by date, and then by when they were imported" {
+  same_day = Survey { ..survey_in(1, [stain("a", 0, 100)]), id: "0" }
+  record =
+    record_of([survey_in(3, [stain("a", 0, 100)]), survey_in(1, [stain("a", 0, 100)]), same_day])
+  expect links(record) == ["1/a 0/a automatic", "0/a 3/a automatic"]
+}
+
+test "a region that went unseen is found again" {
+  expect links(yearly([[stain("a", 0, 100)], [], [], [stain("a", 0, 100)]]))
+    == ["1/a 4/a automatic"]
+}
+
+test "an unseen region waits if a more recent one fits too" {
+  record = yearly([
+    [stain("a", 0, 100), stain("b", 200, 300), Region { ..stain("c", 120, 130), kind: "crack" }],
+    [stain("a", 0, 100)],
+    [stain("m", 0, 300)],
+  ])
+  expect links(record) == ["1/a 2/a automatic", "2/a 3/m automatic", "1/b 3/m gap"]
+}
+
+test "a region whose link waits isn't also matched with later surveys" {
+  record = yearly([[stain("a", 0, 100)], [stain("a", 60, 160)], [stain("a", 30, 130)]])
+  expect links(record) == ["1/a 2/a partial_overlap", "2/a 3/a automatic"]
+}

@@ -17,6 +17,7 @@ pub data Stage {
   alignment: Alignment,
   first: Size,
   end: Size,
+  poor_count: Size,  // This many of its regions are poorly aligned.
 }
 
 pub data Node { id: RegionId, kind: Text, stage: Size }
@@ -92,6 +93,7 @@ fn unlinked(record: Record) -> Lineage {
         alignment,
         first,
         end: nodes.size,
+        poor_count: patches[first..].count(patch => patch.placement.accuracy.is_poor),
       })
     }
   } catch _ {

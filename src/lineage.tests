@@ -1,5 +1,5 @@
 import ./record { Correction }
-import ./samples { entry_for, id, record_of, shifted, sloppy, stain, survey_in }
+import ./samples { entry_for, id, record_of, shifted, sloppy, stain, survey_in, yearly }
 import ./survey { Region, Survey }
 
 fn links(record: Record) -> List<Text> {
@@ -12,11 +12,6 @@ fn links(record: Record) -> List<Text> {
 
     "{lineage.nodes[link.earlier].id} {lineage.nodes[link.later].id} {verdict}"
   })
-}
-
-// Surveys of the years 1, 2, 3 and so on.
-fn yearly(regions: [List<Region>]) -> Record {
-  record_of(List.filled_by(regions.size, at => survey_in(at + 1, regions[at])))
 }
 
 test "split pieces keep their parent, and a merged region keeps all of its own" {

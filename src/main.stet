@@ -6,6 +6,7 @@ import io
 import json { Json }
 import system
 import ./archive
+import ./lineage { Lineage }
 import ./record { Change, Correction, Entry, Record }
 import ./registration { Registration }
 import ./report
@@ -18,10 +19,12 @@ data Options {
 }
 
 type Command =
-  | import_survey(file: cli.File, Signature)           // add a survey from a JSON file
+  | import_survey(file: cli.File, Signature)  // add a survey from a JSON file
   | register(survey: Text, file: cli.File, Signature)  // correct a survey's registration
-  | original(name: Text)                               // print SURVEY or SURVEY/REGION as drawn
-  | log(View)                                          // list the record's entries
+  | original(name: Text)  // print SURVEY or SURVEY/REGION as drawn
+  | status(survey: Text?, View)  // show what became of each region, in one survey or all
+  | pending(View)  // list the links that wait for a decision
+  | log(View)  // list the record's entries
 
 data Signature {
   by: Name,     // who is making this entry
@@ -76,6 +79,8 @@ fn run(options: Options) -> Text {
       add(path, signature, :correction(Correction { survey, registration }))
     }
     :original(name) => original(archive.load(path), name)
+    :status(survey, view) => report.surveys(Lineage.of(load(path, view)), survey)
+    :pending(view) => report.pending(Lineage.of(load(path, view)))
     :log(view) => report.log(load(path, view))
   }
 }

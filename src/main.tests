@@ -102,6 +102,33 @@ test "a damaged archive is reported, and isn't written over" with scenarios {
   })
 }
 
+test "status and pending show what's settled and what waits" with scenarios {
+  with_tool(() => {
+    expect lineage("pending") == "no links are waiting"
+    _ = lineage("import 2002.json --by Ana")
+    _ = lineage("import 2003.json --by Ana")
+    expect lineage("status") == """
+      2001 (2001-01-01)
+        alignment is good: error 0.00, tolerance 2
+        2001/a (stain): in the first survey; split into 2002/l, 2002/r
+        2001/b (stain): in the first survey; fate undecided; 1 link waits
+      2002 (2002-01-01)
+        alignment is good: error 0.00, tolerance 2
+        2002/l (stain): split from 2001/a; merged into 2003/m
+        2002/r (stain): split from 2001/a; merged into 2003/m
+      2003 (2003-01-01)
+        alignment is good: error 0.00, tolerance 2
+        2003/m (stain): merged from 2002/l, 2002/r; current
+        2003/n (stain): origin undecided; current; 1 link waits
+      """
+    expect lineage("pending")
+      == "2001/b -> 2003/n: waits, as the outlines only partly overlap (overlap 40% and 40%)"
+    expect lineage("status 2001 --as-of 2").lines()[3]
+      == "  2001/b (stain): in the first survey; not seen since, and not marked repaired"
+    expect_refusal("status 2003 --as-of 2", "there is no survey 2003")
+  })
+}
+
 table Concurrent | arguments: Str {
   second         | "art import 2002.json --by Ana"
   third          | "art import 2003.json --by Ben"

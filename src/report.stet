@@ -1,7 +1,9 @@
 // Words the library's answers for a person at a terminal.
 import printf
 import time
+import ./lineage { Lineage, Link, Stage, Standing }
 import ./record { Change, EntryNumber, Record }
+import ./status
 
 // Names and notes come from other people's files, so they mustn't be able to drive the terminal.
 fn page(lines: [Text]) -> Text {
@@ -25,5 +27,88 @@ fn change_text(change: Change) -> Text {
   match change {
     :survey(survey) => "imported {survey.id} ({survey.regions.size.with_noun("region", "regions")})"
     :correction(correction) => "corrected the registration of {correction.survey}"
+  }
+}
+
+// The regions of one survey, or of them all.
+pub fn surveys(lineage: Lineage, only: Text?) -> Text {
+  if only is some(id) { return page(stage_lines(lineage, lineage.stage(id))) }
+  page(lineage.stages.flat_map(stage => stage_lines(lineage, stage)))
+}
+
+fn stage_lines(lineage: Lineage, stage: Stage) -> List<Text> {
+  var lines: List<Text> = [stage_heading(stage), "  {alignment_text(stage)}"]
+  for region in stage.regions() { lines.push("  {region_text(lineage, region)}") }
+  lines
+}
+
+fn stage_heading(stage: Stage) -> Text {
+  treatment = stage.treatment.map(text => ", after {text}") else ""
+  "{stage.id} ({stage.date}){treatment}"
+}
+
+fn alignment_text(stage: Stage) -> Text {
+  error = stage.alignment.error
+    else return "alignment is poor: checking it takes 4 landmarks with no 3 in a line"
+  figures = "error {error.to_fixed(2)}, tolerance {stage.alignment.tolerance}"
+  if error > stage.alignment.tolerance { return "alignment is poor: {figures}" }
+  if stage.poor_count == 0 { return "alignment is good: {figures}" }
+  far = stage.poor_count.with_noun("region", "regions")
+  "alignment is poor for {far} far from the landmarks: {figures}"
+}
+
+fn region_text(lineage: Lineage, region: Size) -> Text {
+  node = lineage.nodes[region]
+  var parts: List<Text> = [origin_text(lineage, region), fate_text(lineage, region)]
+  waiting = (lineage.incoming[region] + lineage.outgoing[region]).count(link => link.is_waiting())
+  if waiting > 0 { parts.push(waiting.with_noun("link waits", "links wait")) }
+  "{node.id} ({node.kind}): {parts.join("; ")}"
+}
+
+fn names(lineage: Lineage, regions: [Size]) -> Text {
+  regions.map(region => "{lineage.nodes[region].id}").join(", ")
+}
+
+fn origin_text(lineage: Lineage, region: Size) -> Text {
+  match status.origin(lineage, region) {
+    :baseline => "in the first survey"
+    :appeared => "appeared"
+    :unaligned => "no earlier match, but the alignment is poor"
+    :undecided => "origin undecided"
+    :continued(parent) => "continues {lineage.nodes[parent].id}"
+    :split(parent) => "split from {lineage.nodes[parent].id}"
+    :merged(parents) => "merged from {names(lineage, parents)}"
+  }
+}
+
+fn fate_text(lineage: Lineage, region: Size) -> Text {
+  match status.fate(lineage, region) {
+    :current => "current"
+    :unseen => "not seen since, and not marked repaired"
+    :undecided => "fate undecided"
+    :continued(child) => "continued as {lineage.nodes[child].id}"
+    :split(children) => "split into {names(lineage, children)}"
+    :merged(child) => "merged into {lineage.nodes[child].id}"
+  }
+}
+
+pub fn pending(lineage: Lineage) -> Text {
+  waiting = lineage.links().filter(link => link.is_waiting())
+  if waiting.is_empty() { return "no links are waiting\n" }
+  page(waiting.map(link => link_text(lineage, link)))
+}
+
+fn link_text(lineage: Lineage, link: Link) -> Text {
+  (earlier, later) = (lineage.nodes[link.earlier].id, lineage.nodes[link.later].id)
+  overlap = "overlap {percent(link.overlap.of_earlier)} and {percent(link.overlap.of_later)}"
+  "{earlier} -> {later}: {standing_text(link.standing)} ({overlap})"
+}
+
+fn percent(share: F64) -> Text { "{(share * 100.0).to_fixed(0)}%" }
+
+fn standing_text(standing: Standing) -> Text {
+  match standing {
+    :automatic => "linked"
+    :waiting(doubt) => "waits, as {doubt.message}"
   }
 }

@@ -50,3 +50,8 @@ pub fn record_of(surveys: [Survey]) -> Record {
   for survey in surveys { record.add(entry_for(:survey(survey))) }
   record
 }
+
+// Surveys of the years 1, 2, 3 and so on.
+pub fn yearly(regions: [List<Region>]) -> Record {
+  record_of(List.filled_by(regions.size, at => survey_in(at + 1, regions[at])))
+}

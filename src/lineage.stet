@@ -22,20 +22,25 @@ pub data Stage {
 
 pub data Node { id: RegionId, kind: Text, stage: Size }
 
-pub type Standing = automatic | waiting(Doubt)
+// A conservator's decision gives the number of its entry.
+pub type Standing = automatic | waiting(Doubt) | accepted(EntryNumber) | rejected(EntryNumber)
 
-pub data Link { earlier: Size, later: Size, standing: Standing, overlap: Overlap }
+// There's no overlap if a conservator decided on a pair that the library didn't propose.
+pub data Link { earlier: Size, later: Size, standing: Standing, overlap: Overlap? }
   where earlier < later
 
 // Whether the link makes one region the other's parent.
-pub fn Link.holds(self) -> Bool { @standing is :automatic }
+pub fn Link.holds(self) -> Bool { @standing is :automatic | :accepted(_) }
 
 pub fn Link.is_waiting(self) -> Bool { @standing is :waiting(_) }
+
+pub fn Link.is_rejected(self) -> Bool { @standing is :rejected(_) }
 
 pub spec fn is_justified(link: Link, patches: [Patch]) -> Bool {
   if link.standing is :automatic {
     link.later < patches.size
-      and is_convincing(patches[link.earlier], patches[link.later], link.overlap)
+      and link.overlap is some(overlap)
+      and is_convincing(patches[link.earlier], patches[link.later], overlap)
   }
 }
 
@@ -46,6 +51,9 @@ pub type Lineage {
   pub readonly patches: List<Patch>,
   pub readonly incoming: List<List<Link>>,
   pub readonly outgoing: List<List<Link>>,
+  // The regions that were rejected as a parent of this one, or of one that it may descend from.
+  ruled_out: List<Set<Size>>,
+  numbers: Map<RegionId, Size>,
 }
   claim every region, links in @incoming {
     every link in links { link.later == region }
@@ -58,9 +66,12 @@ pub type Lineage {
 
 pub fn Lineage.of(record: Record) -> Lineage {
   var lineage = unlinked(record)
+  decisions = lineage.latest_decisions(record)
   for stage in 1..lineage.stages.size {
     // The most recent surveys come first, so that they get the first claim on each region.
-    for past in reverse 0..stage { lineage.link_stages(past, stage) }
+    for past in reverse 0..stage {
+      for link in lineage.links_between(past, stage, decisions) { lineage.connect(link) }
+    }
   }
 
   lineage
@@ -101,32 +112,73 @@ fn unlinked(record: Record) -> Lineage {
   }
 
   no_links = List.filled(nodes.size, List<Link>())
-  Lineage { stages, nodes, patches, incoming: no_links, outgoing: no_links }
+  Lineage {
+    stages,
+    nodes,
+    patches,
+    incoming: no_links,
+    outgoing: no_links,
+    ruled_out: List.filled(nodes.size, Set<Size>()),
+    numbers: Map.of_pairs(List.filled_by(nodes.size, at => (nodes[at].id, Size(at)))),
+  }
 }
 
 pub fn Stage.regions(self) -> List<Size> { List.filled_by(@end - @first, at => Size(@first + at)) }
 
-// Links a survey to the regions of a past one that have no successor yet. A region may only have
-// been hidden or out of the picture, so it's looked for in every later survey.
-fn Lineage.link_stages(edit self, past: Size, stage: Size) {
-  open = @stages[past].regions().filter(region => @outgoing[region].is_empty())
-  if open.is_empty() { return }
-  later = @stages[stage].regions()
-  explained = Set.of(later.filter(region => not @incoming[region].is_empty()))
-  matches = matching.compare(@patches, open, later)
-  for found in matches {
-    invariant identical(@patches, old @patches)
+// For each pair of surveys, the links between them as a conservator last decided them.
+type Decisions = Map<(Size, Size), Map<(Size, Size), Ruling>>
 
-    matching.Pair { earlier, later: region, overlap } = found.pair
-    is_explained = explained.has(region)
-    if is_explained and found.doubt is some(:different_kind) { continue }
-    @connect(Link {
+data Ruling { entry: EntryNumber, is_parent: Bool }
+
+fn Lineage.latest_decisions(self, record: Record) -> Decisions {
+  var decisions: Decisions = Map()
+  for at, entry in record.entries {
+    :decision(decision) = entry.change else continue
+    (earlier, later) = (@numbers[decision.earlier], @numbers[decision.later])
+    edit rulings = decisions.get_or_insert((@nodes[earlier].stage, @nodes[later].stage), Map())
+    rulings[(earlier, later)] = Ruling { entry: at + 1, is_parent: decision.is_parent }
+  }
+
+  decisions
+}
+
+// The links from one survey to a later one. A decision overrides whatever was proposed.
+fn Lineage.links_between(self, past: Size, stage: Size, decisions: Decisions) -> List<Link> {
+  claim every link in result { is_justified(link, @patches) }
+
+  proposed = @proposals(past, stage)
+  rulings = decisions.get((past, stage)) else return proposed
+  overlaps = Map.of(proposed, link => ((link.earlier, link.later), link.overlap))
+  var links = proposed.filter(link => not rulings.has((link.earlier, link.later)))
+  for (earlier, later), ruling in rulings {
+    links.push(Link {
       earlier,
-      later: region,
-      standing: standing(found.doubt, is_explained),
-      overlap,
+      later,
+      standing: if ruling.is_parent { :accepted(ruling.entry) } else { :rejected(ruling.entry) },
+      overlap: overlaps.get((earlier, later)) else none,
     })
   }
+
+  links
+}
+
+// Compares a survey with the regions of a past one that have no successor yet. A region may only
+// have been hidden or out of the picture, so it's looked for in every later survey.
+fn Lineage.proposals(self, past: Size, stage: Size) -> List<Link> {
+  claim every link in result { is_justified(link, @patches) }
+
+  open = @stages[past].regions().filter(region => @outgoing[region].all(link => link.is_rejected()))
+  var links = List<Link>()
+  if open.is_empty() { return links }
+  for found in matching.compare(@patches, open, @stages[stage].regions()) {
+    matching.Pair { earlier, later, overlap } = found.pair
+    if @ruled_out[later].has(earlier) { continue }  // The question has been answered before.
+    is_explained = @incoming[later].any(link => not link.is_rejected())
+    if is_explained and found.doubt is some(:different_kind) { continue }
+    links.push(Link { earlier, later, standing: standing(found.doubt, is_explained), overlap })
+  }
+
+  links
 }
 
 // `is_explained` says that the later region also matches one from a more recent survey.
@@ -140,11 +192,16 @@ fn Lineage.connect(edit self, link: Link) {
 
   @incoming[link.later].push(link)
   @outgoing[link.earlier].push(link)
+  if link.is_rejected() {
+    _ = @ruled_out[link.later].add(link.earlier)
+  } else {
+    @ruled_out[link.later].add_all(copy @ruled_out[link.earlier])
+  }
 }
 
 // The number of the region with this id.
 pub fn Lineage.find(self, id: RegionId) -> Size {
-  @nodes.find_where(node => node.id == id) else fail Refusal.no_such_region(id)
+  @numbers.get(id) else fail Refusal.no_such_region(id)
 }
 
 pub fn Lineage.stage(self, id: Str) -> read Stage {

@@ -1,5 +1,5 @@
 import ./record { Correction }
-import ./samples { entry_for, id, record_of, shifted, sloppy, stain, survey_in, yearly }
+import ./samples { decision, entry_for, id, record_of, shifted, sloppy, stain, survey_in, yearly }
 import ./survey { Region, Survey }
 
 fn links(record: Record) -> List<Text> {
@@ -8,6 +8,8 @@ fn links(record: Record) -> List<Text> {
     verdict = match link.standing {
       :automatic => "automatic"
       :waiting(doubt) => doubt.name
+      :accepted(_) => "accepted"
+      :rejected(_) => "rejected"
     }
 
     "{lineage.nodes[link.earlier].id} {lineage.nodes[link.later].id} {verdict}"
@@ -67,4 +69,35 @@ test "an unseen region waits if a more recent one fits too" {
 test "a region whose link waits isn't also matched with later surveys" {
   record = yearly([[stain("a", 0, 100)], [stain("a", 60, 160)], [stain("a", 30, 130)]])
   expect links(record) == ["1/a 2/a partial_overlap", "2/a 3/a automatic"]
+}
+
+test "the latest decision counts, and outlasts a correction" {
+  var record = yearly([[stain("a", 0, 100)], [stain("b", 60, 160)]])
+  record.add(decision("1/a", "2/b", true))
+  record.add(entry_for(:correction(Correction { survey: "2", registration: shifted(500) })))
+  expect links(record) == ["1/a 2/b accepted"] and Lineage.of(record).parents(1) == [0]
+
+  record.add(decision("1/a", "2/b", false))
+  record.add(entry_for(:correction(Correction { survey: "2", registration: shifted(60) })))
+  expect links(record) == ["1/a 2/b rejected"] and Lineage.of(record).parents(1) == []
+}
+
+test "deciding one link of a tangle leaves the others waiting" {
+  var record =
+    yearly([[stain("a", 0, 200), stain("b", 210, 260)], [stain("x", 0, 50), stain("y", 60, 260)]])
+  record.add(decision("1/a", "2/y", false))
+  expect links(record) == ["1/a 2/x tangle", "1/b 2/y tangle", "1/a 2/y rejected"]
+}
+
+test "a rejected parent isn't proposed again for the descendants" {
+  same = [stain("a", 0, 100)]
+  var record = yearly([copy same[..], copy same[..], copy same[..], copy same[..]])
+  record.add(decision("1/a", "2/a", false))
+  expect links(record) == ["1/a 2/a rejected", "2/a 3/a automatic", "3/a 4/a automatic"]
+}
+
+test "a region whose link was rejected is looked for in later surveys" {
+  var record = yearly([[stain("a", 0, 100)], [stain("b", 80, 900)], [stain("a", 0, 70)]])
+  record.add(decision("1/a", "2/b", false))
+  expect links(record) == ["1/a 2/b rejected", "1/a 3/a automatic"]
 }

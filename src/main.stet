@@ -7,7 +7,7 @@ import json { Json }
 import system
 import ./archive
 import ./lineage { Lineage }
-import ./record { Change, Correction, Entry, Record }
+import ./record { Change, Correction, Decision, Entry, Record }
 import ./registration { Registration }
 import ./report
 import ./survey { Name, RegionId, Survey }
@@ -21,6 +21,8 @@ data Options {
 type Command =
   | import_survey(file: cli.File, Signature)  // add a survey from a JSON file
   | register(survey: Text, file: cli.File, Signature)  // correct a survey's registration
+  | accept(earlier: RegionId, later: RegionId, Signature)  // make one region another's parent
+  | reject(earlier: RegionId, later: RegionId, Signature)  // rule that it isn't
   | original(name: Text)  // print SURVEY or SURVEY/REGION as drawn
   | status(survey: Text?, View)  // show what became of each region, in one survey or all
   | pending(View)  // list the links that wait for a decision
@@ -77,6 +79,12 @@ fn run(options: Options) -> Text {
     :register(survey, file, signature) => {
       registration = read_json<Registration>(file)
       add(path, signature, :correction(Correction { survey, registration }))
+    }
+    :accept(earlier, later, signature) => {
+      add(path, signature, :decision(Decision { earlier, later, is_parent: true }))
+    }
+    :reject(earlier, later, signature) => {
+      add(path, signature, :decision(Decision { earlier, later, is_parent: false }))
     }
     :original(name) => original(archive.load(path), name)
     :status(survey, view) => report.surveys(Lineage.of(load(path, view)), survey)

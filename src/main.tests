@@ -129,6 +129,23 @@ test "status and pending show what's settled and what waits" with scenarios {
   })
 }
 
+test "a conservator settles a link that waits" with scenarios {
+  with_tool(() => {
+    _ = lineage("import 2003.json --by Ana")
+    _ = lineage("accept 2001/b 2003/n --by Ben")
+    expect lineage("pending") == "no links are waiting"
+    expect lineage("status 2003").ends_with("2003/n (stain): continues 2001/b; current")
+    _ = lineage("reject 2001/b 2003/n --by Cy")
+    expect lineage("status 2003").ends_with("2003/n (stain): appeared; current")
+    expect lineage("log")
+      .ends_with("#3 TODAY Ben accepted 2001/b -> 2003/n\n#4 TODAY Cy rejected 2001/b -> 2003/n")
+    expect_refusal(
+      "accept 2003/n 2001/b --by Ben",
+      "2003/n isn't from an earlier survey than 2001/b",
+    )
+  })
+}
+
 table Concurrent | arguments: Str {
   second         | "art import 2002.json --by Ana"
   third          | "art import 2003.json --by Ben"

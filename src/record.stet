@@ -6,10 +6,13 @@ import ./survey { Name, Region, RegionId, Survey }
 
 pub data Entry { at: Moment, by: Name, note: Text? = none, change: Change }
 
-pub type Change = survey(Survey) | correction(Correction)
+pub type Change = survey(Survey) | correction(Correction) | decision(Decision)
 
 // A new registration for a survey. It's used in place of the earlier ones, which are kept.
 pub data Correction { survey: Text, registration: Registration }
+
+// Whether one region is another's parent. The latest decision about the two is the one that counts.
+pub data Decision { earlier: RegionId, later: RegionId, is_parent: Bool }
 
 pub Entry is Json
 pub Change is Json { tag = :member("type") }
@@ -23,6 +26,7 @@ pub type Refusal =
   | no_such_survey(Text)
   | no_such_region(RegionId)
   | no_such_entry(Int)
+  | not_earlier(RegionId, RegionId)
 
 pub Refusal is Shown {
   fn text(self) -> Text {
@@ -32,6 +36,7 @@ pub Refusal is Shown {
       :no_such_survey(id) => "there is no survey {id}"
       :no_such_region(id) => "there is no region {id}"
       :no_such_entry(number) => "there is no entry {number}"
+      :not_earlier(earlier, later) => "{earlier} isn't from an earlier survey than {later}"
     }
   }
 }
@@ -74,6 +79,12 @@ pub fn Record.add(edit self, take entry: Entry) {
     :correction(correction) => {
       check_placement(@survey(correction.survey), correction.registration)
       @filings[correction.survey].registered_in = number
+    }
+    :decision(decision) => {
+      (_, _) = (@region(decision.earlier), @region(decision.later))
+      if @filing(decision.earlier.survey).rank() >= @filing(decision.later.survey).rank() {
+        fail Refusal.not_earlier(decision.earlier, decision.later)
+      }
     }
   }
 
@@ -132,6 +143,7 @@ pub fn Record.registration(self, id: Str) -> read Registration {
   match @entry(@filing(id).registered_in).change {
     :survey(survey) => survey.registration
     :correction(correction) => correction.registration
+    else => panic("a filing leads to a registration")
   }
 }
 

@@ -1,4 +1,4 @@
-import ./samples { entry_for, id, outline, record_of, shifted, stain, survey_in }
+import ./samples { decision, entry_for, id, outline, record_of, shifted, stain, survey_in }
 import ./survey { BadOutline }
 
 fn correction(survey: Str, registration: Registration) -> Entry {
@@ -39,4 +39,17 @@ test "unknown surveys, regions and entries are named" {
   expect record.add(correction("1999", shifted(0))) fails Refusal.no_such_survey("1999")
   expect record.region(id("2001/a")) fails Refusal.no_such_region(id("2001/a"))
   expect record.as_of(2) fails Refusal.no_such_entry(2)
+}
+
+test "a parent has to be from an earlier survey" {
+  var record = record_of([
+    survey_in(2002, [stain("a", 0, 9), stain("b", 20, 29)]),
+    survey_in(2001, [stain("a", 0, 9)]),
+  ])
+  parent = each("2002/a", "2002/b")
+  child = each("2002/a", "2001/a")
+  expect record.add(decision(parent, child, true)) fails Refusal.not_earlier(id(parent), id(child))
+  expect record.add(decision("2001/z", "2002/a", true)) fails Refusal.no_such_region(id("2001/z"))
+  expect record.add(decision("2001/a", "2002/z", true)) fails Refusal.no_such_region(id("2002/z"))
+  record.add(decision("2001/a", "2002/a", true))
 }

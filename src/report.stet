@@ -27,6 +27,10 @@ fn change_text(change: Change) -> Text {
   match change {
     :survey(survey) => "imported {survey.id} ({survey.regions.size.with_noun("region", "regions")})"
     :correction(correction) => "corrected the registration of {correction.survey}"
+    :decision(decision) => {
+      verdict = if decision.is_parent { "accepted" } else { "rejected" }
+      "{verdict} {decision.earlier} -> {decision.later}"
+    }
   }
 }
 
@@ -100,8 +104,11 @@ pub fn pending(lineage: Lineage) -> Text {
 
 fn link_text(lineage: Lineage, link: Link) -> Text {
   (earlier, later) = (lineage.nodes[link.earlier].id, lineage.nodes[link.later].id)
-  overlap = "overlap {percent(link.overlap.of_earlier)} and {percent(link.overlap.of_later)}"
-  "{earlier} -> {later}: {standing_text(link.standing)} ({overlap})"
+  overlap = link.overlap.map(shares => {
+    " (overlap {percent(shares.of_earlier)} and {percent(shares.of_later)})"
+  })
+
+  "{earlier} -> {later}: {standing_text(link.standing)}{overlap else ""}"
 }
 
 fn percent(share: F64) -> Text { "{(share * 100.0).to_fixed(0)}%" }
@@ -110,5 +117,7 @@ fn standing_text(standing: Standing) -> Text {
   match standing {
     :automatic => "linked"
     :waiting(doubt) => "waits, as {doubt.message}"
+    :accepted(entry) => "accepted in #{entry}"
+    :rejected(entry) => "rejected in #{entry}"
   }
 }

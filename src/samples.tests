@@ -1,7 +1,7 @@
 // Sample values that several modules' tests share.
 import time
 import ./geometry { Point }
-import ./record { Change, Entry, Record }
+import ./record { Change, Decision, Entry, Record }
 import ./registration { Landmark, Registration }
 import ./survey { Region, RegionId, Survey }
 
@@ -54,4 +54,8 @@ pub fn record_of(surveys: [Survey]) -> Record {
 // Surveys of the years 1, 2, 3 and so on.
 pub fn yearly(regions: [List<Region>]) -> Record {
   record_of(List.filled_by(regions.size, at => survey_in(at + 1, regions[at])))
+}
+
+pub fn decision(earlier: Str, later: Str, is_parent: Bool) -> Entry {
+  entry_for(:decision(Decision { earlier: id(earlier), later: id(later), is_parent }))
 }

@@ -5,13 +5,14 @@
 import time
 import unicode
 import ./matching { Doubt, Match, Overlap, Patch, is_convincing }
-import ./record { EntryNumber, Record, Refusal }
+import ./record { EntryNumber, Record, Refusal, marks_repaired }
 import ./registration { Alignment }
 import ./survey { RegionId }
 
 // A survey, with its current alignment. Its regions are those from `first` up to `end`.
 pub data Stage {
   id: Text,
+  entry: EntryNumber,
   date: time.Date,
   treatment: Text?,
   alignment: Alignment,
@@ -20,7 +21,8 @@ pub data Stage {
   poor_count: Size,  // This many of its regions are poorly aligned.
 }
 
-pub data Node { id: RegionId, kind: Text, stage: Size }
+// `repair` is the entry that marks this very region repaired. Its descendants don't inherit that.
+pub data Node { id: RegionId, kind: Text, stage: Size, repair: EntryNumber? }
 
 // A conservator's decision gives the number of its entry.
 pub type Standing = automatic | waiting(Doubt) | accepted(EntryNumber) | rejected(EntryNumber)
@@ -65,6 +67,11 @@ pub type Lineage {
   }
 
 pub fn Lineage.of(record: Record) -> Lineage {
+  // A region is marked repaired only by an entry that says so, about that very region.
+  claim every node in result.nodes {
+    if node.repair is some(entry) { marks_repaired(record.entries, entry, node.id) }
+  }
+
   var lineage = unlinked(record)
   decisions = lineage.latest_decisions(record)
   for stage in 1..lineage.stages.size {
@@ -78,6 +85,8 @@ pub fn Lineage.of(record: Record) -> Lineage {
 }
 
 fn unlinked(record: Record) -> Lineage {
+  claim every node in result.nodes { node.repair == record.repairs.get(node.id) }
+
   var stages = List<Stage>(), nodes = List<Node>(), patches = List<Patch>()
   {
     for id in record.timeline() {
@@ -85,10 +94,12 @@ fn unlinked(record: Record) -> Lineage {
       alignment = Alignment.fit(record.registration(id))
       first = nodes.size
       for region in survey.regions {
+        region_id = RegionId { survey: id, region: region.id }
         nodes.push(Node {
-          id: RegionId { survey: id, region: region.id },
+          id: region_id,
           kind: region.kind,
           stage: stages.size,
+          repair: record.repairs.get(region_id),
         })
 
         patches.push(Patch {
@@ -99,6 +110,7 @@ fn unlinked(record: Record) -> Lineage {
 
       stages.push(Stage {
         id,
+        entry: record.imported_in(id),
         date: survey.date,
         treatment: survey.treatment,
         alignment,
@@ -175,15 +187,21 @@ fn Lineage.proposals(self, past: Size, stage: Size) -> List<Link> {
     if @ruled_out[later].has(earlier) { continue }  // The question has been answered before.
     is_explained = @incoming[later].any(link => not link.is_rejected())
     if is_explained and found.doubt is some(:different_kind) { continue }
-    links.push(Link { earlier, later, standing: standing(found.doubt, is_explained), overlap })
+
+    // A repair only puts in doubt the surveys that come in after it, so marking one cuts no link.
+    is_back = @nodes[earlier].repair is some(marked) and marked < @stages[stage].entry
+    standing = standing_of(found.doubt, is_explained, is_back)
+    links.push(Link { earlier, later, standing, overlap })
   }
 
   links
 }
 
-// `is_explained` says that the later region also matches one from a more recent survey.
-fn standing(doubt: Doubt?, is_explained: Bool) -> Standing {
+// `is_explained` says that the later region also matches one from a more recent survey, and
+// `is_back` that it's where a repaired one was.
+fn standing_of(doubt: Doubt?, is_explained: Bool, is_back: Bool) -> Standing {
   if doubt is some(reason) { return :waiting(reason) }
+  if is_back { return :waiting(:recurrence) }
   if is_explained { :waiting(:gap) } else { :automatic }
 }
 

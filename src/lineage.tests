@@ -1,5 +1,7 @@
 import ./record { Correction }
-import ./samples { decision, entry_for, id, record_of, shifted, sloppy, stain, survey_in, yearly }
+import ./samples {
+  decision, entry_for, id, record_of, reopening, repair, shifted, sloppy, stain, survey_in, yearly,
+}
 import ./survey { Region, Survey }
 
 fn links(record: Record) -> List<Text> {
@@ -100,4 +102,13 @@ test "a region whose link was rejected is looked for in later surveys" {
   var record = yearly([[stain("a", 0, 100)], [stain("b", 80, 900)], [stain("a", 0, 70)]])
   record.add(decision("1/a", "2/b", false))
   expect links(record) == ["1/a 2/b rejected", "1/a 3/a automatic"]
+}
+
+test "damage where a repaired region was waits, until the repair is taken back" {
+  var record = yearly([[stain("a", 0, 100)], []])
+  record.add(repair("1/a"))
+  record.add(entry_for(:survey(survey_in(3, [stain("a", 0, 100)]))))
+  expect links(record) == ["1/a 3/a recurrence"]
+  record.add(reopening("1/a"))
+  expect links(record) == ["1/a 3/a automatic"]
 }

@@ -7,7 +7,7 @@ import json { Json }
 import system
 import ./archive
 import ./lineage { Lineage }
-import ./record { Change, Correction, Decision, Entry, Record }
+import ./record { Change, Correction, Decision, Entry, Mark, Record }
 import ./registration { Registration }
 import ./report
 import ./survey { Name, RegionId, Survey }
@@ -23,6 +23,8 @@ type Command =
   | register(survey: Text, file: cli.File, Signature)  // correct a survey's registration
   | accept(earlier: RegionId, later: RegionId, Signature)  // make one region another's parent
   | reject(earlier: RegionId, later: RegionId, Signature)  // rule that it isn't
+  | repair(region: RegionId, Signature)  // mark a region repaired
+  | reopen(region: RegionId, Signature)  // take that mark back
   | original(name: Text)  // print SURVEY or SURVEY/REGION as drawn
   | status(survey: Text?, View)  // show what became of each region, in one survey or all
   | pending(View)  // list the links that wait for a decision
@@ -86,6 +88,8 @@ fn run(options: Options) -> Text {
     :reject(earlier, later, signature) => {
       add(path, signature, :decision(Decision { earlier, later, is_parent: false }))
     }
+    :repair(region, signature) => add(path, signature, :repair(Mark { region }))
+    :reopen(region, signature) => add(path, signature, :reopening(Mark { region }))
     :original(name) => original(archive.load(path), name)
     :status(survey, view) => report.surveys(Lineage.of(load(path, view)), survey)
     :pending(view) => report.pending(Lineage.of(load(path, view)))

@@ -146,10 +146,30 @@ test "a conservator settles a link that waits" with scenarios {
   })
 }
 
+test "a repair is marked and taken back, and the outline stays" with scenarios {
+  with_tool(() => {
+    drawn = lineage("original 2001")
+    _ = lineage("import 2002.json --by Ana")
+    expect_refusal("reopen 2001/b --by Ben", "2001/b isn't marked repaired")
+    expect_refusal("repair 2001/z --by Ben", "there is no region 2001/z")
+    expect lineage("repair 2001/b --by Ben") == "#3 TODAY Ben marked 2001/b repaired"
+    expect_refusal("repair 2001/b --by Ben", "2001/b is already marked repaired")
+    _ = lineage("repair 2001/a --by Ben")
+    expect lineage("status 2001").lines()[2..].join("\n") == """
+        2001/a (stain): in the first survey; split into 2002/l, 2002/r; though marked repaired in #4
+        2001/b (stain): in the first survey; marked repaired in #3
+      """
+    expect lineage("reopen 2001/b --by Cy") == "#5 TODAY Cy took back the repair of 2001/b"
+    expect lineage("status 2001").ends_with("not seen since, and not marked repaired")
+    expect lineage("original 2001") == drawn
+  })
+}
+
 table Concurrent | arguments: Str {
   second         | "art import 2002.json --by Ana"
   third          | "art import 2003.json --by Ben"
   register       | "art register 2001 sloppy.json --by Cy"
+  repair         | "art repair 2001/a --by Di"
   log            | "art log"
 }
 

@@ -25,6 +25,7 @@ pub table Doubt   | message: Str {
   rival           | "another region accounts for the same area"
   size_change     | "the size has changed drastically"
   gap             | "it went unseen, and a more recent region fits too"
+  recurrence      | "the earlier region was marked repaired"
 }
 
 // The regions are given by their positions in the list of patches.

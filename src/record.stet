@@ -6,13 +6,20 @@ import ./survey { Name, Region, RegionId, Survey }
 
 pub data Entry { at: Moment, by: Name, note: Text? = none, change: Change }
 
-pub type Change = survey(Survey) | correction(Correction) | decision(Decision)
+pub type Change =
+  | survey(Survey)
+  | correction(Correction)
+  | decision(Decision)
+  | repair(Mark)
+  | reopening(Mark)  // This takes back a repair that was marked by mistake.
 
 // A new registration for a survey. It's used in place of the earlier ones, which are kept.
 pub data Correction { survey: Text, registration: Registration }
 
 // Whether one region is another's parent. The latest decision about the two is the one that counts.
 pub data Decision { earlier: RegionId, later: RegionId, is_parent: Bool }
+
+pub data Mark { region: RegionId }
 
 pub Entry is Json
 pub Change is Json { tag = :member("type") }
@@ -27,6 +34,8 @@ pub type Refusal =
   | no_such_region(RegionId)
   | no_such_entry(Int)
   | not_earlier(RegionId, RegionId)
+  | already_repaired(RegionId)
+  | not_repaired(RegionId)
 
 pub Refusal is Shown {
   fn text(self) -> Text {
@@ -37,6 +46,8 @@ pub Refusal is Shown {
       :no_such_region(id) => "there is no region {id}"
       :no_such_entry(number) => "there is no entry {number}"
       :not_earlier(earlier, later) => "{earlier} isn't from an earlier survey than {later}"
+      :already_repaired(id) => "{id} is already marked repaired"
+      :not_repaired(id) => "{id} isn't marked repaired"
     }
   }
 }
@@ -49,12 +60,23 @@ data Filing {
   registered_in: EntryNumber,
 }
 
-pub type Record { pub readonly entries: List<Entry> = [], filings: Map<Text, Filing> = Map() }
+pub type Record {
+  pub readonly entries: List<Entry> = [],
+  pub readonly repairs: Map<RegionId, EntryNumber> = Map(),  // These haven't been taken back.
+  filings: Map<Text, Filing> = Map(),
+}
+  // Each repair is one that somebody entered, for that very region.
+  claim every id, number in @repairs { marks_repaired(@entries, number, id) }
+
   // No entry is ever changed, moved or removed.
   claim every method {
     @entries.size >= (old @entries).size
       and identical(@entries[..(old @entries).size], (old @entries)[..])
   }
+
+pub spec fn marks_repaired(entries: [Entry], number: Int, id: RegionId) -> Bool {
+  1 <= number <= entries.size and entries[number - 1].change is :repair(mark) and mark.region == id
+}
 
 pub fn Record.new() -> Record { Record {} }
 
@@ -85,6 +107,16 @@ pub fn Record.add(edit self, take entry: Entry) {
       if @filing(decision.earlier.survey).rank() >= @filing(decision.later.survey).rank() {
         fail Refusal.not_earlier(decision.earlier, decision.later)
       }
+    }
+    :repair(mark) => {
+      _ = @region(mark.region)
+      if @repairs.has(mark.region) { fail Refusal.already_repaired(mark.region) }
+      @repairs[mark.region] = number
+    }
+    :reopening(mark) => {
+      _ = @region(mark.region)
+      if not @repairs.has(mark.region) { fail Refusal.not_repaired(mark.region) }
+      _ = @repairs.swap_remove(mark.region)
     }
   }
 
@@ -121,6 +153,9 @@ pub fn Record.as_of(self, number: Int) -> Record {
 }
 
 pub fn Record.entry(self, number: EntryNumber) -> read Entry { @entries[number - 1] }
+
+// The number of the entry that imported a survey.
+pub fn Record.imported_in(self, id: Str) -> EntryNumber { @filing(id).entry }
 
 fn Record.filing(self, id: Str) -> read Filing {
   @filings.get(id) else fail Refusal.no_such_survey(id)

@@ -31,6 +31,8 @@ fn change_text(change: Change) -> Text {
       verdict = if decision.is_parent { "accepted" } else { "rejected" }
       "{verdict} {decision.earlier} -> {decision.later}"
     }
+    :repair(mark) => "marked {mark.region} repaired"
+    :reopening(mark) => "took back the repair of {mark.region}"
   }
 }
 
@@ -64,6 +66,10 @@ fn alignment_text(stage: Stage) -> Text {
 fn region_text(lineage: Lineage, region: Size) -> Text {
   node = lineage.nodes[region]
   var parts: List<Text> = [origin_text(lineage, region), fate_text(lineage, region)]
+  if node.repair is some(entry) and not lineage.children(region).is_empty() {
+    parts.push("though marked repaired in #{entry}")
+  }
+
   waiting = (lineage.incoming[region] + lineage.outgoing[region]).count(link => link.is_waiting())
   if waiting > 0 { parts.push(waiting.with_noun("link waits", "links wait")) }
   "{node.id} ({node.kind}): {parts.join("; ")}"
@@ -90,6 +96,7 @@ fn fate_text(lineage: Lineage, region: Size) -> Text {
     :current => "current"
     :unseen => "not seen since, and not marked repaired"
     :undecided => "fate undecided"
+    :repaired(entry) => "marked repaired in #{entry}"
     :continued(child) => "continued as {lineage.nodes[child].id}"
     :split(children) => "split into {names(lineage, children)}"
     :merged(child) => "merged into {lineage.nodes[child].id}"

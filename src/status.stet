@@ -1,5 +1,6 @@
 // Where each region came from, and what became of it.
 import ./lineage { Lineage }
+import ./record { EntryNumber }
 
 pub type Origin =
   | baseline         // It's in the first survey.
@@ -11,9 +12,10 @@ pub type Origin =
   | merged(List<Size>)
 
 pub type Fate =
-  | current    // It's in the latest survey.
-  | unseen     // No later survey shows it, which doesn't mean that it's gone.
-  | undecided  // Its only links to later regions are waiting.
+  | current                // It's in the latest survey.
+  | unseen                 // No later survey shows it, which doesn't mean that it's gone.
+  | undecided              // Its only links to later regions are waiting.
+  | repaired(EntryNumber)  // It has no children, and this entry marks it repaired.
   | continued(Size)
   | split(List<Size>)
   | merged(Size)  // Its one child has other parents too.
@@ -40,6 +42,9 @@ pub fn origin(lineage: Lineage, region: Size) -> Origin {
 }
 
 pub fn fate(lineage: Lineage, region: Size) -> Fate {
+  // Absence alone never makes a region repaired.
+  claim if result is :repaired(entry) { lineage.nodes[region].repair == entry }
+
   children = lineage.children(region)
   if children.size > 1 { return :split(children) }
   if children.first() is some(child) {
@@ -47,6 +52,7 @@ pub fn fate(lineage: Lineage, region: Size) -> Fate {
     return if is_merge { :merged(child) } else { :continued(child) }
   }
 
+  if lineage.nodes[region].repair is some(entry) { return :repaired(entry) }
   if lineage.outgoing[region].any(link => link.is_waiting()) { return :undecided }
   if lineage.nodes[region].stage == lineage.stages.size - 1 { :current } else { :unseen }
 }

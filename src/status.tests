@@ -1,4 +1,4 @@
-import ./samples { record_of, sloppy, stain, survey_in, yearly }
+import ./samples { record_of, repair, sloppy, stain, survey_in, yearly }
 
 fn origins(lineage: Lineage) -> List<Origin> {
   List.filled_by(lineage.nodes.size, at => origin(lineage, at))
@@ -29,4 +29,15 @@ test "with a poor alignment on either side, nothing is said to continue or appea
   lineage = Lineage.of(record_of(surveys))
   expect origins(lineage) == [:baseline, :undecided, :unaligned]
   expect fates(lineage) == [:undecided, :current, :current]
+}
+
+test "a repair is neither inferred nor inherited, and cuts no link" {
+  var record = yearly([
+    [stain("a", 0, 100), stain("b", 200, 300), stain("c", 400, 500)],
+    [stain("c", 400, 500)],
+    [],
+  ])
+  record.add(repair("1/a"))
+  record.add(repair("1/c"))
+  expect fates(Lineage.of(record)) == [:repaired(4), :unseen, :continued(3), :unseen]
 }

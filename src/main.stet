@@ -28,6 +28,7 @@ type Command =
   | original(name: Text)  // print SURVEY or SURVEY/REGION as drawn
   | status(survey: Text?, View)  // show what became of each region, in one survey or all
   | pending(View)  // list the links that wait for a decision
+  | history(region: RegionId, View)  // show a region's ancestors and descendants
   | log(View)  // list the record's entries
 
 data Signature {
@@ -93,6 +94,10 @@ fn run(options: Options) -> Text {
     :original(name) => original(archive.load(path), name)
     :status(survey, view) => report.surveys(Lineage.of(load(path, view)), survey)
     :pending(view) => report.pending(Lineage.of(load(path, view)))
+    :history(id, view) => {
+      lineage = Lineage.of(load(path, view))
+      report.region_history(lineage, lineage.find(id))
+    }
     :log(view) => report.log(load(path, view))
   }
 }

@@ -165,6 +165,28 @@ test "a repair is marked and taken back, and the outline stays" with scenarios {
   })
 }
 
+test "history shows a region's line, and the evidence for it" with scenarios {
+  with_tool(() => {
+    _ = lineage("import 2002.json --by Ana")
+    _ = lineage("import 2003.json --by Ana")
+    expect lineage("history 2002/l") == """
+      2001 (2001-01-01)
+        2001/a (stain): in the first survey; split into 2002/l, 2002/r
+      2002 (2002-01-01)
+        2002/l (stain): split from 2001/a; merged into 2003/m
+      2003 (2003-01-01)
+        2003/m (stain): merged from 2002/l, 2002/r; current
+      links
+        2001/a -> 2002/l: linked (overlap 33% and 100%)
+        2001/a -> 2002/r: linked (overlap 33% and 100%)
+        2002/l -> 2003/m: linked (overlap 100% and 33%)
+        2002/r -> 2003/m: linked (overlap 100% and 33%)
+      """
+    expect lineage("history 2001/b").contains("2002 (2002-01-01)\n  not seen\n")
+    expect_refusal("history 2001/z", "there is no region 2001/z")
+  })
+}
+
 table Concurrent | arguments: Str {
   second         | "art import 2002.json --by Ana"
   third          | "art import 2003.json --by Ben"

@@ -1,6 +1,7 @@
 // Words the library's answers for a person at a terminal.
 import printf
 import time
+import ./history
 import ./lineage { Lineage, Link, Stage, Standing }
 import ./record { Change, EntryNumber, Record }
 import ./status
@@ -127,4 +128,22 @@ fn standing_text(standing: Standing) -> Text {
     :accepted(entry) => "accepted in #{entry}"
     :rejected(entry) => "rejected in #{entry}"
   }
+}
+
+// A region's family, survey by survey, and then the links into and out of it, of whatever standing.
+pub fn region_history(lineage: Lineage, region: Size) -> Text {
+  members = history.family(lineage, region)
+  first = lineage.nodes[members[0]].stage
+  var lines = List<Text>()
+  for stage in lineage.stages[first..] {
+    lines.push(stage_heading(stage))
+    present = members.filter(member => stage.first <= member < stage.end)
+    for member in present { lines.push("  {region_text(lineage, member)}") }
+    if present.is_empty() { lines.push("  not seen") }
+  }
+
+  family = Set.of(members)
+  links = lineage.links().filter(link => family.has(link.earlier) or family.has(link.later))
+  if not links.is_empty() { lines.push("links") }
+  page(lines + links.map(link => "  {link_text(lineage, link)}"))
 }

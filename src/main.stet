@@ -6,10 +6,12 @@ import io
 import json { Json }
 import system
 import ./archive
+import ./geometry { Point }
 import ./lineage { Lineage }
 import ./record { Change, Correction, Decision, Entry, Mark, Record }
 import ./registration { Registration }
 import ./report
+import ./spot { Spot }
 import ./survey { Name, RegionId, Survey }
 
 // Follows damaged areas of an artwork through treatments, splits and merges.
@@ -29,6 +31,7 @@ type Command =
   | status(survey: Text?, View)  // show what became of each region, in one survey or all
   | pending(View)  // list the links that wait for a decision
   | history(region: RegionId, View)  // show a region's ancestors and descendants
+  | trace_spot(x: F64, y: F64, Trace)  // follow a spot back through its treatments
   | log(View)  // list the record's entries
 
 data Signature {
@@ -40,10 +43,16 @@ data View {
   as_of: Int?,  // answer as the record stood after this entry
 }
 
+data Trace {
+  image: Text?,  // take X and Y from this survey's image, and not the shared coordinates
+  as_of: Int?,   // answer as the record stood after this entry
+}
+
 Options is cli.Cli { archive as "ARCHIVE", command as "COMMAND" }
-Command is cli.Cli { import_survey as "import" }
+Command is cli.Cli { import_survey as "import", trace_spot as "trace" }
 Signature is cli.Cli { by as "--by NAME" }
 View is cli.Cli { as_of as "--as-of ENTRY" }
+Trace is cli.Cli { image as "--in SURVEY", as_of as "--as-of ENTRY" }
 
 // The archive is only ever written by adding an entry.
 claim never uses files except [files.read, archive.append]
@@ -75,6 +84,11 @@ fn original(record: Record, name: Str) -> Text {
   json.encode(record.survey(name)) + "\n"
 }
 
+fn trace_spot(lineage: Lineage, point: Point, image: Text?) -> Text {
+  spot = if image is some(id) { Spot.in_image(lineage.stage(id), point) } else { Spot.at(point) }
+  report.spot_history(lineage, spot)
+}
+
 fn run(options: Options) -> Text {
   path = options.archive.path()
   match options.command {
@@ -97,6 +111,9 @@ fn run(options: Options) -> Text {
     :history(id, view) => {
       lineage = Lineage.of(load(path, view))
       report.region_history(lineage, lineage.find(id))
+    }
+    :trace_spot(x, y, Trace { image, as_of }) => {
+      trace_spot(Lineage.of(load(path, View { as_of })), Point { x, y }, image)
     }
     :log(view) => report.log(load(path, view))
   }

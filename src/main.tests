@@ -187,6 +187,33 @@ test "history shows a region's line, and the evidence for it" with scenarios {
   })
 }
 
+test "trace follows a spot through its treatments" with scenarios {
+  with_tool(() => {
+    cleaned = Survey {
+      ..survey_in(2002, []),
+      treatment: "cleaning\u{1b}[2J",
+      registration: shifted(-600),
+    }
+
+    write_file("in", json.encode(cleaned))
+    _ = lineage("import in --by Ana")
+    expect lineage("trace -50 20.5 --in 2002") == """
+      spot 550.00, 20.50
+      2001 (2001-01-01)
+        here: 2001/b (stain): in the first survey; not seen since, and not marked repaired
+      2002 (2002-01-01), after cleaning\u{fffd}[2J
+        nothing outlined here
+      """
+    expect lineage("trace 550 20.5") == lineage("trace -50 20.5 --in 2002")
+
+    _ = lineage("register 2001 sloppy.json --by Ana")
+    expect lineage("trace 550 50 --in 2001").lines()[0].ends_with(", by a poor alignment")
+    expect lineage("trace 550 50").lines()[2].starts_with("  alignment is poor: ")
+    expect_refusal("trace 1e12 0", "the spot is more than a billion from the origin")
+    expect_refusal("trace 0 0 --in 1999", "there is no survey 1999")
+  })
+}
+
 table Concurrent | arguments: Str {
   second         | "art import 2002.json --by Ana"
   third          | "art import 2003.json --by Ben"

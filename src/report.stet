@@ -4,6 +4,7 @@ import time
 import ./history
 import ./lineage { Lineage, Link, Stage, Standing }
 import ./record { Change, EntryNumber, Record }
+import ./spot { Spot, trace_back }
 import ./status
 
 // Names and notes come from other people's files, so they mustn't be able to drive the terminal.
@@ -147,3 +148,21 @@ pub fn region_history(lineage: Lineage, region: Size) -> Text {
   if not links.is_empty() { lines.push("links") }
   page(lines + links.map(link => "  {link_text(lineage, link)}"))
 }
+
+pub fn spot_history(lineage: Lineage, spot: Spot) -> Text {
+  caveat = if spot.accuracy.is_poor { ", by a poor alignment" } else { "" }
+  var lines: List<Text> = ["spot {coordinate(spot.point.x)}, {coordinate(spot.point.y)}{caveat}"]
+  for at, sightings in trace_back(lineage, spot) {
+    stage = lineage.stages[at]
+    lines.push(stage_heading(stage))
+    if stage.poor_count > 0 { lines.push("  {alignment_text(stage)}") }
+    if sightings.is_empty() { lines.push("  nothing outlined here") }
+    for seen in sightings {
+      lines.push("  {seen.relation.name}: {region_text(lineage, seen.region)}")
+    }
+  }
+
+  page(lines)
+}
+
+fn coordinate(value: F64) -> Text { value.round_to(2).to_fixed(2) }

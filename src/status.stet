@@ -1,5 +1,6 @@
 // Where each region came from, and what became of it.
-import ./lineage { Lineage }
+import ./history
+import ./lineage { Lineage, Link }
 import ./record { EntryNumber }
 
 pub type Origin =
@@ -20,18 +21,39 @@ pub type Fate =
   | split(List<Size>)
   | merged(Size)  // Its one child has other parents too.
 
+pub spec fn Origin.names(self, region: Size) -> Bool {
+  match self {
+    :continued(parent) | :split(parent) => parent == region
+    :merged(parents) => parents.has(region)
+    :baseline | :appeared | :unaligned | :undecided => false
+  }
+}
+
 pub fn origin(lineage: Lineage, region: Size) -> Origin {
-  // Every parent is named, and nothing else is.
-  claim match result {
-    :continued(parent) | :split(parent) => lineage.parents(region) == [parent]
-    :merged(parents) => lineage.parents(region) == parents and parents.size > 1
-    :baseline | :appeared | :unaligned | :undecided => lineage.parents(region).is_empty()
+  // Every parent is named, unless it's also an ancestor of another, and nothing else is.
+  claim every link in lineage.incoming[region] {
+    if link.standing is :automatic { result.names(link.earlier) }
   }
 
-  parents = lineage.parents(region)
+  claim every link in lineage.incoming[region] {
+    if link.standing is :accepted(_) and not is_shortcut(lineage, link) {
+      result.names(link.earlier)
+    }
+  }
+
+  claim every parent: Size {
+    if result.names(parent) {
+      any link in lineage.incoming[region] {
+        link.earlier == parent and link.standing is :automatic | :accepted(_)
+      }
+    }
+  }
+
+  parents = direct_parents(lineage, region)
   if parents.size > 1 { return :merged(parents) }
   if parents.first() is some(parent) {
-    return if lineage.children(parent).size > 1 { :split(parent) } else { :continued(parent) }
+    is_split = direct_children(lineage, parent).size > 1
+    return if is_split { :split(parent) } else { :continued(parent) }
   }
 
   if lineage.incoming[region].any(link => link.is_waiting()) { return :undecided }
@@ -45,14 +67,35 @@ pub fn fate(lineage: Lineage, region: Size) -> Fate {
   // Absence alone never makes a region repaired.
   claim if result is :repaired(entry) { lineage.nodes[region].repair == entry }
 
-  children = lineage.children(region)
+  children = direct_children(lineage, region)
   if children.size > 1 { return :split(children) }
   if children.first() is some(child) {
-    is_merge = lineage.incoming[child].count(link => link.holds()) > 1
+    is_merge = direct_parents(lineage, child).size > 1
     return if is_merge { :merged(child) } else { :continued(child) }
   }
 
   if lineage.nodes[region].repair is some(entry) { return :repaired(entry) }
   if lineage.outgoing[region].any(link => link.is_waiting()) { return :undecided }
   if lineage.nodes[region].stage == lineage.stages.size - 1 { :current } else { :unseen }
+}
+
+fn direct_parents(lineage: Lineage, region: Size) -> List<Size> {
+  lineage.incoming[region].filter(link => is_direct(lineage, link)).map(link => link.earlier)
+}
+
+fn direct_children(lineage: Lineage, region: Size) -> List<Size> {
+  lineage.outgoing[region].filter(link => is_direct(lineage, link)).map(link => link.later)
+}
+
+fn is_direct(lineage: Lineage, link: Link) -> Bool {
+  link.standing is :automatic or (link.standing is :accepted(_) and not is_shortcut(lineage, link))
+}
+
+// Whether a link skips over a line of descent between the same two regions. An accepted one comes
+// to do that when a survey from between them is imported, and it's neither a split nor a merge.
+pub fn is_shortcut(lineage: Lineage, link: Link) -> Bool {
+  lineage.parents(link.later).any(other => {
+    lineage.nodes[other].stage > lineage.nodes[link.earlier].stage
+      and history.ancestors(lineage, other).has(link.earlier)
+  })
 }

@@ -1,4 +1,4 @@
-import ./samples { record_of, repair, sloppy, stain, survey_in, yearly }
+import ./samples { decision, entry_for, record_of, repair, sloppy, stain, survey_in, yearly }
 
 fn origins(lineage: Lineage) -> List<Origin> {
   List.filled_by(lineage.nodes.size, at => origin(lineage, at))
@@ -40,4 +40,21 @@ test "a repair is neither inferred nor inherited, and cuts no link" {
   record.add(repair("1/a"))
   record.add(repair("1/c"))
   expect fates(Lineage.of(record)) == [:repaired(4), :unseen, :continued(3), :unseen]
+}
+
+test "a survey that fills in an accepted link makes no split or merge" {
+  var record = record_of([survey_in(1, [stain("a", 0, 100)]), survey_in(3, [stain("a", 60, 160)])])
+  record.add(decision("1/a", "3/a", true))
+  record.add(entry_for(:survey(survey_in(2, [stain("a", 30, 130)]))))
+  lineage = Lineage.of(record)
+  expect origins(lineage) == [:baseline, :continued(0), :continued(1)]
+  expect fates(lineage) == [:continued(1), :continued(2), :current]
+  expect lineage.parents(2) == [1, 0]
+}
+
+test "an accepted link from another line is a merge" {
+  var record =
+    yearly([[stain("a", 0, 100), stain("b", 200, 300)], [stain("a", 0, 100)], [stain("m", 0, 300)]])
+  record.add(decision("1/b", "3/m", true))
+  expect origin(Lineage.of(record), 3) == :merged([2, 1])
 }

@@ -214,6 +214,25 @@ test "trace follows a spot through its treatments" with scenarios {
   })
 }
 
+test "a change reports each link that it makes, changes or undoes" with scenarios {
+  with_tool(() => {
+    expect lineage("import 2003.json --by Ana") == """
+      #2 TODAY Ana imported 2003 (2 regions)
+        alignment is good: error 0.00, tolerance 2
+        2001/a -> 2003/m: linked (overlap 100% and 100%)
+        2001/b -> 2003/n: waits, as the outlines only partly overlap (overlap 40% and 40%)
+      """
+    expect lineage("import 2002.json --by Ana").ends_with("%)\n  2001/a -> 2003/m: dropped")
+    expect lineage("register 2002 sloppy.json --by Ana").count("waits, as the alignment is poor")
+      == 4
+    expect lineage("register 2002 good.json --by Ana").count(": linked") == 4
+    expect lineage("accept 2001/b 2003/m --by Ben") == """
+      #6 TODAY Ben accepted 2001/b -> 2003/m
+        2001/b -> 2003/m: accepted in #6
+      """
+  })
+}
+
 table Concurrent | arguments: Str {
   second         | "art import 2002.json --by Ana"
   third          | "art import 2003.json --by Ben"

@@ -16,8 +16,21 @@ pub fn log(record: Record) -> Text {
   page(List.filled_by(record.entries.size, at => entry_line(record, at + 1)))
 }
 
-// What a command that has just added an entry prints.
-pub fn latest_entry(record: Record) -> Text { page([entry_line(record, record.entries.size)]) }
+// The latest entry, and every link that it made, changed or undid.
+pub fn latest_entry(record: Record) -> Text {
+  number = record.entries.size
+  (before, after) = (Lineage.of(record.as_of(number - 1)), Lineage.of(record))
+  var lines: List<Text> = [entry_line(record, number)]
+  match record.entry(number).change {
+    :survey(survey) => lines.push("  {alignment_text(after.stage(survey.id))}")
+    :correction(correction) => lines.push("  {alignment_text(after.stage(correction.survey))}")
+    :decision(_) | :repair(_) | :reopening(_) => {}
+  }
+
+  for link in after.links_changed_from(before) { lines.push("  {link_text(after, link)}") }
+  for link in before.links_missing_from(after) { lines.push("  {ends(before, link)}: dropped") }
+  page(lines)
+}
 
 fn entry_line(record: Record, number: EntryNumber) -> Text {
   entry = record.entry(number)
@@ -112,12 +125,15 @@ pub fn pending(lineage: Lineage) -> Text {
 }
 
 fn link_text(lineage: Lineage, link: Link) -> Text {
-  (earlier, later) = (lineage.nodes[link.earlier].id, lineage.nodes[link.later].id)
   overlap = link.overlap.map(shares => {
     " (overlap {percent(shares.of_earlier)} and {percent(shares.of_later)})"
   })
 
-  "{earlier} -> {later}: {standing_text(link.standing)}{overlap else ""}"
+  "{ends(lineage, link)}: {standing_text(link.standing)}{overlap else ""}"
+}
+
+fn ends(lineage: Lineage, link: Link) -> Text {
+  "{lineage.nodes[link.earlier].id} -> {lineage.nodes[link.later].id}"
 }
 
 fn percent(share: F64) -> Text { "{(share * 100.0).to_fixed(0)}%" }

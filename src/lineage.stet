@@ -53,8 +53,9 @@ pub type Lineage {
   pub readonly patches: List<Patch>,
   pub readonly incoming: List<List<Link>>,
   pub readonly outgoing: List<List<Link>>,
-  // The regions that were rejected as a parent of this one, or of one that it may descend from.
-  ruled_out: List<Set<Size>>,
+  // The regions that were rejected as a parent of this one, or of one that it may descend from,
+  // each with the share of it that was overlapped then.
+  ruled_out: List<Map<Size, F64>>,
   numbers: Map<RegionId, Size>,
 }
   claim every region, links in @incoming {
@@ -130,7 +131,7 @@ fn unlinked(record: Record) -> Lineage {
     patches,
     incoming: no_links,
     outgoing: no_links,
-    ruled_out: List.filled(nodes.size, Set<Size>()),
+    ruled_out: List.filled(nodes.size, Map<Size, F64>()),
     numbers: Map.of_pairs(List.filled_by(nodes.size, at => (nodes[at].id, Size(at)))),
   }
 }
@@ -184,7 +185,7 @@ fn Lineage.proposals(self, past: Size, stage: Size) -> List<Link> {
   if open.is_empty() { return links }
   for found in matching.compare(@patches, open, @stages[stage].regions()) {
     matching.Pair { earlier, later, overlap } = found.pair
-    if @ruled_out[later].has(earlier) { continue }  // The question has been answered before.
+    if @was_answered(found.pair) { continue }
     is_explained = @incoming[later].any(link => not link.is_rejected())
     if is_explained and found.doubt is some(:different_kind) { continue }
 
@@ -195,6 +196,13 @@ fn Lineage.proposals(self, past: Size, stage: Size) -> List<Link> {
   }
 
   links
+}
+
+// A rejection carries over to the later region's descendants, so that it isn't asked about at every
+// survey. But one that has spread further over the rejected region may have merged with it.
+fn Lineage.was_answered(self, pair: matching.Pair) -> Bool {
+  @ruled_out[pair.later].get(pair.earlier) is some(share)
+    and pair.overlap.of_earlier < share + matching.slight
 }
 
 // `is_explained` says that the later region also matches one from a more recent survey, and
@@ -211,10 +219,17 @@ fn Lineage.connect(edit self, link: Link) {
   @incoming[link.later].push(link)
   @outgoing[link.earlier].push(link)
   if link.is_rejected() {
-    _ = @ruled_out[link.later].add(link.earlier)
+    rule_out(edit @ruled_out[link.later], link.earlier, link.overlap?.of_earlier else 0.0)
   } else {
-    @ruled_out[link.later].add_all(copy @ruled_out[link.earlier])
+    for region, share in copy @ruled_out[link.earlier] {
+      rule_out(edit @ruled_out[link.later], region, share)
+    }
   }
+}
+
+fn rule_out(edit shares: Map<Size, F64>, region: Size, share: F64) {
+  edit largest = shares.get_or_insert(region, share)
+  largest = max(largest, share)
 }
 
 // The number of the region with this id.

@@ -112,3 +112,15 @@ test "damage where a repaired region was waits, until the repair is taken back" 
   record.add(reopening("1/a"))
   expect links(record) == ["1/a 3/a automatic"]
 }
+
+test "a rejected neighbor is asked about again once the damage has spread over it" {
+  var record = yearly([
+    [stain("a", 0, 100)],
+    [stain("b", 80, 200)],
+    [stain("b", 78, 200)],
+    [stain("m", 0, 200)],
+  ])
+  record.add(decision("1/a", "2/b", false))
+  expect links(record)
+    == ["1/a 2/b rejected", "2/b 3/b automatic", "3/b 4/m automatic", "1/a 4/m gap"]
+}

@@ -2,7 +2,7 @@
 import ./survey { Placement }
 
 // Each threshold is a share of a region's area that lies on another, allowing for misalignment.
-const slight = 0.1  // If both shares are below this, the regions are just neighbors.
+pub const slight = 0.1  // If both shares are below this, the regions are just neighbors.
 const clear = 0.6  // If either share reaches this, one region lies mostly on the other.
 const whole = 0.9  // One partner that covers this much of a region leaves no room for a second.
 const too_much = 1.5  // Partners that cover this much between them are rivals, and not pieces.

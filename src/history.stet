@@ -3,7 +3,7 @@ import ./lineage { Lineage }
 
 pub spec fn has_parents_of(found: Set<Size>, lineage: Lineage, region: Size) -> Bool {
   every link in lineage.incoming[region] {
-    if link.holds() { found.has(link.earlier) }
+    if link.standing is :automatic | :accepted(_) { found.has(link.earlier) }
   }
 }
 

@@ -11,3 +11,17 @@
 4. When the overlap is ambiguous or the alignment is poor, the link waits for a conservator.
 5. A conservator's decision stands until a conservator changes it.
 6. A region counts as repaired only if a conservator marked it so. Its absence proves nothing.
+
+## Other rules
+- Surveys are ordered by date, and those of one date by when they were imported. An older survey can be imported later, and the links around it are redone.
+- An outline is a closed polygon, and all that it winds around is inside it. One that encloses no area is refused, so a crack has to be outlined and not drawn as a line.
+- "Exactly as drawn" means the same points in the same order, as 64-bit floats. A number's spelling isn't kept, so 1.50 comes back as 1.5.
+- A survey with an unknown field is refused, and so is one whose landmarks are fewer than three or lie in a line, or that reaches more than a billion from the origin.
+- Ids are compared exactly. Kinds are compared whatever their case.
+- An alignment's error counts as at least a tenth of its tolerance, and matches are looked for no further than five tolerances on each side.
+- A region with no match isn't said to have appeared if it, or any region of the survey before, is poorly aligned. It has no link to decide on, so it isn't listed as pending.
+- A region with no successor is looked for in every later survey. One that has a successor, or a link that waits, isn't.
+- A conservator can accept or reject any two regions of different surveys, proposed or not, and the latest decision counts. Deciding one link doesn't settle its rivals.
+- A rejected parent isn't proposed for the child's descendants, unless one overlaps a further tenth of it.
+- A repair belongs to one region, and isn't inherited. Marking it changes no link, and a region that has children still shows them.
+- A damaged archive is reported and never written to.

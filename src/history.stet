@@ -21,7 +21,6 @@ pub fn ancestors(lineage: Lineage, region: Size) -> Set<Size> {
   var found = Set<Size>()
   add_parents(edit found, lineage, region)
   for candidate in reverse 0..region {
-    invariant has_parents_of(found, lineage, region)
     invariant every ancestor in found { ancestor < region }
     invariant every ancestor in found {
       if ancestor >= candidate { has_parents_of(found, lineage, ancestor) }

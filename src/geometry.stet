@@ -8,8 +8,8 @@
 const max_coordinate = 1e9
 const min_extent = 1e-9
 
-// No row spans more of an edge than this share of the outline's size.
-const row_share = 1.0 / 64.0
+// An edge that crosses the whole of a shape, either way, is cut into this many rows.
+const rows_across = 64.0
 
 pub data Point { x: F64, y: F64 }
 
@@ -27,6 +27,9 @@ pub fn Point.times(self, factor: F64) -> Point { Point { x: @x * factor, y: @y *
 pub fn Point.dot(self, other: Point) -> F64 { @x * other.x + @y * other.y }
 
 data Bounds { left: F64, right: F64, low: F64, high: F64 }
+
+fn Bounds.width(self) -> F64 { @right - @left }
+fn Bounds.height(self) -> F64 { @high - @low }
 
 // `winding` is 1 if the edge was drawn from its low end to its high end, and otherwise -1.
 data Edge { low: Point, high: Point, winding: Int }
@@ -62,15 +65,11 @@ pub fn Shape.of(points: [Point]) -> Shape? {
   }
 
   edges.sort_by(edge => edge.low.y)
+  if min(bounds.width(), bounds.height()) < min_extent { return none }
   shape = Shape { edges, bounds }
-  if shape.extent() < min_extent { return none }
 
   // Rounding can give points on one line a trace of an area.
-  if shape.area() > 1e-9 * shape.extent().powi(2) { shape } else { none }
-}
-
-fn Shape.extent(self) -> F64 {
-  max(@bounds.right - @bounds.left, @bounds.high - @bounds.low)
+  if shape.area() > 1e-9 * max(bounds.width(), bounds.height()).powi(2) { shape } else { none }
 }
 
 pub fn Shape.area(self) -> F64 {
@@ -115,13 +114,13 @@ pub fn Shape.is_near(self, point: Point, reach: F64) -> Bool {
 // Passes on the middle and the height of each row, from the lowest. Rows end at every corner, and
 // at short steps along every edge, so even a hairline that's nearly level gets many of them.
 fn Shape.each_row(self, visit: fn(F64, F64)) {
-  longest_step = @extent() * row_share
   var cuts = List<F64>()
   for edge in @edges {
     cuts.extend([edge.low.y, edge.high.y])
     rise = edge.high.y - edge.low.y
-    length = max(rise, (edge.high.x - edge.low.x).abs())
-    steps = (length / longest_step).ceil().to_int() else panic("a shape is larger than a dot")
+    run = (edge.high.x - edge.low.x).abs()
+    share = max(rise / @bounds.height(), run / @bounds.width())
+    steps = (share * rows_across).ceil().to_int() else panic("a shape has a width and a height")
     for step in 1..steps { cuts.push(edge.low.y + rise * F64(step) / F64(steps)) }
   }
 

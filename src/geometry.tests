@@ -35,6 +35,11 @@ test "the nearly level arm of a tall crack is measured along its length" {
   expect is_close(crack.share_near(shape(rectangle(750, 0, 1000, 20)), 0.0), 0.125, within: 0.005)
 }
 
+test "a flat shape is measured as finely as a tall one" {
+  share = shape(rectangle(0, 0, 14, 3)).share_near(shape(rectangle(0, 0, 11, 1)), 1.0)
+  expect is_close(share, 24.0 / 42.0, within: 0.01)
+}
+
 type Place = Int where 0 <= it <= 20
 type Length = Int where 1 <= it <= 20
 type Reach = Int where 0 <= it <= 3

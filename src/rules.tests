@@ -95,12 +95,21 @@ fn Model.apply(edit self, step: Step) -> (Entry, Bool)? {
   }
 }
 
+// The length that two regions share. If it's above 0, it's at least a sixth of each.
+fn Model.common(self, a: Drawn, b: Drawn) -> Int {
+  shift = 100 * (Int(@fits[a.year] == :off_by_100) - Int(@fits[b.year] == :off_by_100))
+  min(a.right, b.right + shift) - max(a.left, b.left + shift)
+}
+
 // Whether two regions are well aligned, and over half of one is on the other.
 fn Model.clearly_overlap(self, a: Drawn, b: Drawn) -> Bool {
   if @fits[a.year] == :poor or @fits[b.year] == :poor { return false }
-  shift = 100 * (Int(@fits[a.year] == :off_by_100) - Int(@fits[b.year] == :off_by_100))
-  common = min(a.right, b.right + shift) - max(a.left, b.left + shift)
-  common * 10 >= 6 * min(a.right - a.left, b.right - b.left)
+  @common(a, b) * 10 >= 6 * min(a.right - a.left, b.right - b.left)
+}
+
+// Whether links of any standing lead from one region to the other.
+fn is_raised(lineage: Lineage, from: Size, to: Size) -> Bool {
+  lineage.outgoing[from].any(link => link.later == to or is_raised(lineage, link.later, to))
 }
 
 fn expect_links(model: Model, lineage: Lineage) {
@@ -126,6 +135,11 @@ fn expect_links(model: Model, lineage: Lineage) {
       is_next = parent.year < child.year
         and not model.fits.any((year, _) => parent.year < year < child.year)
       if is_next and model.clearly_overlap(parent, child) { expect links.size == 1 }
+
+      // Nor is damage from any earlier survey, however that was aligned.
+      if parent.year < child.year and model.common(parent, child) > 0 {
+        expect is_raised(lineage, earlier, later)
+      }
     }
   }
 }

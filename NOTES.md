@@ -3,6 +3,8 @@
 ## Open questions
 - **Should a corrected registration redo the links?** Here it does, for the links that the library made. A conservator's decisions stand, and the earlier links can still be looked up.
 - **How is a survey that was imported by mistake taken back?** The spec has no way, so it stays. Its links can be rejected and its registration corrected, but not its date or its outlines.
+- **Does a link to older damage put other links in doubt?** Here it does, as any waiting link would. A still older region with no successor then waits too, as "a more recent region fits too", and isn't asked about if it's of another kind.
+- **Does a rejection answer for a region whose link to the rejected parent still waits?** Here it doesn't, since that region isn't an ancestor yet. It's asked about until that link holds.
 
 ## Rules that must always hold
 1. Nothing that I recorded is ever changed or lost, and I can get every outline back exactly as I drew it.
@@ -11,6 +13,8 @@
 4. When the overlap is ambiguous or the alignment is poor, the link waits for a conservator.
 5. A conservator's decision stands until a conservator changes it.
 6. A region counts as repaired only if a conservator marked it so. Its absence proves nothing.
+7. When a region overlaps earlier damage of its kind, from any survey, it descends from that damage, or a link on the way waits, or a conservator's rejection has answered it.
+8. Damage that is missing from one survey is never taken to have gone.
 
 ## Other rules
 - Surveys are ordered by date, and those of one date by when they were imported. An older survey can be imported later, and the links around it are redone.
@@ -20,8 +24,8 @@
 - Ids are compared exactly. Kinds are compared whatever their case.
 - An alignment's error counts as at least a tenth of its tolerance, and matches are looked for no further than five tolerances on each side.
 - A region with no match isn't said to have appeared if it, or any region of the survey before, is poorly aligned. It has no link to decide on, so it isn't listed as pending.
-- A region with no successor is looked for in every later survey. One that has a successor, or a link that waits, isn't.
+- Every region is looked for in every later survey, and the most recent surveys get the first claim.
 - A conservator can accept or reject any two regions of different surveys, proposed or not, and the latest decision counts. Deciding one link doesn't settle its rivals.
-- A rejected parent isn't proposed for the child's descendants, unless one overlaps a further tenth of it.
+- A rejection carries over to the child's descendants along links that hold or wait. The rejected parent isn't proposed for them, unless one overlaps a further tenth of it. If the rejected pair hadn't been proposed, that's any tenth.
 - A repair belongs to one region, and isn't inherited. Marking it changes no link, and a region that has children still shows them.
 - A damaged archive is reported and never written to.

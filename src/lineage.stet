@@ -2,8 +2,10 @@
 //
 // Regions are numbered in order of time, and a link always leads to a higher number, so the links
 // can't form a cycle. A lineage is never saved, and never changes once it's built.
+import bitset { BitSet }
 import time
 import unicode
+import ./history
 import ./matching { Doubt, Match, Overlap, Patch, is_convincing }
 import ./record { EntryNumber, Record, Refusal, marks_repaired }
 import ./registration { Alignment }
@@ -56,6 +58,8 @@ pub type Lineage {
   // The regions that were rejected as a parent of this one, or of one that it may descend from,
   // each with the share of it that was overlapped then.
   ruled_out: List<Map<Size, F64>>,
+  // The ancestors of those regions, each with the rejected child's share on the rejected parent.
+  ruled_out_ancestors: List<Map<Size, F64>>,
   numbers: Map<RegionId, Size>,
 }
   claim every region, links in @incoming {
@@ -76,9 +80,12 @@ pub fn Lineage.of(record: Record) -> Lineage {
   var lineage = unlinked(record)
   decisions = lineage.latest_decisions(record)
   for stage in 1..lineage.stages.size {
+    var chains = Chains.new(lineage.stages[stage])
+
     // The most recent surveys come first, so that they get the first claim on each region.
     for past in reverse 0..stage {
-      for link in lineage.links_between(past, stage, decisions) { lineage.connect(link) }
+      for link in lineage.links_between(past, stage, chains, decisions) { lineage.connect(link) }
+      chains.extend_through(lineage, past)
     }
   }
 
@@ -125,13 +132,15 @@ fn unlinked(record: Record) -> Lineage {
   }
 
   no_links = List.filled(nodes.size, List<Link>())
+  no_shares = List.filled(nodes.size, Map<Size, F64>())
   Lineage {
     stages,
     nodes,
     patches,
     incoming: no_links,
     outgoing: no_links,
-    ruled_out: List.filled(nodes.size, Map<Size, F64>()),
+    ruled_out: no_shares,
+    ruled_out_ancestors: no_shares,
     numbers: Map.of_pairs(List.filled_by(nodes.size, at => (nodes[at].id, Size(at)))),
   }
 }
@@ -155,11 +164,41 @@ fn Lineage.latest_decisions(self, record: Record) -> Decisions {
   decisions
 }
 
+// For each region before one survey, the regions of that survey to which links that hold or wait
+// lead from it. Those are counted from the survey's `first`.
+type Chains { first: Size, ends: List<BitSet> }
+
+fn Chains.new(stage: Stage) -> Chains {
+  Chains { first: stage.first, ends: List.filled(stage.first, BitSet.new()) }
+}
+
+fn Chains.has(self, earlier: Size, later: Size) -> Bool { @ends[earlier].has(later - @first) }
+
+// Adds the chains that pass through a past survey. The more recent ones have to be added first.
+fn Chains.extend_through(edit self, lineage: Lineage, past: Size) {
+  for region in lineage.stages[past].regions() {
+    for link in lineage.outgoing[region] {
+      if link.later >= @first and not link.is_rejected() { @ends[region].add(link.later - @first) }
+    }
+
+    for link in lineage.incoming[region] {
+      if link.is_rejected() { continue }
+      @ends.edit_two(link.earlier, region, (earlier, own) => earlier.add_all(own))
+    }
+  }
+}
+
 // The links from one survey to a later one. A decision overrides whatever was proposed.
-fn Lineage.links_between(self, past: Size, stage: Size, decisions: Decisions) -> List<Link> {
+fn Lineage.links_between(
+  self,
+  past: Size,
+  stage: Size,
+  chains: Chains,
+  decisions: Decisions,
+) -> List<Link> {
   claim every link in result { is_justified(link, @patches) }
 
-  proposed = @proposals(past, stage)
+  proposed = @proposals(past, stage) + @older_damage(past, stage, chains)
   rulings = decisions.get((past, stage)) else return proposed
   overlaps = Map.of(proposed, link => ((link.earlier, link.later), link.overlap))
   var links = proposed.filter(link => not rulings.has((link.earlier, link.later)))
@@ -175,12 +214,15 @@ fn Lineage.links_between(self, past: Size, stage: Size, decisions: Decisions) ->
   links
 }
 
+// Whether a region has neither a successor nor a link that waits, among the links made so far.
+fn Lineage.is_open(self, region: Size) -> Bool { @outgoing[region].all(link => link.is_rejected()) }
+
 // Compares a survey with the regions of a past one that have no successor yet. A region may only
 // have been hidden or out of the picture, so it's looked for in every later survey.
 fn Lineage.proposals(self, past: Size, stage: Size) -> List<Link> {
   claim every link in result { is_justified(link, @patches) }
 
-  open = @stages[past].regions().filter(region => @outgoing[region].all(link => link.is_rejected()))
+  open = @stages[past].regions().filter(region => @is_open(region))
   var links = List<Link>()
   if open.is_empty() { return links }
   for found in matching.compare(@patches, open, @stages[stage].regions()) {
@@ -198,11 +240,38 @@ fn Lineage.proposals(self, past: Size, stage: Size) -> List<Link> {
   links
 }
 
+// Asks about the past survey's other regions. Their successors needn't account for all of them, so
+// each is a possible parent of any later region of its kind that it overlaps and doesn't lead to.
+fn Lineage.older_damage(self, past: Size, stage: Size, chains: Chains) -> List<Link> {
+  // Only a conservator can make one of these hold.
+  claim every link in result { link.standing is :waiting(:older_damage) }
+
+  var links = List<Link>()
+  for later in @stages[stage].regions() {
+    for earlier in @stages[past].regions() {
+      (from, to) = (@patches[earlier], @patches[later])
+      if chains.has(earlier, later) or @is_open(earlier) or from.kind != to.kind { continue }
+      overlap = matching.overlap_of(from.placement, to.placement) else continue
+      pair = matching.Pair { earlier, later, overlap }
+      if @was_answered(pair) or @was_answered_as_ancestor(pair) { continue }
+      links.push(Link { earlier, later, standing: :waiting(:older_damage), overlap })
+    }
+  }
+
+  links
+}
+
 // A rejection carries over to the later region's descendants, so that it isn't asked about at every
 // survey. But one that has spread further over the rejected region may have merged with it.
 fn Lineage.was_answered(self, pair: matching.Pair) -> Bool {
   @ruled_out[pair.later].get(pair.earlier) is some(share)
     and pair.overlap.of_earlier < share + matching.slight
+}
+
+// A rejection also answers for the parent's ancestors, unless more of the later region lies on one.
+fn Lineage.was_answered_as_ancestor(self, pair: matching.Pair) -> Bool {
+  @ruled_out_ancestors[pair.later].get(pair.earlier) is some(share)
+    and pair.overlap.of_later < share + matching.slight
 }
 
 // `is_explained` says that the later region also matches one from a more recent survey, and
@@ -220,10 +289,21 @@ fn Lineage.connect(edit self, link: Link) {
   @outgoing[link.earlier].push(link)
   if link.is_rejected() {
     rule_out(edit @ruled_out[link.later], link.earlier, link.overlap?.of_earlier else 0.0)
-  } else {
-    for region, share in copy @ruled_out[link.earlier] {
-      rule_out(edit @ruled_out[link.later], region, share)
+
+    // A pair that wasn't proposed has no overlap to read this from.
+    share = matching.share_on(@patches[link.later].placement, @patches[link.earlier].placement)
+    for ancestor in history.ancestors(self, link.earlier) {
+      rule_out(edit @ruled_out_ancestors[link.later], ancestor, share)
     }
+  } else {
+    carry_over(edit @ruled_out, link)
+    carry_over(edit @ruled_out_ancestors, link)
+  }
+}
+
+fn carry_over(edit ruled_out: List<Map<Size, F64>>, link: Link) {
+  for region, share in copy ruled_out[link.earlier] {
+    rule_out(edit ruled_out[link.later], region, share)
   }
 }
 

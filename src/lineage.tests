@@ -68,7 +68,7 @@ test "an unseen region waits if a more recent one fits too" {
   expect links(record) == ["1/a 2/a automatic", "2/a 3/m automatic", "1/b 3/m gap"]
 }
 
-test "a region whose link waits isn't also matched with later surveys" {
+test "a region whose link waits isn't also matched with that region's descendants" {
   record = yearly([[stain("a", 0, 100)], [stain("a", 60, 160)], [stain("a", 30, 130)]])
   expect links(record) == ["1/a 2/a partial_overlap", "2/a 3/a automatic"]
 }
@@ -123,4 +123,68 @@ test "a rejected neighbor is asked about again once the damage has spread over i
   record.add(decision("1/a", "2/b", false))
   expect links(record)
     == ["1/a 2/b rejected", "2/b 3/b automatic", "3/b 4/m automatic", "1/a 4/m gap"]
+}
+
+// Survey 2 shows only the left of 1/p. The test gives the surveys after that.
+fn half_hidden(later: [List<Region>]) -> Record {
+  first: List<List<Region>> = [[stain("p", 0, 300)], [stain("l", 0, 100)]]
+  yearly(first + later)
+}
+
+test "older damage waits for the same reason, whatever the alignment or a repair says" {
+  var record = half_hidden([])
+  record.add(repair("1/p"))
+  record.add(entry_for(:survey(Survey {
+    ..survey_in(3, [stain("r", each(150, 280), 400)]),
+    registration: each(shifted(0), sloppy()),
+  })))
+
+  expect links(record) == ["1/p 2/l automatic", "1/p 3/r older_damage"]
+}
+
+test "deciding one link to older damage leaves the others waiting" {
+  var record = yearly([
+    [stain("p", 0, 300), stain("q", 320, 600)],
+    [stain("l", 0, 100), stain("r", 500, 600)],
+    [stain("a", 120, 200), stain("b", 220, 400)],
+  ])
+  record.add(decision("1/p", "3/b", each(true, false)))
+  expect links(record)[2..4] == ["1/p 3/a older_damage", "1/q 3/b older_damage"]
+}
+
+test "a rejected piece is asked about again once it has spread further over the older damage" {
+  var record = half_hidden([[stain("r", 240, 300)], [stain("r", 215, 300)], [stain("r", 205, 300)]])
+  record.add(decision("1/p", "3/r", false))
+  expect links(record)[1..]
+    == ["1/p 3/r rejected", "3/r 4/r automatic", "4/r 5/r automatic", "1/p 5/r older_damage"]
+}
+
+test "a rejection answers for an ancestor until ten points more of the later region lie on it" {
+  (right, expected) = each((159, 0), (161, 1))
+  var record = yearly([[stain("p", 0, right)], [stain("p", 0, 150)], [stain("x", 100, 200)]])
+  record.add(decision("2/p", "3/x", false))
+  expect links(record).count(link => link == "1/p 3/x older_damage") == expected
+}
+
+test "a rejected pair that wasn't proposed answers for ancestors by its real share" {
+  var record = yearly([[stain("p", 0, 115)], [stain("p", 0, 108)], [stain("x", 100, 200)]])
+  expect links(record) == ["1/p 2/p automatic", "1/p 3/x older_damage"]
+  record.add(decision("2/p", "3/x", false))
+  expect links(record) == ["1/p 2/p automatic", "2/p 3/x rejected"]
+}
+
+test "a rejection doesn't answer for a region that only may be the parent's ancestor" {
+  var record = yearly([[stain("a", 0, 100)], [stain("a", 60, 160)], [stain("x", 60, 100)]])
+  record.add(decision("2/a", "3/x", false))
+  expect links(record) == ["1/a 2/a partial_overlap", "2/a 3/x rejected", "1/a 3/x older_damage"]
+  record.add(decision("1/a", "2/a", true))
+  expect links(record) == ["1/a 2/a accepted", "2/a 3/x rejected"]
+}
+
+test "older damage is no rival to an unseen region, but puts a still older one in doubt" {
+  (unseen, whole, left) = (stain("x", 320, 600), stain("p", 0, 300), stain("l", 0, 100))
+  expect links(yearly([[whole, unseen], [left], [stain("r", 200, 600)]]))
+    == ["1/p 2/l automatic", "1/x 3/r automatic", "1/p 3/r older_damage"]
+  expect links(yearly([[unseen], [whole], [left], [stain("r", 200, 600)]]))
+    == ["2/p 3/l automatic", "2/p 4/r older_damage", "1/x 4/r gap"]
 }

@@ -26,6 +26,7 @@ pub table Doubt   | message: Str {
   size_change     | "the size has changed drastically"
   gap             | "it went unseen, and a more recent region fits too"
   recurrence      | "the earlier region was marked repaired"
+  older_damage    | "older damage was outlined there"
 }
 
 // The regions are given by their positions in the list of patches.
@@ -85,23 +86,28 @@ pub fn compare(patches: [Patch], earlier: [Size], later: [Size]) -> List<Match> 
 fn overlapping_pairs(patches: [Patch], earlier: [Size], later: [Size]) -> List<Pair> {
   var pairs = List<Pair>()
   for later_at in later {
-    to = patches[later_at].placement
     for earlier_at in earlier {
-      from = patches[earlier_at].placement
-      reach = from.accuracy.reach + to.accuracy.reach
-      if not from.shape.may_touch(to.shape, reach) { continue }
-      overlap = Overlap {
-        of_earlier: from.shape.share_near(to.shape, reach),
-        of_later: to.shape.share_near(from.shape, reach),
-      }
-
-      if overlap.of_earlier >= slight or overlap.of_later >= slight {
-        pairs.push(Pair { earlier: earlier_at, later: later_at, overlap })
-      }
+      overlap = overlap_of(patches[earlier_at].placement, patches[later_at].placement) else continue
+      pairs.push(Pair { earlier: earlier_at, later: later_at, overlap })
     }
   }
 
   pairs
+}
+
+// Returns none if the two regions are just neighbors, or further apart.
+pub fn overlap_of(earlier: Placement, later: Placement) -> Overlap? {
+  if not earlier.shape.may_touch(later.shape, earlier.accuracy.reach + later.accuracy.reach) {
+    return none
+  }
+
+  overlap = Overlap { of_earlier: share_on(earlier, later), of_later: share_on(later, earlier) }
+  if overlap.of_earlier >= slight or overlap.of_later >= slight { overlap } else { none }
+}
+
+// The share of one region that lies on the other, or within their alignments' errors of it.
+pub fn share_on(region: Placement, other: Placement) -> F64 {
+  region.shape.share_near(other.shape, region.accuracy.reach + other.accuracy.reach)
 }
 
 // The regions of its own kind, in the other survey, that a region clearly overlaps.

@@ -11,6 +11,14 @@ const min_extent = 1e-9
 // An edge that crosses the whole of a shape, either way, is cut into this many rows.
 const rows_across = 64.0
 
+// A shape's bounds are cut into this many bands, and each band into a u64's worth of columns. Bands
+// have to be taller than rows, so that each has the middle of one.
+const band_count = 32
+const column_count = 64
+
+// Rounding never moves a coordinate this far.
+const slack = max_coordinate * 1e-14
+
 pub data Point { x: F64, y: F64 }
 
 // In JSON, a point is [x, y].
@@ -31,13 +39,40 @@ data Bounds { left: F64, right: F64, low: F64, high: F64 }
 fn Bounds.width(self) -> F64 { @right - @left }
 fn Bounds.height(self) -> F64 { @high - @low }
 
+// Where a band or a column begins.
+fn Bounds.y_of(self, band: Int) -> F64 { @low + @height() * F64(band) / F64(band_count) }
+fn Bounds.x_of(self, column: Int) -> F64 { @left + @width() * F64(column) / F64(column_count) }
+
+// The nearest band or column.
+fn Bounds.band_at(self, y: F64) -> Int {
+  ((y - @low) / @height() * F64(band_count)).to_int_clamped(0, band_count - 1)
+}
+
+fn Bounds.column_at(self, x: F64) -> Int {
+  ((x - @left) / @width() * F64(column_count)).to_int_clamped(0, column_count - 1)
+}
+
+// A bit for each column that the span touches.
+fn Bounds.columns(self, span: Span) -> u64 {
+  if span.right < @left - slack or span.left > @right + slack { return 0 }
+  (u64.max_value() <<% @column_at(span.left)) & (u64.max_value() >> (63 - @column_at(span.right)))
+}
+
 // `winding` is 1 if the edge was drawn from its low end to its high end, and otherwise -1.
 data Edge { low: Point, high: Point, winding: Int }
 
 // A stretch of one row.
 data Span { left: F64, right: F64 }
 
-pub type Shape { edges: List<Edge>, bounds: Bounds }  // The edges are in order of their low ends.
+// `columns` has a bit for each column in which the shape touches the band. The height and the area
+// are those of the rows whose middles are in it.
+data Band { columns: u64 = 0, height: F64 = 0.0, area: F64 = 0.0 }
+
+pub type Shape {
+  edges: List<Edge>,  // These are in order of their low ends.
+  bounds: Bounds,
+  bands: List<Band> = [],
+}
 
 // Returns none if the points enclose nothing, or one is out of range.
 pub fn Shape.of(points: [Point]) -> Shape? {
@@ -66,21 +101,35 @@ pub fn Shape.of(points: [Point]) -> Shape? {
 
   edges.sort_by(edge => edge.low.y)
   if min(bounds.width(), bounds.height()) < min_extent { return none }
-  shape = Shape { edges, bounds }
+  var shape = Shape { edges, bounds }
+  shape.bands = shape.measure_bands()
 
   // Rounding can give points on one line a trace of an area.
   if shape.area() > 1e-9 * max(bounds.width(), bounds.height()).powi(2) { shape } else { none }
 }
 
-pub fn Shape.area(self) -> F64 {
-  var sweep = Sweep { reach: 0.0 }, area = 0.0
+fn Shape.measure_bands(self) -> List<Band> {
+  var bands = List.filled(band_count, Band {}), sweep = Sweep { reach: 0.0 }
   @each_row((y, height) => {
     sweep.move_to(@edges, y)
-    area += height * total_length(sweep.spans)
+    edit band = bands[@bounds.band_at(y)]
+    band.height += height
+    band.area += height * total_length(sweep.spans)
+    for span in sweep.spans { band.columns |= @bounds.columns(span) }
   })
 
-  area
+  // The outline also passes between the middles of rows.
+  for edge in @edges {
+    for at in @bounds.band_at(edge.low.y)..=@bounds.band_at(edge.high.y) {
+      span = edge.between(@bounds.y_of(at) - slack, @bounds.y_of(at + 1) + slack)
+      bands[at].columns |= @bounds.columns(span)
+    }
+  }
+
+  bands
 }
+
+pub fn Shape.area(self) -> F64 { @bands.sum(band => band.area) }
 
 // A quick test, which is false only if no part of this shape is within `reach` of the other.
 pub fn Shape.may_touch(self, other: Shape, reach: F64) -> Bool {
@@ -102,6 +151,37 @@ pub fn Shape.share_near(self, other: Shape, reach: F64) -> F64 {
   })
 
   near / area
+}
+
+// A quick estimate of `share_near`, which is never too low.
+pub fn Shape.most_share_near(self, other: Shape, reach: F64) -> F64 {
+  margin = reach + slack
+  var near = 0.0
+  for at, band in @bands {
+    (bottom, top) = (@bounds.y_of(at) - margin, @bounds.y_of(at + 1) + margin)
+    if top < other.bounds.low or bottom > other.bounds.high { continue }
+    var theirs: u64 = 0, reached: u64 = 0
+    for across in other.bounds.band_at(bottom)..=other.bounds.band_at(top) {
+      theirs |= other.bands[across].columns
+    }
+
+    // Each unbroken run of their columns reaches some of this shape's.
+    var starts = theirs & ~(theirs <<% 1), ends = theirs & ~(theirs >> 1)
+    while starts != 0 {
+      reached |= @bounds.columns(Span {
+        left: other.bounds.x_of(starts.trailing_zeros()) - margin,
+        right: other.bounds.x_of(ends.trailing_zeros() + 1) + margin,
+      })
+
+      starts &= starts - 1
+      ends &= ends - 1
+    }
+
+    width = @bounds.width() * F64((band.columns & reached).count_ones()) / F64(column_count)
+    near += min(band.area, band.height * width)
+  }
+
+  near / @area() + 1e-9  // The two sums are rounded differently.
 }
 
 // Whether the point is inside this shape, on its outline or within `reach` of it.
@@ -152,9 +232,8 @@ fn Sweep.move_to(edit self, edges: [Edge], y: F64) {
   @spans.clear()
   for edge in @nearby {
     if edge.low.y <= y < edge.high.y { @crossings.push((edge.x_at(y), edge.winding)) }
-    from = if edge.low.y < bottom { edge.x_at(bottom) } else { edge.low.x }
-    to = if edge.high.y > top { edge.x_at(top) } else { edge.high.x }
-    @spans.push(Span { left: min(from, to) - @reach, right: max(from, to) + @reach })
+    span = edge.between(bottom, top)
+    @spans.push(Span { left: span.left - @reach, right: span.right + @reach })
   }
 
   @crossings.sort_by(((x, _)) => x)
@@ -167,6 +246,13 @@ fn Sweep.move_to(edit self, edges: [Edge], y: F64) {
   }
 
   join_overlaps(edit @spans)
+}
+
+// How far left and right the edge goes between two heights. Some of it has to lie there.
+fn Edge.between(self, bottom: F64, top: F64) -> Span {
+  from = if @low.y < bottom { @x_at(bottom) } else { @low.x }
+  to = if @high.y > top { @x_at(top) } else { @high.x }
+  Span { left: min(from, to), right: max(from, to) }
 }
 
 // The edge mustn't be level.

@@ -45,11 +45,15 @@ type Length = Int where 1 <= it <= 20
 type Reach = Int where 0 <= it <= 3
 data Patch { x: Place, y: Place, width: Length, height: Length }
 
-fn Patch.turned(self, angle: F64) -> Shape {
-  shape(rectangle(@x, @y, @x + @width, @y + @height).map(p => Point {
+fn turned(points: [Point], angle: F64) -> List<Point> {
+  points.map(p => Point {
     x: p.x * angle.cos() - p.y * angle.sin(),
     y: p.x * angle.sin() + p.y * angle.cos(),
-  }))
+  })
+}
+
+fn Patch.turned(self, angle: F64) -> Shape {
+  shape(turned(rectangle(@x, @y, @x + @width, @y + @height), angle))
 }
 
 fn exact_share(a: Patch, b: Patch, reach: Int) -> F64 {
@@ -74,4 +78,35 @@ test "turning both shapes doesn't change their share" (a: Patch, b: Patch, turn:
 test "a point is near if it's inside or in reach" (a: Patch, x: Place, y: Place, reach: Reach) {
   expect a.turned(0.0).is_near(point(x, y), F64(reach))
     == (a.x - reach <= x <= a.x + a.width + reach and a.y - reach <= y <= a.y + a.height + reach)
+}
+
+// These may cross themselves, and have level edges and spikes that enclose nothing.
+type Corners = List<(Place, Place)> where 3 <= it.size <= 8
+type Turn = Int where 0 <= it <= 7
+
+fn placed(corners: Corners, turn: Turn, origin: Point) -> Shape? {
+  points = turned(corners.map(((x, y)) => point(x, y)), tau * F64(turn) / 16.0)
+  Shape.of(points.map(p => p.plus(origin)))
+}
+
+test "the quick estimate is never below the share" (
+  a: Corners,
+  b: Corners,
+  reach: Reach,
+  turn: Turn,
+) {
+  origin = point(each(0, 900_000_000), 0)
+  own = placed(a, turn, origin) else return
+  other = placed(b, turn, origin) else return
+  expect own.most_share_near(other, F64(reach) / 2.0) >= own.share_near(other, F64(reach) / 2.0)
+}
+
+test "the quick estimate counts a spike, and sees through the bounds of neighbors" {
+  spiked = shape(outline([(0, 0), (9, 0), (9, 5), (90, 5), (9, 5), (9, 99), (0, 99)]))
+  expect shape(rectangle(50, 4, 60, 6)).most_share_near(spiked, 1.0) >= 1.0
+
+  crack = outline([(0, 0), (50, 50), (100, 0), (100, 1), (50, 51), (0, 1)])
+  beside = shape(crack.map(p => p.plus(point(0, 10))))
+  expect shape(crack).may_touch(beside, 0.4) and shape(crack).most_share_near(beside, 0.4) < 0.01
+  expect shape(rectangle(0, 0, 20, 20)).most_share_near(shape(rectangle(20, 0, 40, 20)), 0.4) < 0.05
 }

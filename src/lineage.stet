@@ -251,9 +251,12 @@ fn Lineage.older_damage(self, past: Size, stage: Size, chains: Chains) -> List<L
     for earlier in @stages[past].regions() {
       (from, to) = (@patches[earlier], @patches[later])
       if chains.has(earlier, later) or @is_open(earlier) or from.kind != to.kind { continue }
+
+      // Measuring is slow, and an answer that covers the largest possible overlap covers any.
+      most = matching.most_overlap_of(from.placement, to.placement) else continue
+      if @was_older_damage_answered(matching.Pair { earlier, later, overlap: most }) { continue }
       overlap = matching.overlap_of(from.placement, to.placement) else continue
-      pair = matching.Pair { earlier, later, overlap }
-      if @was_answered(pair) or @was_answered_as_ancestor(pair) { continue }
+      if @was_older_damage_answered(matching.Pair { earlier, later, overlap }) { continue }
       links.push(Link { earlier, later, standing: :waiting(:older_damage), overlap })
     }
   }
@@ -269,7 +272,8 @@ fn Lineage.was_answered(self, pair: matching.Pair) -> Bool {
 }
 
 // A rejection also answers for the parent's ancestors, unless more of the later region lies on one.
-fn Lineage.was_answered_as_ancestor(self, pair: matching.Pair) -> Bool {
+fn Lineage.was_older_damage_answered(self, pair: matching.Pair) -> Bool {
+  if @was_answered(pair) { return true }
   @ruled_out_ancestors[pair.later].get(pair.earlier) is some(share)
     and pair.overlap.of_later < share + matching.slight
 }

@@ -97,12 +97,19 @@ fn overlapping_pairs(patches: [Patch], earlier: [Size], later: [Size]) -> List<P
 
 // Returns none if the two regions are just neighbors, or further apart.
 pub fn overlap_of(earlier: Placement, later: Placement) -> Overlap? {
-  if not earlier.shape.may_touch(later.shape, earlier.accuracy.reach + later.accuracy.reach) {
-    return none
-  }
+  _ = try most_overlap_of(earlier, later)
+  unless_slight(share_on(earlier, later), share_on(later, earlier))
+}
 
-  overlap = Overlap { of_earlier: share_on(earlier, later), of_later: share_on(later, earlier) }
-  if overlap.of_earlier >= slight or overlap.of_later >= slight { overlap } else { none }
+// A quick estimate of `overlap_of`, in which neither share is ever too low.
+pub fn most_overlap_of(earlier: Placement, later: Placement) -> Overlap? {
+  (from, to, reach) = (earlier.shape, later.shape, earlier.accuracy.reach + later.accuracy.reach)
+  if not from.may_touch(to, reach) { return none }
+  unless_slight(from.most_share_near(to, reach), to.most_share_near(from, reach))
+}
+
+fn unless_slight(of_earlier: F64, of_later: F64) -> Overlap? {
+  if of_earlier >= slight or of_later >= slight { Overlap { of_earlier, of_later } } else { none }
 }
 
 // The share of one region that lies on the other, or within their alignments' errors of it.

@@ -34,7 +34,7 @@ pub fn Point.minus(self, other: Point) -> Point { Point { x: @x - other.x, y: @y
 pub fn Point.times(self, factor: F64) -> Point { Point { x: @x * factor, y: @y * factor } }
 pub fn Point.dot(self, other: Point) -> F64 { @x * other.x + @y * other.y }
 
-data Bounds { left: F64, right: F64, low: F64, high: F64 }
+pub data Bounds { left: F64, right: F64, low: F64, high: F64 }
 
 fn Bounds.width(self) -> F64 { @right - @left }
 fn Bounds.height(self) -> F64 { @high - @low }
@@ -137,6 +137,17 @@ pub fn Shape.may_touch(self, other: Shape, reach: F64) -> Bool {
     and other.bounds.left <= @bounds.right + reach
     and @bounds.low <= other.bounds.high + reach
     and other.bounds.low <= @bounds.high + reach
+}
+
+// Holds everything within `reach` of this shape.
+pub fn Shape.bounds_within(self, reach: F64) -> Bounds {
+  margin = reach + slack
+  Bounds {
+    left: @bounds.left - margin,
+    right: @bounds.right + margin,
+    low: @bounds.low - margin,
+    high: @bounds.high + margin,
+  }
 }
 
 // The share of this shape's area, from 0 to 1, that's inside the other or within `reach` of it.

@@ -6,6 +6,7 @@ import bitset { BitSet }
 import time
 import unicode
 import ./history
+import ./layout { Layout }
 import ./matching { Doubt, Match, Overlap, Patch, is_convincing }
 import ./record { EntryNumber, Record, Refusal, marks_repaired }
 import ./registration { Alignment }
@@ -21,6 +22,7 @@ pub data Stage {
   first: Size,
   end: Size,
   poor_count: Size,  // This many of its regions are poorly aligned.
+  layout: Layout,
 }
 
 // `repair` is the entry that marks this very region repaired. Its descendants don't inherit that.
@@ -125,6 +127,7 @@ fn unlinked(record: Record) -> Lineage {
         first,
         end: nodes.size,
         poor_count: patches[first..].count(patch => patch.placement.accuracy.is_poor),
+        layout: Layout.of(patches, List.filled_by(nodes.size - first, at => Size(first + at))),
       })
     }
   } catch _ {
@@ -246,19 +249,21 @@ fn Lineage.older_damage(self, past: Size, stage: Size, chains: Chains) -> List<L
   // Only a conservator can make one of these hold.
   claim every link in result { link.standing is :waiting(:older_damage) }
 
-  var links = List<Link>()
-  for later in @stages[stage].regions() {
-    for earlier in @stages[past].regions() {
-      (from, to) = (@patches[earlier], @patches[later])
-      if chains.has(earlier, later) or @is_open(earlier) or from.kind != to.kind { continue }
+  var unjoined = List<(Size, Size)>(), links = List<Link>()
+  @stages[stage].layout.each_touching(@stages[past].layout, (later, earlier) => {
+    if not chains.has(earlier, later) { unjoined.push((later, earlier)) }
+  })
 
-      // Measuring is slow, and an answer that covers the largest possible overlap covers any.
-      most = matching.most_overlap_of(from.placement, to.placement) else continue
-      if @was_older_damage_answered(matching.Pair { earlier, later, overlap: most }) { continue }
-      overlap = matching.overlap_of(from.placement, to.placement) else continue
-      if @was_older_damage_answered(matching.Pair { earlier, later, overlap }) { continue }
-      links.push(Link { earlier, later, standing: :waiting(:older_damage), overlap })
-    }
+  for (later, earlier) in unjoined.sorted() {
+    (from, to) = (@patches[earlier], @patches[later])
+    if @is_open(earlier) or from.kind != to.kind { continue }
+
+    // Measuring is slow, and an answer that covers the largest possible overlap covers any.
+    most = matching.most_overlap_of(from.placement, to.placement) else continue
+    if @was_older_damage_answered(matching.Pair { earlier, later, overlap: most }) { continue }
+    overlap = matching.overlap_of(from.placement, to.placement) else continue
+    if @was_older_damage_answered(matching.Pair { earlier, later, overlap }) { continue }
+    links.push(Link { earlier, later, standing: :waiting(:older_damage), overlap })
   }
 
   links

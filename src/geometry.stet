@@ -72,6 +72,7 @@ pub type Shape {
   edges: List<Edge>,  // These are in order of their low ends.
   bounds: Bounds,
   bands: List<Band> = [],
+  pub readonly area: F64 = 0.0,
 }
 
 // Returns none if the points enclose nothing, or one is out of range.
@@ -102,19 +103,22 @@ pub fn Shape.of(points: [Point]) -> Shape? {
   edges.sort_by(edge => edge.low.y)
   if min(bounds.width(), bounds.height()) < min_extent { return none }
   var shape = Shape { edges, bounds }
-  shape.bands = shape.measure_bands()
+  (shape.bands, shape.area) = shape.measure()
 
   // Rounding can give points on one line a trace of an area.
-  if shape.area() > 1e-9 * max(bounds.width(), bounds.height()).powi(2) { shape } else { none }
+  if shape.area > 1e-9 * max(bounds.width(), bounds.height()).powi(2) { shape } else { none }
 }
 
-fn Shape.measure_bands(self) -> List<Band> {
-  var bands = List.filled(band_count, Band {}), sweep = Sweep { reach: 0.0 }
+// Returns the bands and the whole area.
+fn Shape.measure(self) -> (List<Band>, F64) {
+  var bands = List.filled(band_count, Band {}), sweep = Sweep { reach: 0.0 }, area = 0.0
   @each_row((y, height) => {
     sweep.move_to(@edges, y)
     edit band = bands[@bounds.band_at(y)]
     band.height += height
-    band.area += height * total_length(sweep.spans)
+    row_area = height * total_length(sweep.spans)
+    band.area += row_area
+    area += row_area
     for span in sweep.spans { band.columns |= @bounds.columns(span) }
   })
 
@@ -126,10 +130,8 @@ fn Shape.measure_bands(self) -> List<Band> {
     }
   }
 
-  bands
+  (bands, area)
 }
-
-pub fn Shape.area(self) -> F64 { @bands.sum(band => band.area) }
 
 // A quick test, which is false only if no part of this shape is within `reach` of the other.
 pub fn Shape.may_touch(self, other: Shape, reach: F64) -> Bool {
@@ -153,21 +155,27 @@ pub fn Shape.bounds_within(self, reach: F64) -> Bounds {
 // The share of this shape's area, from 0 to 1, that's inside the other or within `reach` of it.
 // Here and below, reach is measured along each axis.
 pub fn Shape.share_near(self, other: Shape, reach: F64) -> F64 {
-  var own = Sweep { reach: 0.0 }, theirs = Sweep { reach }, area = 0.0, near = 0.0
+  var own = Sweep { reach: 0.0 }, theirs = Sweep { reach }, near = 0.0
+  most = @most_near_by_band(other, reach)
   @each_row((y, height) => {
+    if most[@bounds.band_at(y)] == 0.0 { return }
     own.move_to(@edges, y)
     theirs.move_to(other.edges, y)
-    area += height * total_length(own.spans)
     near += height * common_length(own.spans, theirs.spans)
   })
 
-  near / area
+  near / @area
 }
 
 // A quick estimate of `share_near`, which is never too low.
 pub fn Shape.most_share_near(self, other: Shape, reach: F64) -> F64 {
+  @most_near_by_band(other, reach).sum() / @area + 1e-9  // The two sums are rounded differently.
+}
+
+// For each band, the most of its area that can be inside the other shape or within `reach` of it.
+fn Shape.most_near_by_band(self, other: Shape, reach: F64) -> [F64; band_count] {
   margin = reach + slack
-  var near = 0.0
+  var near = [0.0; band_count]
   for at, band in @bands {
     (bottom, top) = (@bounds.y_of(at) - margin, @bounds.y_of(at + 1) + margin)
     if top < other.bounds.low or bottom > other.bounds.high { continue }
@@ -189,10 +197,10 @@ pub fn Shape.most_share_near(self, other: Shape, reach: F64) -> F64 {
     }
 
     width = @bounds.width() * F64((band.columns & reached).count_ones()) / F64(column_count)
-    near += min(band.area, band.height * width)
+    near[at] = min(band.area, band.height * width)
   }
 
-  near / @area() + 1e-9  // The two sums are rounded differently.
+  near
 }
 
 // Whether the point is inside this shape, on its outline or within `reach` of it.

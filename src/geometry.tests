@@ -5,14 +5,14 @@ fn shape(points: [Point]) -> Shape { Shape.of(points) else panic("the sample enc
 
 test "a concave outline has its exact area, whichever way it's drawn" {
   corner = outline([(0, 0), (10, 0), (10, 2), (2, 2), (2, 10), (0, 10)])
-  expect is_close(shape(corner).area(), 36.0)
-  expect is_close(shape(corner.reversed()).area(), 36.0)
-  expect is_close(shape(corner + [corner[0]]).area(), 36.0)
+  expect is_close(shape(corner).area, 36.0)
+  expect is_close(shape(corner.reversed()).area, 36.0)
+  expect is_close(shape(corner + [corner[0]]).area, 36.0)
 }
 
 test "an outline that crosses itself holds all that it winds around" {
-  expect is_close(shape(outline([(0, 0), (10, 10), (0, 10), (10, 0)])).area(), 50.0)
-  expect is_close(shape(rectangle(0, 0, 4, 4) + rectangle(0, 0, 4, 4)).area(), 16.0)
+  expect is_close(shape(outline([(0, 0), (10, 10), (0, 10), (10, 0)])).area, 50.0)
+  expect is_close(shape(rectangle(0, 0, 4, 4) + rectangle(0, 0, 4, 4)).area, 16.0)
 }
 
 test "points that enclose nothing, or are out of range, make no shape" {
@@ -89,7 +89,20 @@ fn placed(corners: Corners, turn: Turn, origin: Point) -> Shape? {
   Shape.of(points.map(p => p.plus(origin)))
 }
 
-test "the quick estimate is never below the share" (
+// Measures every row, with no help from the bands.
+fn plain_share(own: Shape, other: Shape, reach: F64) -> F64 {
+  var inside = Sweep { reach: 0.0 }, around = Sweep { reach }, area = 0.0, near = 0.0
+  own.each_row((y, height) => {
+    inside.move_to(own.edges, y)
+    around.move_to(other.edges, y)
+    area += height * total_length(inside.spans)
+    near += height * common_length(inside.spans, around.spans)
+  })
+
+  near / area
+}
+
+test "the quick estimate is never too low, and skipping rows changes no share" (
   a: Corners,
   b: Corners,
   reach: Reach,
@@ -98,7 +111,9 @@ test "the quick estimate is never below the share" (
   origin = point(each(0, 900_000_000), 0)
   own = placed(a, turn, origin) else return
   other = placed(b, turn, origin) else return
-  expect own.most_share_near(other, F64(reach) / 2.0) >= own.share_near(other, F64(reach) / 2.0)
+  share = plain_share(own, other, F64(reach) / 2.0)
+  expect own.most_share_near(other, F64(reach) / 2.0) >= share
+  expect own.share_near(other, F64(reach) / 2.0) == share
 }
 
 test "the quick estimate counts a spike, and sees through the bounds of neighbors" {

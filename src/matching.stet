@@ -86,8 +86,11 @@ pub fn compare(patches: [Patch], earlier: [Size], later: [Size]) -> List<Match> 
 fn overlapping_pairs(patches: [Patch], earlier: [Size], later: [Size]) -> List<Pair> {
   var pairs = List<Pair>()
   for later_at in later {
+    to = patches[later_at].placement
     for earlier_at in earlier {
-      overlap = overlap_of(patches[earlier_at].placement, patches[later_at].placement) else continue
+      from = patches[earlier_at].placement
+      if not from.shape.may_touch(to.shape, from.accuracy.reach + to.accuracy.reach) { continue }
+      overlap = overlap_of(from, to) else continue
       pairs.push(Pair { earlier: earlier_at, later: later_at, overlap })
     }
   }
@@ -104,7 +107,6 @@ pub fn overlap_of(earlier: Placement, later: Placement) -> Overlap? {
 // A quick estimate of `overlap_of`, in which neither share is ever too low.
 pub fn most_overlap_of(earlier: Placement, later: Placement) -> Overlap? {
   (from, to, reach) = (earlier.shape, later.shape, earlier.accuracy.reach + later.accuracy.reach)
-  if not from.may_touch(to, reach) { return none }
   unless_slight(from.most_share_near(to, reach), to.most_share_near(from, reach))
 }
 

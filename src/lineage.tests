@@ -188,3 +188,9 @@ test "older damage is no rival to an unseen region, but puts a still older one i
   expect links(yearly([[unseen], [whole], [left], [stain("r", 200, 600)]]))
     == ["2/p 3/l automatic", "2/p 4/r older_damage", "1/x 4/r gap"]
 }
+
+test "a region is matched afresh once the link that made it older damage is rejected" {
+  var record = half_hidden([[stain("r", 200, 300)]])
+  record.add(decision("1/p", "2/l", false))
+  expect links(record) == ["1/p 2/l rejected", "1/p 3/r automatic"]
+}

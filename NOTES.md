@@ -1,8 +1,6 @@
 # Notes
 
 ## Open questions
-- **Should a corrected registration redo the links?** Here it does, for the links that the library made. A conservator's decisions stand, and the earlier links can still be looked up.
-- **How is a survey that was imported by mistake taken back?** The spec has no way, so it stays. Its links can be rejected and its registration corrected, but not its date or its outlines.
 - **Does a link to older damage put other links in doubt?** Here it does, as any waiting link would. A still older region with no successor then waits too, as "a more recent region fits too", and isn't asked about if it's of another kind.
 - **Does a rejection answer for a region whose link to the rejected parent still waits?** Here it doesn't, since that region isn't an ancestor yet. It's asked about until that link holds.
 
@@ -25,6 +23,7 @@
 - An alignment's error counts as at least a tenth of its tolerance, and matches are looked for no further than five tolerances on each side.
 - A region with no match isn't said to have appeared if it, or any region of the survey before, is poorly aligned. It has no link to decide on, so it isn't listed as pending.
 - Every region is looked for in every later survey, and the most recent surveys get the first claim.
+- If a region's links to the surveys in between are all rejected, it has no successor, so a link that waited as older damage is matched afresh and may hold by itself.
 - A conservator can accept or reject any two regions of different surveys, proposed or not, and the latest decision counts. Deciding one link doesn't settle its rivals.
 - A rejection carries over to the child's descendants along links that hold or wait. The rejected parent isn't proposed for them, unless one overlaps a further tenth of it. If the rejected pair hadn't been proposed, that's any tenth.
 - A repair belongs to one region, and isn't inherited. Marking it changes no link, and a region that has children still shows them.

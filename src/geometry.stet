@@ -8,13 +8,15 @@
 const max_coordinate = 1e9
 const min_extent = 1e-9
 
-// An edge that crosses the whole of a shape, either way, is cut into this many rows.
-const rows_across = 64.0
-
-// A shape's bounds are cut into this many bands, and each band into a u64's worth of columns. Bands
-// have to be taller than rows, so that each has the middle of one.
+// A shape's bounds are cut into this many bands, and each band into a u64's worth of columns.
 const band_count = 32
 const column_count = 64
+
+// No row holds much more of a shape's area than this.
+const row_share = 1.0 / 64.0
+
+// An edge is nearly level if it's this many times flatter than the diagonal of a shape's bounds.
+const level_ratio = 8.0
 
 // Rounding never moves a coordinate this far.
 const slack = max_coordinate * 1e-14
@@ -61,8 +63,10 @@ fn Bounds.columns(self, span: Span) -> u64 {
 // `winding` is 1 if the edge was drawn from its low end to its high end, and otherwise -1.
 data Edge { low: Point, high: Point, winding: Int }
 
-// A stretch of one row.
+// A stretch of one row, or of an edge.
 data Span { left: F64, right: F64 }
+
+const whole_edge = Span { left: 0.0, right: 1.0 }
 
 // `columns` has a bit for each column in which the shape touches the band. The height and the area
 // are those of the rows whose middles are in it.
@@ -71,6 +75,7 @@ data Band { columns: u64 = 0, height: F64 = 0.0, area: F64 = 0.0 }
 pub type Shape {
   edges: List<Edge>,  // These are in order of their low ends.
   bounds: Bounds,
+  cuts: List<F64> = [],  // Rows end at these heights, besides those of the corners and the bands.
   bands: List<Band> = [],
   pub readonly area: F64 = 0.0,
 }
@@ -103,24 +108,50 @@ pub fn Shape.of(points: [Point]) -> Shape? {
   edges.sort_by(edge => edge.low.y)
   if min(bounds.width(), bounds.height()) < min_extent { return none }
   var shape = Shape { edges, bounds }
-  (shape.bands, shape.area) = shape.measure()
+  (shape.cuts, shape.bands, shape.area) = shape.measure()
 
   // Rounding can give points on one line a trace of an area.
   if shape.area > 1e-9 * max(bounds.width(), bounds.height()).powi(2) { shape } else { none }
 }
 
-// Returns the bands and the whole area.
-fn Shape.measure(self) -> (List<Band>, F64) {
-  var bands = List.filled(band_count, Band {}), sweep = Sweep { reach: 0.0 }, area = 0.0
-  @each_row((y, height) => {
+// The heights at which edges cross each other. They have to be in order of their low ends.
+fn knots_in(edges: [Edge]) -> List<F64> {
+  var heights = List<F64>()
+  for at, edge in edges {
+    for other in edges[at + 1..] {
+      if other.low.y >= edge.high.y { break }
+      (start, end) = (other.side_of(edge.low), other.side_of(edge.high))
+      if start * end < 0.0 and edge.side_of(other.low) * edge.side_of(other.high) < 0.0 {
+        heights.push(edge.low.y + edge.rise() * start / (start - end))
+      }
+    }
+  }
+
+  heights
+}
+
+// Returns the cuts, the bands and the whole area.
+fn Shape.measure(self) -> (List<F64>, List<Band>, F64) {
+  var bands = List.filled(band_count, Band {}), sweep = Sweep { reach: 0.0 }
+  var cuts = knots_in(@edges), rows = List<(F64, F64, F64)>()
+  @bounds.each_row(@edges, cuts, (y, height) => {
     sweep.move_to(@edges, y)
     edit band = bands[@bounds.band_at(y)]
     band.height += height
     row_area = height * total_length(sweep.spans)
     band.area += row_area
-    area += row_area
+    rows.push((y - height / 2.0, height, row_area))
     for span in sweep.spans { band.columns |= @bounds.columns(span) }
   })
+
+  // Those rows give the exact area, but the fuller ones are too coarse to compare with another
+  // shape.
+  area = bands.sum(band => band.area)
+  for (bottom, height, row_area) in rows {
+    if row_area <= area * row_share { continue }
+    steps = (row_area / area / row_share).round().to_int() else panic("a row is a part of the area")
+    for step in 1..steps { cuts.push(bottom + height * F64(step) / F64(steps)) }
+  }
 
   // The outline also passes between the middles of rows.
   for edge in @edges {
@@ -130,7 +161,7 @@ fn Shape.measure(self) -> (List<Band>, F64) {
     }
   }
 
-  (bands, area)
+  (cuts, bands, area)
 }
 
 // A quick test, which is false only if no part of this shape is within `reach` of the other.
@@ -155,16 +186,73 @@ pub fn Shape.bounds_within(self, reach: F64) -> Bounds {
 // The share of this shape's area, from 0 to 1, that's inside the other or within `reach` of it.
 // Here and below, reach is measured along each axis.
 pub fn Shape.share_near(self, other: Shape, reach: F64) -> F64 {
-  var own = Sweep { reach: 0.0 }, theirs = Sweep { reach }, near = 0.0
+  var own = Sweep { reach: 0.0 }, theirs = Sweep { reach }, near = [0.0; band_count]
   most = @most_near_by_band(other, reach)
-  @each_row((y, height) => {
-    if most[@bounds.band_at(y)] == 0.0 { return }
-    own.move_to(@edges, y)
-    theirs.move_to(other.edges, y)
-    near += height * common_length(own.spans, theirs.spans)
+  edges = @edges.filter(edge => {
+    most[@bounds.band_at(edge.low.y)..@bounds.band_at(edge.high.y) + 1].any(area => area > 0.0)
   })
 
-  near / @area
+  @bounds.each_row(edges, @bounds.sudden_changes(edges, other, reach) + @cuts, (y, height) => {
+    band = @bounds.band_at(y)
+    if most[band] == 0.0 { return }
+    theirs.move_to(other.edges, y)
+    if theirs.spans.all(span => (@bounds.columns(span) & @bands[band].columns) == 0) { return }
+    own.move_to(@edges, y)
+
+    // Rounding can give these finer rows a trace more area than the band has.
+    near[band] =
+      min(near[band] + height * common_length(own.spans, theirs.spans), @bands[band].area)
+  })
+
+  near.sum() / @area
+}
+
+// The heights at which the part of a row that's near the other shape may change all at once. The
+// middle of a row that ran past one wouldn't speak for the rest of it.
+fn Bounds.sudden_changes(self, edges: [Edge], other: Shape, reach: F64) -> List<F64> {
+  (left, right) = (@left - reach - slack, @right + reach + slack)
+  others = other.edges.filter(edge => {
+    (edge.low.x >= left or edge.high.x >= left) and (edge.low.x <= right or edge.high.x <= right)
+  })
+
+  var heights = meetings(edges, others, reach)
+  heights.extend([other.bounds.low - reach, other.bounds.high + reach])
+  for edge in others {
+    if edge.run().abs() * @height() <= level_ratio * edge.rise() * @width() { continue }
+    for y in [edge.low.y, edge.high.y] { heights.extend([y - reach, y + reach]) }
+  }
+
+  heights.retain(y => @low < y < @high)
+  heights
+}
+
+// The heights at which the edges come within `reach` of the others, or leave it. Both have to be in
+// order of their low ends.
+fn meetings(edges: [Edge], others: [Edge], reach: F64) -> List<F64> {
+  var heights = List<F64>(), nearby = List<Edge>(), next = 0, parts = List<Span>()
+  margin = reach + slack
+  for edge in edges {
+    while others.get(next) is some(theirs) and theirs.low.y <= edge.high.y + margin {
+      nearby.push(theirs)
+      next += 1
+    }
+
+    nearby.retain(theirs => theirs.high.y >= edge.low.y - margin)
+    parts.clear()
+    for theirs in nearby {
+      if edge.part_near(theirs, margin) is some(part) { add_span(edit parts, part) }
+      if parts.first() == whole_edge { break }
+    }
+
+    join_overlaps(edit parts)
+    for part in parts {
+      for along in [part.left, part.right] {
+        if 0.0 < along < 1.0 { heights.push(edge.low.y + edge.rise() * along) }
+      }
+    }
+  }
+
+  heights
 }
 
 // A quick estimate of `share_near`, which is never too low.
@@ -210,19 +298,11 @@ pub fn Shape.is_near(self, point: Point, reach: F64) -> Bool {
   sweep.spans.any(span => span.left <= point.x <= span.right)
 }
 
-// Passes on the middle and the height of each row, from the lowest. Rows end at every corner, and
-// at short steps along every edge, so even a hairline that's nearly level gets many of them.
-fn Shape.each_row(self, visit: fn(F64, F64)) {
-  var cuts = List<F64>()
-  for edge in @edges {
-    cuts.extend([edge.low.y, edge.high.y])
-    rise = edge.high.y - edge.low.y
-    run = (edge.high.x - edge.low.x).abs()
-    share = max(rise / @bounds.height(), run / @bounds.width())
-    steps = (share * rows_across).ceil().to_int() else panic("a shape has a width and a height")
-    for step in 1..steps { cuts.push(edge.low.y + rise * F64(step) / F64(steps)) }
-  }
-
+// Passes on the middle and the height of each row, from the lowest. Rows end at the given heights,
+// at every band, and at both ends of each edge.
+fn Bounds.each_row(self, edges: [Edge], take cuts: List<F64>, visit: fn(F64, F64)) {
+  for band in 1..band_count { cuts.push(@y_of(band)) }
+  for edge in edges { cuts.extend([edge.low.y, edge.high.y]) }
   cuts.sort_by(y => y)
   for at in 1..cuts.size {
     height = cuts[at] - cuts[at - 1]
@@ -252,7 +332,7 @@ fn Sweep.move_to(edit self, edges: [Edge], y: F64) {
   for edge in @nearby {
     if edge.low.y <= y < edge.high.y { @crossings.push((edge.x_at(y), edge.winding)) }
     span = edge.between(bottom, top)
-    @spans.push(Span { left: span.left - @reach, right: span.right + @reach })
+    add_span(edit @spans, Span { left: span.left - @reach, right: span.right + @reach })
   }
 
   @crossings.sort_by(((x, _)) => x)
@@ -260,11 +340,37 @@ fn Sweep.move_to(edit self, edges: [Edge], y: F64) {
   for at in 1..@crossings.size {
     winding += @crossings[at - 1].1
     if winding != 0 {
-      @spans.push(Span { left: @crossings[at - 1].0, right: @crossings[at].0 })
+      add_span(edit @spans, Span { left: @crossings[at - 1].0, right: @crossings[at].0 })
     }
   }
 
   join_overlaps(edit @spans)
+}
+
+fn Edge.run(self) -> F64 { @high.x - @low.x }
+fn Edge.rise(self) -> F64 { @high.y - @low.y }
+
+// The sign says which side of the edge's line the point is on.
+fn Edge.side_of(self, point: Point) -> F64 {
+  @run() * (point.y - @low.y) - @rise() * (point.x - @low.x)
+}
+
+// The part of this edge that's within `reach` of the other, from 0 at its low end to 1 at its high.
+fn Edge.part_near(self, other: Edge, reach: F64) -> Span? {
+  offset = @low.minus(other.low.plus(other.high).times(0.5))
+  above = try whole_edge.within(offset.x, @run(), other.run().abs() / 2.0 + reach)
+  boxed = try above.within(offset.y, @rise(), other.rise() / 2.0 + reach)
+  (start, end) = (other.side_of(@low), other.side_of(@high))
+  boxed.within(start, end - start, reach * (other.rise() + other.run().abs()))
+}
+
+// The part of the span in which `start + slope * it` is no further than `limit` from 0.
+fn Span.within(self, start: F64, slope: F64, limit: F64) -> Span? {
+  (first, last) = (start + slope * @left, start + slope * @right)
+  if (first > limit and last > limit) or (first < -limit and last < -limit) { return none }
+  if slope == 0.0 { return self }
+  (from, to) = ((-limit - start) / slope, (limit - start) / slope)
+  Span { left: max(@left, min(from, to)), right: min(@right, max(from, to)) }
 }
 
 // How far left and right the edge goes between two heights. Some of it has to lie there.
@@ -277,6 +383,18 @@ fn Edge.between(self, bottom: F64, top: F64) -> Span {
 // The edge mustn't be level.
 fn Edge.x_at(self, y: F64) -> F64 {
   @low.x + (@high.x - @low.x) * ((y - @low.y) / (@high.y - @low.y))
+}
+
+// Most spans overlap one of the last few, and joining those at once leaves much less to sort.
+fn add_span(edit spans: List<Span>, span: Span) {
+  for edit known in spans[max(spans.size - 6, 0)..] {
+    if span.left > known.right or span.right < known.left { continue }
+    if span.left < known.left { known.left = span.left }
+    if span.right > known.right { known.right = span.right }
+    return
+  }
+
+  spans.push(span)
 }
 
 fn join_overlaps(edit spans: List<Span>) {

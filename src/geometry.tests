@@ -1,4 +1,5 @@
 import math { tau }
+import ./exact
 import ./samples { is_close, outline, point, rectangle }
 
 fn shape(points: [Point]) -> Shape { Shape.of(points) else panic("the sample encloses something") }
@@ -52,9 +53,9 @@ fn turned(points: [Point], angle: F64) -> List<Point> {
   })
 }
 
-fn Patch.turned(self, angle: F64) -> Shape {
-  shape(turned(rectangle(@x, @y, @x + @width, @y + @height), angle))
-}
+fn Patch.outline(self) -> List<Point> { rectangle(@x, @y, @x + @width, @y + @height) }
+
+fn Patch.turned(self, angle: F64) -> Shape { shape(turned(@outline(), angle)) }
 
 fn exact_share(a: Patch, b: Patch, reach: Int) -> F64 {
   width = min(a.x + a.width, b.x + b.width + reach) - max(a.x, b.x - reach)
@@ -64,9 +65,9 @@ fn exact_share(a: Patch, b: Patch, reach: Int) -> F64 {
 
 test "a share is within 2% of the exact one" (a: Patch, b: Patch, reach: Reach) {
   (first, second) = (a.turned(0.0), b.turned(0.0))
-  exact = exact_share(a, b, reach)
-  expect is_close(first.share_near(second, F64(reach)), exact, within: 0.02)
-  expect exact == 0.0 or first.may_touch(second, F64(reach))
+  share = exact_share(a, b, reach)
+  expect is_close(first.share_near(second, F64(reach)), share, within: 0.02)
+  expect share == 0.0 or first.may_touch(second, F64(reach))
 }
 
 test "turning both shapes doesn't change their share" (a: Patch, b: Patch, turn: u8) {
@@ -84,22 +85,25 @@ test "a point is near if it's inside or in reach" (a: Patch, x: Place, y: Place,
 type Corners = List<(Place, Place)> where 3 <= it.size <= 8
 type Turn = Int where 0 <= it <= 7
 
-fn placed(corners: Corners, turn: Turn, origin: Point) -> Shape? {
-  points = turned(corners.map(((x, y)) => point(x, y)), tau * F64(turn) / 16.0)
-  Shape.of(points.map(p => p.plus(origin)))
+fn drawn(corners: Corners, turn: Turn) -> List<Point> {
+  turned(corners.map(((x, y)) => point(x, y)), tau * F64(turn) / 16.0)
 }
 
-// Measures every row, with no help from the bands.
+fn placed(corners: Corners, turn: Turn, origin: Point) -> Shape? {
+  Shape.of(drawn(corners, turn).map(p => p.plus(origin)))
+}
+
+// Measures every row, with no help from the quick estimate.
 fn plain_share(own: Shape, other: Shape, reach: F64) -> F64 {
-  var inside = Sweep { reach: 0.0 }, around = Sweep { reach }, area = 0.0, near = 0.0
-  own.each_row((y, height) => {
+  var inside = Sweep { reach: 0.0 }, around = Sweep { reach }, near = [0.0; band_count]
+  cuts = own.bounds.sudden_changes(own.edges, other, reach) + own.cuts
+  own.bounds.each_row(own.edges, cuts, (y, height) => {
     inside.move_to(own.edges, y)
     around.move_to(other.edges, y)
-    area += height * total_length(inside.spans)
-    near += height * common_length(inside.spans, around.spans)
+    near[own.bounds.band_at(y)] += height * common_length(inside.spans, around.spans)
   })
 
-  near / area
+  List.filled_by(band_count, at => min(near[at], own.bands[at].area)).sum() / own.area
 }
 
 test "the quick estimate is never too low, and skipping rows changes no share" (
@@ -124,4 +128,80 @@ test "the quick estimate counts a spike, and sees through the bounds of neighbor
   beside = shape(crack.map(p => p.plus(point(0, 10))))
   expect shape(crack).may_touch(beside, 0.4) and shape(crack).most_share_near(beside, 0.4) < 0.01
   expect shape(rectangle(0, 0, 20, 20)).most_share_near(shape(rectangle(20, 0, 40, 20)), 0.4) < 0.05
+}
+
+test "the exact figures agree with those for rectangles" (a: Patch, b: Patch, reach: Reach) {
+  expect is_close(exact.area(a.outline()), F64(a.width * a.height))
+  expect is_close(exact.share(a.outline(), b.outline(), F64(reach)), exact_share(a, b, reach))
+  expect is_close(
+    exact.share(turned(a.outline(), 1.0), turned(b.outline(), 1.0), 0.0),
+    exact_share(a, b, 0),
+  )
+}
+
+test "any outline's area and share are close to the exact ones" (
+  a: Corners,
+  b: Corners,
+  reach: Reach,
+  turn: Turn,
+) {
+  (first, second) = (drawn(a, turn), drawn(b, turn))
+  area = exact.area(first)
+  expect (Shape.of(first) is none) == is_close(area, 0.0)
+  own = Shape.of(first) else return
+  other = Shape.of(second) else return
+  share = exact.share(first, second, F64(reach) / 2.0)
+  expect is_close(own.area, area)
+  expect is_close(own.share_near(other, F64(reach) / 2.0), share, within: 0.02)
+  expect is_close(share, 0.0) or own.may_touch(other, F64(reach) / 2.0)
+}
+
+test "a point is near any outline just where it exactly is" (corners: Corners, reach: Reach) {
+  points = drawn(corners, 0)
+  own = Shape.of(points) else return
+  for x in -2..22 {
+    for y in -2..22 {
+      // No boundary passes through such a point, so rounding can't put it on either side.
+      spot = point(x, y).plus(Point { x: 0.5, y: 0.5123 })
+      expect own.is_near(spot, F64(reach) / 2.0) == exact.is_near(points, spot, F64(reach) / 2.0)
+    }
+  }
+}
+
+fn expect_exact_share(own: [Point], other: [Point], reach: F64) {
+  expect is_close(
+    shape(own).share_near(shape(other), reach),
+    exact.share(own, other, reach),
+    within: 0.005,
+  )
+}
+
+test "a bar across a triangle's base is measured to its very edges" {
+  expect_exact_share(outline([(0, 0), (640, 0), (0, 640)]), rectangle(0, 6, 640, 24), 0.4)
+}
+
+test "a small shape with a long spike is measured where it meets the other" {
+  spiked = drawn([(1, 0), (0, 0), (0, 7), (0, 1)], 6)
+  expect_exact_share(spiked, drawn([(9, 10), (1, 0), (0, 0)], 6), 0.0)
+}
+
+test "a comb's teeth can't slip between the rows" {
+  (root, tip) = each((-5, 650), (15, 620))
+  var comb: List<(Int, Int)> = [(root - 5, 0)]
+  for y in 0..640 by 10 {
+    comb.extend([(root, y - 4), (tip, y - 4), (tip, y + 4), (root, y + 4)])
+  }
+
+  comb.push((root - 5, 640))
+  teeth = outline(each(comb, comb.map(((x, y)) => (y, x))))
+  hairline = outline([(0, 0), (1, 0), (640, 640), (639, 640)])
+  expect_exact_share(each(rectangle(0, 0, 640, 640), hairline), teeth, each(0.0, 0.4))
+}
+
+test "a small knot has its exact area" {
+  knot = each(
+    drawn([(2, 1), (2, 2), (19, 0), (1, 2)], 2),
+    outline([(0, 0), (1, 1), (1, 64), (1, 1), (0, 1), (1, 0)]),
+  )
+  expect is_close(shape(knot).area, exact.area(knot))
 }

@@ -50,6 +50,10 @@ pub spec fn is_justified(link: Link, patches: [Patch]) -> Bool {
   }
 }
 
+pub spec fn is_among(link: Link, links: [Link]) -> Bool {
+  any other in links { identical(other, link) }
+}
+
 // Every list but `stages` has one item for each region.
 pub type Lineage {
   pub readonly stages: List<Stage>,
@@ -64,8 +68,19 @@ pub type Lineage {
   ruled_out_ancestors: List<Map<Size, F64>>,
   numbers: Map<RegionId, Size>,
 }
+  claim @incoming.size == @nodes.size and @outgoing.size == @nodes.size
+
+  // A link is listed at both of its ends, and nowhere else.
   claim every region, links in @incoming {
-    every link in links { link.later == region }
+    every link in links {
+      link.later == region and is_among(link, @outgoing[link.earlier])
+    }
+  }
+
+  claim every region, links in @outgoing {
+    every link in links {
+      link.earlier == region and link.later < @nodes.size and is_among(link, @incoming[link.later])
+    }
   }
 
   // Nothing is linked without asking, unless it's well aligned and clearly overlaps its own kind.
@@ -333,11 +348,21 @@ pub fn Lineage.stage(self, id: Str) -> read Stage {
 // Every link, in the order of the later regions.
 pub fn Lineage.links(self) -> List<Link> { @incoming.flat_map(links => links) }
 
+pub spec fn Lineage.is_parent(self, parent: Int, child: Int) -> Bool {
+  0 <= child < @incoming.size and any link in @incoming[child] {
+    link.earlier == parent and link.standing is :automatic | :accepted(_)
+  }
+}
+
 pub fn Lineage.parents(self, region: Size) -> List<Size> {
+  claim every other: Size { result.has(other) == @is_parent(other, region) }
+
   @incoming[region].filter(link => link.holds()).map(link => link.earlier)
 }
 
 pub fn Lineage.children(self, region: Size) -> List<Size> {
+  claim every other: Size { result.has(other) == @is_parent(region, other) }
+
   @outgoing[region].filter(link => link.holds()).map(link => link.later)
 }
 

@@ -8,7 +8,7 @@ import unicode
 import ./history
 import ./layout { Layout }
 import ./matching { Doubt, Match, Overlap, Patch, is_convincing }
-import ./record { EntryNumber, Record, Refusal, marks_repaired }
+import ./record { EntryNumber, Record, Refusal, repair_stands }
 import ./registration { Alignment }
 import ./survey { RegionId }
 
@@ -89,9 +89,15 @@ pub type Lineage {
   }
 
 pub fn Lineage.of(record: Record) -> Lineage {
-  // A region is marked repaired only by an entry that says so, about that very region.
+  // A region is marked repaired just when an entry says so, and hasn't been taken back.
   claim every node in result.nodes {
-    if node.repair is some(entry) { marks_repaired(record.entries, entry, node.id) }
+    if node.repair is some(entry) { repair_stands(record.entries, entry, node.id) }
+  }
+
+  claim every node in result.nodes {
+    every at in 0..record.entries.size {
+      if repair_stands(record.entries, at + 1, node.id) { node.repair is not none }
+    }
   }
 
   var lineage = unlinked(record)

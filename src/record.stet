@@ -65,8 +65,13 @@ pub type Record {
   pub readonly repairs: Map<RegionId, EntryNumber> = Map(),  // These haven't been taken back.
   filings: Map<Text, Filing> = Map(),
 }
-  // Each repair is one that somebody entered, for that very region.
-  claim every id, number in @repairs { marks_repaired(@entries, number, id) }
+  // The repairs are just those that somebody entered, and that nobody has taken back.
+  claim every id, number in @repairs { repair_stands(@entries, number, id) }
+  claim every at, entry in @entries {
+    if entry.change is :repair(mark) and repair_stands(@entries, at + 1, mark.region) {
+      @repairs.get(mark.region) is some(number) and number == at + 1
+    }
+  }
 
   // No entry is ever changed, moved or removed.
   claim every method {
@@ -74,8 +79,16 @@ pub type Record {
       and identical(@entries[..(old @entries).size], (old @entries)[..])
   }
 
-pub spec fn marks_repaired(entries: [Entry], number: Int, id: RegionId) -> Bool {
-  1 <= number <= entries.size and entries[number - 1].change is :repair(mark) and mark.region == id
+// Whether an entry marks this very region repaired, and no later one takes that back.
+pub spec fn repair_stands(entries: [Entry], number: Int, id: RegionId) -> Bool {
+  1 <= number <= entries.size
+    and entries[number - 1].change is :repair(mark)
+    and mark.region == id
+    and every at in number..entries.size { not entries[at].reopens(id) }
+}
+
+spec fn Entry.reopens(self, id: RegionId) -> Bool {
+  @change is :reopening(mark) and mark.region == id
 }
 
 pub fn Record.new() -> Record { Record {} }

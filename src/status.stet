@@ -1,7 +1,7 @@
 // Where each region came from, and what became of it.
 import ./history
 import ./lineage { Lineage, Link }
-import ./record { EntryNumber }
+import ./record { EntryNumber, Record, repair_stands }
 
 pub type Origin =
   | baseline         // It's in the first survey.
@@ -77,6 +77,13 @@ pub fn fate(lineage: Lineage, region: Size) -> Fate {
   if lineage.nodes[region].repair is some(entry) { return :repaired(entry) }
   if lineage.outgoing[region].any(link => link.is_waiting()) { return :undecided }
   if lineage.nodes[region].stage == lineage.stages.size - 1 { :current } else { :unseen }
+}
+
+// Whatever the record holds, a region is only called repaired by a mark that still stands.
+pub proof fn only_a_conservator_repairs(record: Record, region: Size) {
+  claim if Lineage.of(record) returns lineage and fate(lineage, region) returns :repaired(entry) {
+    repair_stands(record.entries, entry, lineage.nodes[region].id)
+  }
 }
 
 fn direct_parents(lineage: Lineage, region: Size) -> List<Size> {

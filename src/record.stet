@@ -73,6 +73,23 @@ pub type Record {
     }
   }
 
+  // Each filing leads to its own survey and to that survey's latest registration.
+  claim every id, filing in @filings {
+    filing.entry <= @entries.size
+      and @entries[filing.entry - 1].change is :survey(survey)
+      and survey.id == id
+      and survey.date == filing.date
+      and is_index_of(filing.regions, survey.regions)
+      and registration_stands(@entries, filing.registered_in, id)
+  }
+
+  // Every survey that was imported is filed, so none is ever replaced by another.
+  claim every at, entry in @entries {
+    if entry.change is :survey(survey) {
+      @filings.get(survey.id) is some(filing) and filing.entry == at + 1
+    }
+  }
+
   // No entry is ever changed, moved or removed.
   claim every method {
     @entries.size >= (old @entries).size
@@ -89,6 +106,26 @@ pub spec fn repair_stands(entries: [Entry], number: Int, id: RegionId) -> Bool {
 
 spec fn Entry.reopens(self, id: RegionId) -> Bool {
   @change is :reopening(mark) and mark.region == id
+}
+
+// Whether an entry registers this survey, and no later one does.
+spec fn registration_stands(entries: [Entry], number: Int, id: Str) -> Bool {
+  1 <= number <= entries.size
+    and entries[number - 1].registration_of(id) is not none
+    and every at in number..entries.size { entries[at].registration_of(id) is none }
+}
+
+spec fn Entry.registration_of(self, id: Str) -> Registration? {
+  match @change {
+    :survey(survey) if survey.id == id => survey.registration
+    :correction(correction) if correction.survey == id => correction.registration
+    else => none
+  }
+}
+
+spec fn is_index_of(positions: Map<Text, Size>, regions: [Region]) -> Bool {
+  every name, at in positions { at < regions.size and regions[at].id == name }
+    and every at, region in regions { positions.get(region.id) is some(found) and found == at }
 }
 
 pub fn Record.new() -> Record { Record {} }
@@ -137,8 +174,12 @@ pub fn Record.add(edit self, take entry: Entry) {
 }
 
 fn index_regions(survey: Survey) -> Map<Text, Size> {
+  claim if succeeds { is_index_of(result, survey.regions) }
+
   var positions = Map<Text, Size>()
   for at, region in survey.regions {
+    invariant is_index_of(positions, survey.regions[..at])
+
     if positions.has(region.id) {
       fail Refusal.repeated_region(RegionId { survey: survey.id, region: region.id })
     }
@@ -156,9 +197,13 @@ fn check_placement(survey: Survey, registration: Registration) {
 
 // The record as it stood just after one of its entries.
 pub fn Record.as_of(self, number: Int) -> Record {
+  claim if succeeds { identical(result.entries[..], @entries[..number]) }
+
   if not 0 <= number <= @entries.size { fail Refusal.no_such_entry(number) }
   var past = Record.new()
-  for entry in @entries[..number] {
+  for at, entry in @entries[..number] {
+    invariant identical(past.entries[..], @entries[..at])
+
     past.add(entry) catch _ { panic("these entries were accepted in this order before") }
   }
 
@@ -176,18 +221,42 @@ fn Record.filing(self, id: Str) -> read Filing {
 
 // A survey just as it was imported.
 pub fn Record.survey(self, id: Str) -> read Survey {
+  claim every entry in @entries {
+    if entry.change is :survey(imported) and imported.id == id {
+      succeeds and identical(result, imported)
+    }
+  }
+
   :survey(survey) = @entry(@filing(id).entry).change else panic("a filing leads to its survey")
   survey
 }
 
 // A region just as it was drawn.
 pub fn Record.region(self, id: RegionId) -> read Region {
+  // Every region that was ever imported comes back, whatever has been entered since.
+  claim never panics
+  claim every entry in @entries {
+    if entry.change is :survey(imported) and imported.id == id.survey {
+      every drawn in imported.regions {
+        if drawn.id == id.region { succeeds and identical(result, drawn) }
+      }
+    }
+  }
+
   at = @filing(id.survey).regions.get(id.region) else fail Refusal.no_such_region(id)
   @survey(id.survey).regions[at]
 }
 
 // The latest registration of a survey.
 pub fn Record.registration(self, id: Str) -> read Registration {
+  claim every at, entry in @entries {
+    if entry.registration_of(id) is some(latest)
+        and registration_stands(@entries, at + 1, id)
+        and succeeds {
+      identical(result, latest)
+    }
+  }
+
   match @entry(@filing(id).registered_in).change {
     :survey(survey) => survey.registration
     :correction(correction) => correction.registration

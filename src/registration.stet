@@ -88,10 +88,20 @@ pub fn Alignment.accuracy(self, points: [Point]) -> Accuracy {
   // An alignment that couldn't be checked, or that misses by more than its tolerance, is poor.
   claim if not result.is_poor { @error is some(error) and error <= @tolerance }
 
+  // So is one that's in doubt at any of the points, for being too far from the landmarks.
+  claim if not result.is_poor and @error is some(error) {
+    every point in points {
+      max(error, 0.1 * @tolerance) * @image.leverage(point).sqrt() <= @tolerance
+    }
+  }
+
   error = @error else return Accuracy { reach: @tolerance, is_poor: true }
-  var leverage = 1.0
-  for point in points { leverage = max(leverage, @image.leverage(point)) }
-  local_error = max(error, least_error * @tolerance) * leverage.sqrt()
+  typical = max(error, least_error * @tolerance)
+  var local_error = typical
+  for point in points {
+    local_error = max(local_error, typical * @image.leverage(point).sqrt())
+  }
+
   Accuracy {
     reach: min(local_error, longest_reach * @tolerance),
     is_poor: not (error <= @tolerance and local_error <= @tolerance),

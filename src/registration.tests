@@ -59,6 +59,36 @@ test "landmarks in one corner say little about the far side" {
   expect fit.accuracy([point(30, 30), point(9000, 9000)]) == Accuracy { reach: 10.0, is_poor: true }
 }
 
+// How far a point moves for errors of 1 in the landmarks, found by moving each one and fitting
+// again.
+fn sway(registration: Registration, spot: Point) -> F64 {
+  var squares = 0.0
+  for at in 0..registration.landmarks.size {
+    var nudged = copy registration
+    nudged.landmarks[at].shared.x += 1.0
+    moved = Alignment.fit(nudged).to_shared(spot).minus(Alignment.fit(registration).to_shared(spot))
+    squares += moved.dot(moved)
+  }
+
+  squares.sqrt()
+}
+
+test "an outline is as poorly aligned as the corner that the landmarks hold least" (
+  noise: [(Factor, Factor); 5],
+  corners: [(i8, i8); 3],
+) {
+  image = outline([(0, 0), (90, 35), (100, 80), (10, 30), (40, 30)])
+  shared = List.filled_by(5, at => image[at].plus(point(noise[at].0, noise[at].1).times(0.1)))
+  registration = pairing(image, shared)
+  points = corners.map(((x, y)) => point(x, y).times(8.0))
+  fit = Alignment.fit(registration)
+  var worst = 1.0
+  for spot in points { worst = max(worst, sway(registration, spot)) }
+  error = max(fit.error else panic("five landmarks check each other"), 0.2) * worst
+  expect fit.accuracy(points).is_poor == (error > 2.0)
+  expect is_close(fit.accuracy(points).reach, min(error, 10.0))
+}
+
 test "registrations that define no mapping are refused" {
   square = rectangle(0, 0, 9, 9)
   line = outline([(0, 0), (1, 1), (2, 2), (5, 5)])

@@ -7,7 +7,7 @@ import time
 import unicode
 import ./history
 import ./layout { Layout }
-import ./matching { Doubt, Match, Overlap, Patch, is_convincing }
+import ./matching { Doubt, Match, Overlap, Patch, is_convincing, is_measured }
 import ./record { EntryNumber, Record, Refusal, repair_stands }
 import ./registration { Alignment }
 import ./survey { RegionId }
@@ -43,11 +43,20 @@ pub fn Link.is_waiting(self) -> Bool { @standing is :waiting(_) }
 pub fn Link.is_rejected(self) -> Bool { @standing is :rejected(_) }
 
 pub spec fn is_justified(link: Link, patches: [Patch]) -> Bool {
-  if link.standing is :automatic {
-    link.later < patches.size
-      and link.overlap is some(overlap)
-      and is_convincing(patches[link.earlier], patches[link.later], overlap)
-  }
+  overlap = link.overlap else return link.standing is :accepted(_) | :rejected(_)
+  if link.later >= patches.size { return false }
+  (earlier, later) = (patches[link.earlier], patches[link.later])
+  is_measured(overlap, earlier.placement, later.placement)
+    and (link.standing is not :automatic or is_convincing(earlier, later, overlap))
+}
+
+// Whether a patch is the region as it was drawn, under its survey's latest registration.
+pub spec fn is_patch_of(patch: Patch, record: Record, id: RegionId) -> Bool {
+  record.region(id) returns region
+    and record.registration(id.survey) returns registration
+    and Alignment.fit(registration) returns alignment
+    and region.lies_at(patch.placement, alignment)
+    and patch.kind == unicode.name_key(region.kind)
 }
 
 pub spec fn is_among(link: Link, links: [Link]) -> Bool {
@@ -68,6 +77,7 @@ pub type Lineage {
   ruled_out_ancestors: List<Map<Size, F64>>,
   numbers: Map<RegionId, Size>,
 }
+  claim @patches.size == @nodes.size
   claim @incoming.size == @nodes.size and @outgoing.size == @nodes.size
 
   // A link is listed at both of its ends, and nowhere else.
@@ -83,7 +93,8 @@ pub type Lineage {
     }
   }
 
-  // Nothing is linked without asking, unless it's well aligned and clearly overlaps its own kind.
+  // A link's shares are those of its own two regions. Nothing is linked without asking, unless it's
+  // well aligned and clearly overlaps its own kind.
   claim every links in @incoming {
     every link in links { is_justified(link, @patches) }
   }
@@ -99,6 +110,9 @@ pub fn Lineage.of(record: Record) -> Lineage {
       if repair_stands(record.entries, at + 1, node.id) { node.repair is not none }
     }
   }
+
+  // What's compared is what the record holds.
+  claim every at, node in result.nodes { is_patch_of(result.patches[at], record, node.id) }
 
   var lineage = unlinked(record)
   decisions = lineage.latest_decisions(record)
@@ -117,14 +131,21 @@ pub fn Lineage.of(record: Record) -> Lineage {
 
 fn unlinked(record: Record) -> Lineage {
   claim every node in result.nodes { node.repair == record.repairs.get(node.id) }
+  claim every at, node in result.nodes { is_patch_of(result.patches[at], record, node.id) }
 
   var stages = List<Stage>(), nodes = List<Node>(), patches = List<Patch>()
   {
     for id in record.timeline() {
+      invariant patches.size == nodes.size
+      invariant every at, node in nodes { is_patch_of(patches[at], record, node.id) }
+
       survey = record.survey(id)
       alignment = Alignment.fit(record.registration(id))
       first = nodes.size
       for region in survey.regions {
+        invariant patches.size == nodes.size
+        invariant every at, node in nodes { is_patch_of(patches[at], record, node.id) }
+
         region_id = RegionId { survey: id, region: region.id }
         nodes.push(Node {
           id: region_id,
@@ -137,6 +158,9 @@ fn unlinked(record: Record) -> Lineage {
           kind: unicode.name_key(region.kind),
           placement: region.placed(alignment),
         })
+
+        prove record.region(nodes[nodes.size - 1].id) returns drawn and identical(drawn, region)
+        prove is_patch_of(patches[nodes.size - 1], record, nodes[nodes.size - 1].id)
       }
 
       stages.push(Stage {
@@ -175,6 +199,14 @@ pub fn Stage.regions(self) -> List<Size> { List.filled_by(@end - @first, at => S
 type Decisions = Map<(Size, Size), Map<(Size, Size), Ruling>>
 
 data Ruling { entry: EntryNumber, is_parent: Bool }
+
+spec fn Link.follows(self, ruling: Ruling) -> Bool {
+  match @standing {
+    :accepted(entry) => entry == ruling.entry and ruling.is_parent
+    :rejected(entry) => entry == ruling.entry and not ruling.is_parent
+    :automatic | :waiting(_) => false
+  }
+}
 
 fn Lineage.latest_decisions(self, record: Record) -> Decisions {
   var decisions: Decisions = Map()
@@ -224,6 +256,26 @@ fn Lineage.links_between(
 
   proposed = @proposals(past, stage) + @older_damage(past, stage, chains)
   rulings = decisions.get((past, stage)) else return proposed
+  overrule(proposed, rulings)
+}
+
+fn overrule(proposed: [Link], rulings: Map<(Size, Size), Ruling>) -> List<Link> {
+  claim every link in result {
+    if rulings.get((link.earlier, link.later)) is some(ruling) {
+      link.follows(ruling)
+    } else {
+      is_among(link, proposed)
+    }
+  }
+
+  claim every link in result {
+    link.overlap is none or any source in proposed {
+      source.earlier == link.earlier
+        and source.later == link.later
+        and identical(source.overlap, link.overlap)
+    }
+  }
+
   overlaps = Map.of(proposed, link => ((link.earlier, link.later), link.overlap))
   var links = proposed.filter(link => not rulings.has((link.earlier, link.later)))
   for (earlier, later), ruling in rulings {
@@ -269,6 +321,7 @@ fn Lineage.proposals(self, past: Size, stage: Size) -> List<Link> {
 fn Lineage.older_damage(self, past: Size, stage: Size, chains: Chains) -> List<Link> {
   // Only a conservator can make one of these hold.
   claim every link in result { link.standing is :waiting(:older_damage) }
+  claim every link in result { is_justified(link, @patches) }
 
   var unjoined = List<(Size, Size)>(), links = List<Link>()
   @stages[stage].layout.each_touching(@stages[past].layout, (later, earlier) => {

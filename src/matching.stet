@@ -34,6 +34,22 @@ pub data Pair { earlier: Size, later: Size, overlap: Overlap }
 
 pub data Match { pair: Pair, doubt: Doubt? }
 
+// Whether these are the shares of the two shapes on each other, allowing for both alignments'
+// errors.
+pub spec fn is_measured(overlap: Overlap, earlier: Placement, later: Placement) -> Bool {
+  reach = earlier.accuracy.reach + later.accuracy.reach
+  identical(overlap.of_earlier, earlier.shape.share_near(later.shape, reach))
+    and identical(overlap.of_later, later.shape.share_near(earlier.shape, reach))
+}
+
+spec fn Pair.is_from(self, patches: [Patch], earlier: [Size], later: [Size]) -> Bool {
+  earlier.has(@earlier)
+    and later.has(@later)
+    and @earlier < patches.size
+    and @later < patches.size
+    and is_measured(@overlap, patches[@earlier].placement, patches[@later].placement)
+}
+
 // What it takes, at the least, for two regions to be linked without asking.
 pub spec fn is_convincing(earlier: Patch, later: Patch, overlap: Overlap) -> Bool {
   not earlier.placement.accuracy.is_poor
@@ -44,6 +60,7 @@ pub spec fn is_convincing(earlier: Patch, later: Patch, overlap: Overlap) -> Boo
 
 // Compares each patch at the `earlier` positions with each at the `later` ones.
 pub fn compare(patches: [Patch], earlier: [Size], later: [Size]) -> List<Match> {
+  claim every found in result { found.pair.is_from(patches, earlier, later) }
   claim every found in result {
     if found.doubt is none {
       found.pair.earlier < patches.size
@@ -84,6 +101,8 @@ pub fn compare(patches: [Patch], earlier: [Size], later: [Size]) -> List<Match> 
 }
 
 fn overlapping_pairs(patches: [Patch], earlier: [Size], later: [Size]) -> List<Pair> {
+  claim every pair in result { pair.is_from(patches, earlier, later) }
+
   var pairs = List<Pair>()
   for later_at in later {
     to = patches[later_at].placement
@@ -100,6 +119,8 @@ fn overlapping_pairs(patches: [Patch], earlier: [Size], later: [Size]) -> List<P
 
 // Returns none if the two regions are just neighbors, or further apart.
 pub fn overlap_of(earlier: Placement, later: Placement) -> Overlap? {
+  claim if result is some(overlap) { is_measured(overlap, earlier, later) }
+
   _ = try most_overlap_of(earlier, later)
   unless_slight(share_on(earlier, later), share_on(later, earlier))
 }

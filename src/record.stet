@@ -227,6 +227,8 @@ pub fn Record.survey(self, id: Str) -> read Survey {
     }
   }
 
+  claim if succeeds { result.id == id }
+
   :survey(survey) = @entry(@filing(id).entry).change else panic("a filing leads to its survey")
   survey
 }

@@ -7,7 +7,13 @@ data Plot { region: Size, bounds: Bounds }
 // Where one survey's regions may be, allowing for misalignment.
 pub type Layout { plots: List<Plot> }  // These are in order of their left sides.
 
+pub spec fn Layout.is_within(self, first: Int, end: Int) -> Bool {
+  every plot in @plots { first <= plot.region < end }
+}
+
 pub fn Layout.of(patches: [Patch], regions: [Size]) -> Layout {
+  claim every plot in result.plots { regions.has(plot.region) }
+
   var plots = regions.map(region => {
     placement = patches[region].placement
     Plot { region, bounds: placement.shape.bounds_within(placement.accuracy.reach) }

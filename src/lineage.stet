@@ -63,6 +63,38 @@ pub spec fn is_among(link: Link, links: [Link]) -> Bool {
   any other in links { identical(other, link) }
 }
 
+spec fn Stage.is_number(self, at: Int, nodes: [Node]) -> Bool {
+  @first <= @end <= nodes.size
+    and @layout.is_within(@first, @end)
+    and every region in @first..@end { nodes[region].stage == at }
+}
+
+spec fn Link.joins(self, past: Int, stage: Int, nodes: [Node]) -> Bool {
+  @later < nodes.size and nodes[@earlier].stage == past and nodes[@later].stage == stage
+}
+
+// Whether one of a region's outgoing links holds or waits, and leads to a survey before this one.
+spec fn leads_on_before(stage: Int, outgoing: [Link], nodes: [Node]) -> Bool {
+  any link in outgoing {
+    link.standing is not :rejected(_)
+      and link.later < nodes.size
+      and nodes[link.later].stage < stage
+  }
+}
+
+// Whether one of a region's incoming links holds or waits, and comes from a survey after this one.
+spec fn comes_from_after(stage: Int, incoming: [Link], nodes: [Node]) -> Bool {
+  any link in incoming {
+    link.standing is not :rejected(_)
+      and link.later < nodes.size
+      and nodes[link.earlier].stage > stage
+  }
+}
+
+spec fn Node.was_repaired_before(self, stage: Stage) -> Bool {
+  @repair is some(marked) and marked < stage.entry
+}
+
 // Every list but `stages` has one item for each region.
 pub type Lineage {
   pub readonly stages: List<Stage>,
@@ -79,6 +111,8 @@ pub type Lineage {
 }
   claim @patches.size == @nodes.size
   claim @incoming.size == @nodes.size and @outgoing.size == @nodes.size
+  claim every at, stage in @stages { stage.is_number(at, @nodes) }
+  claim every node in @nodes { node.stage < @stages.size }
 
   // A link is listed at both of its ends, and nowhere else.
   claim every region, links in @incoming {
@@ -99,6 +133,53 @@ pub type Lineage {
     every link in links { is_justified(link, @patches) }
   }
 
+  // A link leads to a later survey.
+  claim every links in @incoming {
+    every link in links { @nodes[link.earlier].stage < @nodes[link.later].stage }
+  }
+
+  // Once a region has a successor or a link that waits, only a conservator links it to a later
+  // survey.
+  claim every links in @outgoing {
+    every link in links {
+      if leads_on_before(@nodes[link.later].stage, links, @nodes) {
+        link.standing is :waiting(:older_damage) | :accepted(_) | :rejected(_)
+      }
+    }
+  }
+
+  // Nor is a region linked without asking if it had been repaired, or a more recent one fits too.
+  claim every links in @incoming {
+    every link in links {
+      if link.standing is :automatic {
+        not @nodes[link.earlier].was_repaired_before(@stages[@nodes[link.later].stage])
+          and not comes_from_after(@nodes[link.earlier].stage, links, @nodes)
+      }
+    }
+  }
+
+// Whether a new link between these two surveys would keep the rules above.
+spec fn Lineage.admits(self, link: Link, past: Int, stage: Int) -> Bool {
+  link.joins(past, stage, @nodes)
+    and is_justified(link, @patches)
+    and (link.standing is :waiting(:older_damage) | :accepted(_) | :rejected(_)
+      or not leads_on_before(stage, @outgoing[link.earlier], @nodes))
+    and if link.standing is :automatic {
+      not @nodes[link.earlier].was_repaired_before(@stages[stage])
+        and not comes_from_after(past, @incoming[link.later], @nodes)
+    }
+}
+
+// Whether no link has been made yet that's due after those between these two surveys.
+spec fn Lineage.stops_at(self, past: Int, stage: Int) -> Bool {
+  every links in @incoming {
+    every link in links {
+      @nodes[link.later].stage < stage
+        or (@nodes[link.later].stage == stage and @nodes[link.earlier].stage >= past)
+    }
+  }
+}
+
 pub fn Lineage.of(record: Record) -> Lineage {
   // A region is marked repaired just when an entry says so, and hasn't been taken back.
   claim every node in result.nodes {
@@ -117,11 +198,15 @@ pub fn Lineage.of(record: Record) -> Lineage {
   var lineage = unlinked(record)
   decisions = lineage.latest_decisions(record)
   for stage in 1..lineage.stages.size {
+    invariant lineage.stops_at(stage, stage)
+
     var chains = Chains.new(lineage.stages[stage])
 
     // The most recent surveys come first, so that they get the first claim on each region.
     for past in reverse 0..stage {
-      for link in lineage.links_between(past, stage, chains, decisions) { lineage.connect(link) }
+      invariant lineage.stops_at(past, stage)
+
+      lineage.connect_surveys(past, stage, chains, decisions)
       chains.extend_through(lineage, past)
     }
   }
@@ -130,12 +215,15 @@ pub fn Lineage.of(record: Record) -> Lineage {
 }
 
 fn unlinked(record: Record) -> Lineage {
+  claim every links in result.incoming { links.is_empty() }
   claim every node in result.nodes { node.repair == record.repairs.get(node.id) }
   claim every at, node in result.nodes { is_patch_of(result.patches[at], record, node.id) }
 
   var stages = List<Stage>(), nodes = List<Node>(), patches = List<Patch>()
   {
     for id in record.timeline() {
+      invariant every at, stage in stages { stage.is_number(at, nodes) }
+      invariant every node in nodes { node.stage < stages.size }
       invariant patches.size == nodes.size
       invariant every at, node in nodes { is_patch_of(patches[at], record, node.id) }
 
@@ -143,6 +231,10 @@ fn unlinked(record: Record) -> Lineage {
       alignment = Alignment.fit(record.registration(id))
       first = nodes.size
       for region in survey.regions {
+        invariant every at, stage in stages { stage.is_number(at, nodes) }
+        invariant every node in nodes { node.stage <= stages.size }
+        invariant first <= nodes.size
+          and every at in first..nodes.size { nodes[at].stage == stages.size }
         invariant patches.size == nodes.size
         invariant every at, node in nodes { is_patch_of(patches[at], record, node.id) }
 
@@ -193,7 +285,11 @@ fn unlinked(record: Record) -> Lineage {
   }
 }
 
-pub fn Stage.regions(self) -> List<Size> { List.filled_by(@end - @first, at => Size(@first + at)) }
+pub fn Stage.regions(self) -> List<Size> {
+  claim every region in result { @first <= region < @end }
+
+  List.filled_by(@end - @first, at => Size(@first + at))
+}
 
 // For each pair of surveys, the links between them as a conservator last decided them.
 type Decisions = Map<(Size, Size), Map<(Size, Size), Ruling>>
@@ -208,7 +304,21 @@ spec fn Link.follows(self, ruling: Ruling) -> Bool {
   }
 }
 
+// Whether each ruling is kept under the surveys of its own two regions.
+spec fn is_filed(decisions: Decisions, nodes: [Node]) -> Bool {
+  every (past, stage), rulings in decisions {
+    every (earlier, later), _ in rulings {
+      earlier < nodes.size
+        and later < nodes.size
+        and nodes[earlier].stage == past
+        and nodes[later].stage == stage
+    }
+  }
+}
+
 fn Lineage.latest_decisions(self, record: Record) -> Decisions {
+  claim is_filed(result, @nodes)
+
   var decisions: Decisions = Map()
   for at, entry in record.entries {
     :decision(decision) = entry.change else continue
@@ -244,6 +354,25 @@ fn Chains.extend_through(edit self, lineage: Lineage, past: Size) {
   }
 }
 
+fn Lineage.connect_surveys(
+  edit self,
+  past: Size,
+  stage: Size,
+  chains: Chains,
+  decisions: Decisions,
+) {
+  proved require past < stage and @stops_at(past, stage) and is_filed(decisions, @nodes)
+  claim @stops_at(past, stage)
+
+  links = @links_between(past, stage, chains, decisions)
+  for link in links {
+    invariant @stops_at(past, stage)
+    invariant every due in links { @admits(due, past, stage) }
+
+    @connect(link)
+  }
+}
+
 // The links from one survey to a later one. A decision overrides whatever was proposed.
 fn Lineage.links_between(
   self,
@@ -252,7 +381,8 @@ fn Lineage.links_between(
   chains: Chains,
   decisions: Decisions,
 ) -> List<Link> {
-  claim every link in result { is_justified(link, @patches) }
+  proved require is_filed(decisions, @nodes)
+  claim every link in result { @admits(link, past, stage) }
 
   proposed = @proposals(past, stage) + @older_damage(past, stage, chains)
   rulings = decisions.get((past, stage)) else return proposed
@@ -296,7 +426,7 @@ fn Lineage.is_open(self, region: Size) -> Bool { @outgoing[region].all(link => l
 // Compares a survey with the regions of a past one that have no successor yet. A region may only
 // have been hidden or out of the picture, so it's looked for in every later survey.
 fn Lineage.proposals(self, past: Size, stage: Size) -> List<Link> {
-  claim every link in result { is_justified(link, @patches) }
+  claim every link in result { @admits(link, past, stage) }
 
   open = @stages[past].regions().filter(region => @is_open(region))
   var links = List<Link>()
@@ -321,10 +451,15 @@ fn Lineage.proposals(self, past: Size, stage: Size) -> List<Link> {
 fn Lineage.older_damage(self, past: Size, stage: Size, chains: Chains) -> List<Link> {
   // Only a conservator can make one of these hold.
   claim every link in result { link.standing is :waiting(:older_damage) }
-  claim every link in result { is_justified(link, @patches) }
+  claim every link in result { @admits(link, past, stage) }
 
   var unjoined = List<(Size, Size)>(), links = List<Link>()
   @stages[stage].layout.each_touching(@stages[past].layout, (later, earlier) => {
+    invariant every pair in unjoined {
+      @stages[stage].first <= pair.0 < @stages[stage].end
+        and @stages[past].first <= pair.1 < @stages[past].end
+    }
+
     if not chains.has(earlier, later) { unjoined.push((later, earlier)) }
   })
 
@@ -366,7 +501,9 @@ fn standing_of(doubt: Doubt?, is_explained: Bool, is_back: Bool) -> Standing {
 }
 
 fn Lineage.connect(edit self, link: Link) {
-  proved require is_justified(link, @patches)
+  proved require link.later < @nodes.size and @nodes[link.earlier].stage < @nodes[link.later].stage
+  proved require @stops_at(@nodes[link.earlier].stage, @nodes[link.later].stage)
+  proved require @admits(link, @nodes[link.earlier].stage, @nodes[link.later].stage)
 
   @incoming[link.later].push(link)
   @outgoing[link.earlier].push(link)

@@ -8,7 +8,7 @@ import unicode
 import ./history
 import ./layout { Layout }
 import ./matching { Doubt, Match, Overlap, Patch, is_convincing, is_measured }
-import ./record { EntryNumber, Record, Refusal, repair_stands }
+import ./record { Decision, Entry, EntryNumber, Record, Refusal, repair_stands }
 import ./registration { Alignment }
 import ./survey { RegionId }
 
@@ -113,6 +113,7 @@ pub type Lineage {
   claim @incoming.size == @nodes.size and @outgoing.size == @nodes.size
   claim every at, stage in @stages { stage.is_number(at, @nodes) }
   claim every node in @nodes { node.stage < @stages.size }
+  claim every id, region in @numbers { region < @nodes.size and @nodes[region].id == id }
 
   // A link is listed at both of its ends, and nowhere else.
   claim every region, links in @incoming {
@@ -180,6 +181,35 @@ spec fn Lineage.stops_at(self, past: Int, stage: Int) -> Bool {
   }
 }
 
+// Whether the two regions have a link, and it's just as this entry decided.
+pub spec fn Lineage.obeys(self, decision: Decision, entry: Int) -> Bool {
+  earlier = @numbers.get(decision.earlier) else return false
+  later = @numbers.get(decision.later) else return false
+  @has_link(earlier, later)
+    and @is_parent(earlier, later) == decision.is_parent
+    and every link in @incoming[later] {
+      if link.earlier == earlier { link.follows(entry, decision.is_parent) }
+    }
+}
+
+spec fn Lineage.has_link(self, earlier: Size, later: Size) -> Bool {
+  later < @incoming.size and any link in @incoming[later] { link.earlier == earlier }
+}
+
+pub spec fn says(
+  entries: [Entry],
+  number: Int,
+  earlier: Node,
+  later: Node,
+  is_parent: Bool,
+) -> Bool {
+  1 <= number <= entries.size
+    and entries[number - 1].change is :decision(decision)
+    and decision.earlier == earlier.id
+    and decision.later == later.id
+    and decision.is_parent == is_parent
+}
+
 pub fn Lineage.of(record: Record) -> Lineage {
   // A region is marked repaired just when an entry says so, and hasn't been taken back.
   claim every node in result.nodes {
@@ -192,19 +222,41 @@ pub fn Lineage.of(record: Record) -> Lineage {
     }
   }
 
+  // A decision stands until a later one on the same two regions, whatever else is entered.
+  claim every at, entry in record.entries {
+    if entry.change is :decision(decision) and decision.is_final(record.entries, at + 1) {
+      result.obeys(decision, at + 1)
+    }
+  }
+
+  // No link is accepted or rejected unless an entry says so, about those very regions.
+  claim every links in result.incoming {
+    every link in links {
+      if link.standing is :accepted(entry) | :rejected(entry) {
+        says(
+          record.entries,
+          entry,
+          result.nodes[link.earlier],
+          result.nodes[link.later],
+          link.standing is :accepted(_),
+        )
+      }
+    }
+  }
+
   // What's compared is what the record holds.
   claim every at, node in result.nodes { is_patch_of(result.patches[at], record, node.id) }
 
   var lineage = unlinked(record)
   decisions = lineage.latest_decisions(record)
   for stage in 1..lineage.stages.size {
-    invariant lineage.stops_at(stage, stage)
+    invariant lineage.stops_at(stage, stage) and lineage.obeys_up_to(stage, stage, decisions)
 
     var chains = Chains.new(lineage.stages[stage])
 
     // The most recent surveys come first, so that they get the first claim on each region.
     for past in reverse 0..stage {
-      invariant lineage.stops_at(past, stage)
+      invariant lineage.stops_at(past, stage) and lineage.obeys_up_to(past, stage, decisions)
 
       lineage.connect_surveys(past, stage, chains, decisions)
       chains.extend_through(lineage, past)
@@ -215,13 +267,22 @@ pub fn Lineage.of(record: Record) -> Lineage {
 }
 
 fn unlinked(record: Record) -> Lineage {
+  claim every first in result.nodes {
+    every second in result.nodes {
+      if record.is_before(first.id.survey, second.id.survey) { first.stage < second.stage }
+    }
+  }
+
   claim every links in result.incoming { links.is_empty() }
   claim every node in result.nodes { node.repair == record.repairs.get(node.id) }
   claim every at, node in result.nodes { is_patch_of(result.patches[at], record, node.id) }
 
   var stages = List<Stage>(), nodes = List<Node>(), patches = List<Patch>()
+  timeline = record.timeline()
   {
-    for id in record.timeline() {
+    for position, id in timeline {
+      invariant stages.size == position
+      invariant every node in nodes { timeline.get(node.stage) == node.id.survey }
       invariant every at, stage in stages { stage.is_number(at, nodes) }
       invariant every node in nodes { node.stage < stages.size }
       invariant patches.size == nodes.size
@@ -231,6 +292,7 @@ fn unlinked(record: Record) -> Lineage {
       alignment = Alignment.fit(record.registration(id))
       first = nodes.size
       for region in survey.regions {
+        invariant every node in nodes { timeline.get(node.stage) == node.id.survey }
         invariant every at, stage in stages { stage.is_number(at, nodes) }
         invariant every node in nodes { node.stage <= stages.size }
         invariant first <= nodes.size
@@ -296,12 +358,37 @@ type Decisions = Map<(Size, Size), Map<(Size, Size), Ruling>>
 
 data Ruling { entry: EntryNumber, is_parent: Bool }
 
-spec fn Link.follows(self, ruling: Ruling) -> Bool {
+spec fn Link.follows(self, entry: Int, is_parent: Bool) -> Bool {
   match @standing {
-    :accepted(entry) => entry == ruling.entry and ruling.is_parent
-    :rejected(entry) => entry == ruling.entry and not ruling.is_parent
+    :accepted(number) => number == entry and is_parent
+    :rejected(number) => number == entry and not is_parent
     :automatic | :waiting(_) => false
   }
+}
+
+spec fn ruling_on(decisions: Decisions, nodes: [Node], earlier: Size, later: Size) -> Ruling? {
+  if earlier >= nodes.size or later >= nodes.size { return none }
+  rulings = try decisions.get((nodes[earlier].stage, nodes[later].stage))
+  rulings.get((earlier, later))
+}
+
+// Whether the link follows the ruling on its regions, and is undecided if there's none.
+spec fn Link.agrees_with(self, decisions: Decisions, nodes: [Node]) -> Bool {
+  ruling =
+    ruling_on(decisions, nodes, @earlier, @later) else return @standing is :automatic | :waiting(_)
+  @follows(ruling.entry, ruling.is_parent)
+}
+
+// Whether every link agrees with the decisions, and each of those that's due so far has its link.
+spec fn Lineage.obeys_up_to(self, past: Int, stage: Int, decisions: Decisions) -> Bool {
+  every links in @incoming {
+    every link in links { link.agrees_with(decisions, @nodes) }
+  }
+    and every (from, to), rulings in decisions {
+      if from < to and (to < stage or (to == stage and from >= past)) {
+        every (earlier, later), _ in rulings { @has_link(earlier, later) }
+      }
+    }
 }
 
 // Whether each ruling is kept under the surveys of its own two regions.
@@ -316,11 +403,45 @@ spec fn is_filed(decisions: Decisions, nodes: [Node]) -> Bool {
   }
 }
 
+// Whether each final decision among the first `count` entries has its ruling.
+spec fn Lineage.has_final_rulings(
+  self,
+  decisions: Decisions,
+  entries: [Entry],
+  count: Int,
+) -> Bool {
+  every at, entry in entries {
+    if at < count and entry.change is :decision(decision) and decision.is_final(entries, at + 1) {
+      @numbers.get(decision.earlier) is some(earlier)
+        and @numbers.get(decision.later) is some(later)
+        and ruling_on(decisions, @nodes, earlier, later) is some(ruling)
+        and ruling.entry == at + 1
+        and ruling.is_parent == decision.is_parent
+    }
+  }
+}
+
+spec fn is_entered(decisions: Decisions, entries: [Entry], nodes: [Node]) -> Bool {
+  every _, rulings in decisions {
+    every (earlier, later), ruling in rulings {
+      earlier < nodes.size
+        and later < nodes.size
+        and says(entries, ruling.entry, nodes[earlier], nodes[later], ruling.is_parent)
+    }
+  }
+}
+
 fn Lineage.latest_decisions(self, record: Record) -> Decisions {
   claim is_filed(result, @nodes)
+  claim @has_final_rulings(result, record.entries, record.entries.size)
+  claim is_entered(result, record.entries, @nodes)
 
   var decisions: Decisions = Map()
   for at, entry in record.entries {
+    invariant is_filed(decisions, @nodes)
+    invariant @has_final_rulings(decisions, record.entries, at)
+    invariant is_entered(decisions, record.entries, @nodes)
+
     :decision(decision) = entry.change else continue
     (earlier, later) = (@numbers[decision.earlier], @numbers[decision.later])
     edit rulings = decisions.get_or_insert((@nodes[earlier].stage, @nodes[later].stage), Map())
@@ -362,11 +483,13 @@ fn Lineage.connect_surveys(
   decisions: Decisions,
 ) {
   proved require past < stage and @stops_at(past, stage) and is_filed(decisions, @nodes)
-  claim @stops_at(past, stage)
+  proved require @obeys_up_to(past + 1, stage, decisions)
+  claim @stops_at(past, stage) and @obeys_up_to(past, stage, decisions)
 
   links = @links_between(past, stage, chains, decisions)
-  for link in links {
-    invariant @stops_at(past, stage)
+  for at, link in links {
+    invariant @stops_at(past, stage) and @obeys_up_to(past + 1, stage, decisions)
+    invariant every done in links[..at] { @has_link(done.earlier, done.later) }
     invariant every due in links { @admits(due, past, stage) }
 
     @connect(link)
@@ -383,16 +506,25 @@ fn Lineage.links_between(
 ) -> List<Link> {
   proved require is_filed(decisions, @nodes)
   claim every link in result { @admits(link, past, stage) }
+  claim every link in result { link.agrees_with(decisions, @nodes) }
+  claim if decisions.get((past, stage)) is some(rulings) { has_each(result, rulings) }
 
   proposed = @proposals(past, stage) + @older_damage(past, stage, chains)
   rulings = decisions.get((past, stage)) else return proposed
   overrule(proposed, rulings)
 }
 
+spec fn has_each(links: [Link], rulings: Map<(Size, Size), Ruling>) -> Bool {
+  every (earlier, later), _ in rulings {
+    any link in links { link.earlier == earlier and link.later == later }
+  }
+}
+
 fn overrule(proposed: [Link], rulings: Map<(Size, Size), Ruling>) -> List<Link> {
+  claim has_each(result, rulings)
   claim every link in result {
     if rulings.get((link.earlier, link.later)) is some(ruling) {
-      link.follows(ruling)
+      link.follows(ruling.entry, ruling.is_parent)
     } else {
       is_among(link, proposed)
     }
@@ -427,6 +559,7 @@ fn Lineage.is_open(self, region: Size) -> Bool { @outgoing[region].all(link => l
 // have been hidden or out of the picture, so it's looked for in every later survey.
 fn Lineage.proposals(self, past: Size, stage: Size) -> List<Link> {
   claim every link in result { @admits(link, past, stage) }
+  claim every link in result { link.standing is :automatic | :waiting(_) }
 
   open = @stages[past].regions().filter(region => @is_open(region))
   var links = List<Link>()

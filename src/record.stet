@@ -90,6 +90,12 @@ pub type Record {
     }
   }
 
+  claim every entry in @entries {
+    if entry.change is :decision(decision) {
+      @is_before(decision.earlier.survey, decision.later.survey)
+    }
+  }
+
   // No entry is ever changed, moved or removed.
   claim every method {
     @entries.size >= (old @entries).size
@@ -106,6 +112,21 @@ pub spec fn repair_stands(entries: [Entry], number: Int, id: RegionId) -> Bool {
 
 spec fn Entry.reopens(self, id: RegionId) -> Bool {
   @change is :reopening(mark) and mark.region == id
+}
+
+// Whether no entry after this number decides on the same two regions.
+pub spec fn Decision.is_final(self, entries: [Entry], number: Int) -> Bool {
+  every at, entry in entries {
+    if at >= number and entry.change is :decision(other) {
+      other.earlier != @earlier or other.later != @later
+    }
+  }
+}
+
+pub spec fn Record.is_before(self, first: Str, second: Str) -> Bool {
+  @filings.get(first) is some(earlier)
+    and @filings.get(second) is some(later)
+    and earlier.rank() < later.rank()
 }
 
 // Whether an entry registers this survey, and no later one does.
@@ -267,6 +288,14 @@ pub fn Record.registration(self, id: Str) -> read Registration {
 }
 
 // The surveys' ids in order of date, and those of one date in the order that they were imported.
-pub fn Record.timeline(self) -> List<Text> { @filings.keys().sorted_by(id => @filings[id].rank()) }
+pub fn Record.timeline(self) -> List<Text> {
+  claim every at, first in result {
+    every other_at, second in result {
+      if @is_before(first, second) { at < other_at }
+    }
+  }
+
+  @filings.keys().sorted_by(id => @filings[id].rank())
+}
 
 fn Filing.rank(self) -> (time.Date, Int) { (@date, @entry) }

@@ -74,7 +74,7 @@ spec fn Link.joins(self, past: Int, stage: Int, nodes: [Node]) -> Bool {
 }
 
 // Whether one of a region's outgoing links holds or waits, and leads to a survey before this one.
-spec fn leads_on_before(stage: Int, outgoing: [Link], nodes: [Node]) -> Bool {
+pub spec fn leads_on_before(stage: Int, outgoing: [Link], nodes: [Node]) -> Bool {
   any link in outgoing {
     link.standing is not :rejected(_)
       and link.later < nodes.size

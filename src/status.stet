@@ -1,6 +1,6 @@
 // Where each region came from, and what became of it.
-import ./history
-import ./lineage { Lineage, Link }
+import ./history { is_ancestor }
+import ./lineage { Lineage, Link, is_among, leads_on_before }
 import ./record { EntryNumber, Record, repair_stands }
 
 pub type Origin =
@@ -29,6 +29,25 @@ pub spec fn Origin.names(self, region: Size) -> Bool {
   }
 }
 
+pub spec fn Fate.names(self, region: Size) -> Bool {
+  match self {
+    :continued(child) | :merged(child) => child == region
+    :split(children) => children.has(region)
+    :current | :unseen | :undecided | :repaired(_) => false
+  }
+}
+
+// Whether a region is an ancestor of one of the child's parents.
+spec fn is_forebear(lineage: Lineage, region: Int, child: Int) -> Bool {
+  any other in 0..child {
+    lineage.is_parent(other, child) and is_ancestor(lineage, region, other)
+  }
+}
+
+pub spec fn is_direct_parent(lineage: Lineage, parent: Int, child: Int) -> Bool {
+  lineage.is_parent(parent, child) and not is_forebear(lineage, parent, child)
+}
+
 pub fn origin(lineage: Lineage, region: Size) -> Origin {
   // Every parent is named, unless it's also an ancestor of another, and nothing else is.
   claim every link in lineage.incoming[region] {
@@ -46,6 +65,20 @@ pub fn origin(lineage: Lineage, region: Size) -> Origin {
       any link in lineage.incoming[region] {
         link.earlier == parent and link.standing is :automatic | :accepted(_)
       }
+    }
+  }
+
+  claim every parent: Size {
+    result.names(parent) == is_direct_parent(lineage, parent, region)
+  }
+
+  // Damage is only called new if it's well aligned, and no link to it holds or waits.
+  claim if result is :appeared {
+    not lineage.patches[region].placement.accuracy.is_poor
+      and every link in lineage.incoming[region] { link.standing is :rejected(_) }
+  } by {
+    prove every parent in 0..region { not lineage.is_parent(parent, region) } by {
+      some_parent_is_direct(lineage, parent, region)
     }
   }
 
@@ -67,6 +100,18 @@ pub fn fate(lineage: Lineage, region: Size) -> Fate {
   // Absence alone never makes a region repaired.
   claim if result is :repaired(entry) { lineage.nodes[region].repair == entry }
 
+  // It names just the regions whose origins name this one.
+  claim every child: Size {
+    result.names(child) == is_direct_parent(lineage, region, child)
+  }
+
+  // These two never hide a repair or a link that waits, and only the latest survey is current.
+  claim if result is :current | :unseen {
+    lineage.nodes[region].repair is none
+      and (result is :current) == (lineage.nodes[region].stage == lineage.stages.size - 1)
+      and every link in lineage.outgoing[region] { link.standing is not :waiting(_) }
+  }
+
   children = direct_children(lineage, region)
   if children.size > 1 { return :split(children) }
   if children.first() is some(child) {
@@ -87,22 +132,74 @@ pub proof fn only_a_conservator_repairs(record: Record, region: Size) {
 }
 
 fn direct_parents(lineage: Lineage, region: Size) -> List<Size> {
+  claim every parent: Size {
+    result.has(parent) == is_direct_parent(lineage, parent, region)
+  }
+
   lineage.incoming[region].filter(link => is_direct(lineage, link)).map(link => link.earlier)
 }
 
 fn direct_children(lineage: Lineage, region: Size) -> List<Size> {
+  claim every child: Size {
+    result.has(child) == is_direct_parent(lineage, region, child)
+  }
+
   lineage.outgoing[region].filter(link => is_direct(lineage, link)).map(link => link.later)
 }
 
 fn is_direct(lineage: Lineage, link: Link) -> Bool {
+  claim if link.later < lineage.nodes.size and is_among(link, lineage.outgoing[link.earlier]) {
+    result
+      == (link.standing is :automatic | :accepted(_)
+        and not is_forebear(lineage, link.earlier, link.later))
+  }
+
+  // An automatic link is never a shortcut, since its parent had no successor before.
+  proof ancestors_lead_on(lineage, link.earlier)
   link.standing is :automatic or (link.standing is :accepted(_) and not is_shortcut(lineage, link))
 }
 
 // Whether a link skips over a line of descent between the same two regions. An accepted one comes
 // to do that when a survey from between them is imported, and it's neither a split nor a merge.
 pub fn is_shortcut(lineage: Lineage, link: Link) -> Bool {
+  claim result == is_forebear(lineage, link.earlier, link.later)
+
+  proof ancestors_lead_on(lineage, link.earlier)
   lineage.parents(link.later).any(other => {
     lineage.nodes[other].stage > lineage.nodes[link.earlier].stage
       and history.ancestors(lineage, other).has(link.earlier)
   })
+}
+
+// An ancestor is from an earlier survey, and has a link that leads no further than its
+// descendant's.
+proof fn ancestors_lead_on(lineage: Lineage, ancestor: Size) {
+  claim every region in 0..lineage.nodes.size {
+    if is_ancestor(lineage, ancestor, region) {
+      ancestor < region
+        and lineage.nodes[ancestor].stage < lineage.nodes[region].stage
+        and leads_on_before(
+          lineage.nodes[region].stage + 1,
+          lineage.outgoing[ancestor],
+          lineage.nodes,
+        )
+    }
+  }
+}
+
+proof fn some_parent_is_direct(lineage: Lineage, parent: Int, child: Int) {
+  decreases max(child - parent, 0)
+  claim if lineage.is_parent(parent, child) {
+    any other in 0..child { is_direct_parent(lineage, other, child) }
+  }
+
+  if not lineage.is_parent(parent, child) { return }
+  ancestors_lead_on(lineage, parent)
+  prove every later in parent + 1..child {
+    if lineage.is_parent(later, child) {
+      any other in 0..child { is_direct_parent(lineage, other, child) }
+    }
+  } by {
+    some_parent_is_direct(lineage, later, child)
+  }
 }

@@ -1,4 +1,6 @@
+import random
 import ./samples { is_close, outline, point, rectangle, shifted, sloppy }
+import ./sketches { Camera, Marking, Sketch }
 
 fn pairing(image: [Point], shared: [Point]) -> Registration {
   Registration {
@@ -106,4 +108,18 @@ test "registrations that define no mapping are refused" {
     ..shifted(0),
     tolerance: each(0.0, -1.0, F64.infinity()),
   }) fails :bad_tolerance
+}
+
+test "any view of a square of landmarks is fitted as its formulas say" (seed: u32) {
+  var rng = random.new(seed)
+  (camera, marking) = (Camera.draw(edit rng), Marking.draw(edit rng))
+  spots = Sketch.draw(edit rng).outline
+  fit = Alignment.fit(marking.registration(camera))
+  for spot in spots {
+    miss = fit.to_shared(camera.shows(spot)).minus(marking.places(spot))
+    expect is_close(miss.x, 0.0) and is_close(miss.y, 0.0)
+  }
+
+  (found, expected) = (fit.accuracy(spots.map(spot => camera.shows(spot))), marking.accuracy(spots))
+  expect found.is_poor == expected.is_poor and is_close(found.reach, expected.reach)
 }

@@ -1,0 +1,217 @@
+// Draws histories with every kind of entry in any order, and after each entry compares every link,
+// and its reason for waiting, with a plain model's.
+import random { Rng }
+import ./exact
+import ./lineage { Lineage, Standing }
+import ./matching { Doubt }
+import ./plain_links { Seen, Standings, is_ancestor, leads, links_among }
+import ./record { Correction, Record }
+import ./samples { decision, entry_for, is_close, reopening, repair, survey_in }
+import ./sketches { Camera, Marking, Sketch, pick }
+import ./status
+import ./survey { Region, Survey }
+
+data Visit {
+  id: Text,
+  year: Int,
+  entry: Int,
+  camera: Camera,
+  marking: Marking,
+  sketches: List<Sketch>,
+}
+
+data Drawn { name: Text, stage: Size, sketch: Sketch }
+
+// Beside the record, this keeps its own account of what was entered.
+data History {
+  record: Record,
+  visits: List<Visit> = [],  // These are in order of time.
+  decisions: Map<(Text, Text), Standing> = Map(),
+  repairs: Map<Text, Int> = Map(),
+  shares: Map<(Text, Text), F64> = Map(),  // These have been checked since the last correction.
+}
+
+fn History.regions(self) -> List<Drawn> {
+  var regions = List<Drawn>()
+  for stage, visit in @visits {
+    for at, sketch in visit.sketches {
+      regions.push(Drawn { name: "{visit.id}/{at}", stage, sketch })
+    }
+  }
+
+  regions
+}
+
+// Years repeat, and come in any order.
+fn History.add_survey(edit self, edit rng: Rng) {
+  entry = @record.entries.size + 1
+  (id, year) = ("s{entry}", 1 + rng.below(5))
+  (camera, marking) = (Camera.draw(edit rng), Marking.draw(edit rng))
+  sketches = List.filled_by(rng.below(5), _ => Sketch.draw(edit rng))
+  regions = List.filled_by(sketches.size, at => {
+    outline = sketches[at].outline.map(spot => camera.shows(spot))
+    Region { id: "{at}", kind: sketches[at].kind, outline }
+  })
+
+  survey = Survey { ..survey_in(year, regions), id, registration: marking.registration(camera) }
+  @record.add(entry_for(:survey(survey)))
+  position = @visits.count(visit => visit.year <= year)
+  @visits.insert(position, Visit { id, year, entry, camera, marking, sketches })
+}
+
+fn History.correct(edit self, edit rng: Rng) {
+  edit visit = @visits[rng.below(@visits.size)]
+  visit.marking = Marking.draw(edit rng)
+  registration = visit.marking.registration(visit.camera)
+  @record.add(entry_for(:correction(Correction { survey: visit.id, registration })))
+  @shares.clear()
+}
+
+fn History.decide(edit self, earlier: Drawn, later: Drawn, is_parent: Bool) {
+  if earlier.stage >= later.stage {
+    expect @record.add(decision(earlier.name, later.name, is_parent)) fails _
+    return
+  }
+
+  @record.add(decision(earlier.name, later.name, is_parent))
+  entry = @record.entries.size
+  @decisions[(earlier.name, later.name)] = if is_parent {
+    :accepted(entry)
+  } else {
+    :rejected(entry)
+  }
+}
+
+fn History.repair_or_reopen(edit self, name: Str) {
+  if @repairs.swap_remove(name) is not none {
+    @record.add(reopening(name))
+  } else {
+    @record.add(repair(name))
+    @repairs[name] = @record.entries.size
+  }
+}
+
+fn History.step(edit self, edit rng: Rng, links: Standings) {
+  regions = @regions()
+  match rng.below(10) {
+    0..=2 if @visits.size < 6 => @add_survey(edit rng)
+    3..=5 if not links.is_empty() => {
+      (earlier, later) = pick(edit rng, links.keys())
+      @decide(regions[earlier], regions[later], rng.below(2) == 0)
+    }
+    6 if not regions.is_empty() => {
+      @decide(pick(edit rng, regions), pick(edit rng, regions), rng.below(2) == 0)
+    }
+    7..=8 if not regions.is_empty() => @repair_or_reopen(pick(edit rng, regions).name)
+    9 => @correct(edit rng)
+    else => {}
+  }
+}
+
+// The model is given the library's share, once that's been checked against the exact one.
+// Otherwise the two could fall on opposite sides of a threshold.
+fn History.share(edit self, lineage: Lineage, regions: [Drawn], own: Size, other: Size) -> F64 {
+  (a, b) = (regions[own], regions[other])
+  if a.stage == b.stage { return 0.0 }
+  if @shares.get((a.name, b.name)) is some(known) { return known }
+  (first, second) = (@visits[a.stage].marking, @visits[b.stage].marking)
+  expected = exact.share(
+    a.sketch.outline.map(spot => first.places(spot)),
+    b.sketch.outline.map(spot => second.places(spot)),
+    first.accuracy(a.sketch.outline).reach + second.accuracy(b.sketch.outline).reach,
+  )
+  measured = matching.share_on(lineage.patches[own].placement, lineage.patches[other].placement)
+  expect is_close(measured, expected, within: 0.02)
+  @shares[(a.name, b.name)] = measured
+  measured
+}
+
+// Returns the links.
+fn History.expect_rules(edit self) -> Standings {
+  (lineage, regions) = (Lineage.of(@record), @regions())
+  expect lineage.nodes.map(node => "{node.id}") == regions.map(drawn => drawn.name)
+
+  var seen = List<Seen>(), decisions: Standings = Map()
+  for at, drawn in regions {
+    shares = List.filled_by(regions.size, other => @share(lineage, regions, at, other))
+    visit = @visits[drawn.stage]
+    seen.push(Seen {
+      stage: drawn.stage,
+      kind: drawn.sketch.kind.lower_ascii(),
+      is_poor: visit.marking.accuracy(drawn.sketch.outline).is_poor,
+      shares,
+      imported_in: visit.entry,
+      repaired_in: @repairs.get(drawn.name),
+    })
+
+    for later, child in regions {
+      if @decisions.get((drawn.name, child.name)) is some(made) { decisions[(at, later)] = made }
+    }
+  }
+
+  links = Map.of(lineage.links(), link => ((Int(link.earlier), Int(link.later)), link.standing))
+  expect links.size == lineage.links().size
+  expect links == links_among(seen, decisions)
+  expect_nothing_overlooked(seen, links)
+  expect_splits_and_merges(lineage, links)
+  links
+}
+
+// This doesn't go by the model's rules, in case they share a mistake with the library's.
+fn expect_nothing_overlooked(seen: [Seen], links: Standings) {
+  for later, to in seen {
+    for earlier, from in seen[..later] {
+      if from.kind != to.kind or max(from.shares[later], to.shares[earlier]) < 0.1 { continue }
+      expect leads(links, earlier, later) or links.any(((parent, child), standing) => {
+        standing is :rejected(_)
+          and (parent == earlier or is_ancestor(links, earlier, parent))
+          and leads(links, child, later)
+      })
+    }
+  }
+}
+
+fn expect_splits_and_merges(lineage: Lineage, links: Standings) {
+  held = links.keys().filter(ends => links[ends] is :automatic | :accepted(_))
+  direct = held.filter(((parent, child)) => {
+    not held.any(other => other.1 == child and is_ancestor(links, parent, other.0))
+  })
+
+  for (parent, child) in direct {
+    is_split = direct.count(other => other.0 == parent) > 1
+    is_merge = direct.count(other => other.1 == child) > 1
+    (fate, origin) = (status.fate(lineage, parent), status.origin(lineage, child))
+    expect (fate is :split(_)) == is_split and (fate is :merged(_)) == (is_merge and not is_split)
+    expect (origin is :merged(_)) == is_merge
+      and (origin is :split(_)) == (is_split and not is_merge)
+  }
+}
+
+// Returns the standings that came up.
+fn check_history(seed: u32) -> List<Standing> {
+  var rng = random.new(seed), history = History { record: Record.new() }
+  var links: Standings = Map(), standings = List<Standing>()
+  history.add_survey(edit rng)
+  for _ in 0..20 {
+    history.step(edit rng, links)
+    links = history.expect_rules()
+    for _, standing in links { standings.push_unique(standing) }
+  }
+
+  standings
+}
+
+test "every link is the plain model's, after every entry" (seed: u32) {
+  set_time_limit(120s)
+  _ = check_history(seed)
+}
+
+test "the drawn histories have every reason to wait" {
+  set_time_limit(120s)
+  var standings = List<Standing>()
+  for seed in 1000..1150 { standings.append(check_history(u32(seed))) }
+  expect standings.count(standing => standing is :automatic) >= 5
+  for doubt in Doubt.all {
+    expect standings.count(standing => standing == :waiting(doubt)) >= 5
+  }
+}

@@ -2,6 +2,8 @@
 //
 // Regions are numbered in order of time, and a link always leads to a higher number, so the links
 // can't form a cycle. A lineage is never saved, and never changes once it's built.
+part proofs/lineage
+
 import bitset { BitSet }
 import time
 import unicode
@@ -67,10 +69,6 @@ spec fn Stage.is_number(self, at: Int, nodes: [Node]) -> Bool {
   @first <= @end <= nodes.size
     and @layout.is_within(@first, @end)
     and every region in @first..@end { nodes[region].stage == at }
-}
-
-spec fn Link.joins(self, past: Int, stage: Int, nodes: [Node]) -> Bool {
-  @later < nodes.size and nodes[@earlier].stage == past and nodes[@later].stage == stage
 }
 
 // Whether one of a region's outgoing links holds or waits, and leads to a survey before this one.
@@ -158,28 +156,6 @@ pub type Lineage {
       }
     }
   }
-
-// Whether a new link between these two surveys would keep the rules above.
-spec fn Lineage.admits(self, link: Link, past: Int, stage: Int) -> Bool {
-  link.joins(past, stage, @nodes)
-    and is_justified(link, @patches)
-    and (link.standing is :waiting(:older_damage) | :accepted(_) | :rejected(_)
-      or not leads_on_before(stage, @outgoing[link.earlier], @nodes))
-    and if link.standing is :automatic {
-      not @nodes[link.earlier].was_repaired_before(@stages[stage])
-        and not comes_from_after(past, @incoming[link.later], @nodes)
-    }
-}
-
-// Whether no link has been made yet that's due after those between these two surveys.
-spec fn Lineage.stops_at(self, past: Int, stage: Int) -> Bool {
-  every links in @incoming {
-    every link in links {
-      @nodes[link.later].stage < stage
-        or (@nodes[link.later].stage == stage and @nodes[link.earlier].stage >= past)
-    }
-  }
-}
 
 // Whether the two regions have a link, and it's just as this entry decided.
 pub spec fn Lineage.obeys(self, decision: Decision, entry: Int) -> Bool {
@@ -366,71 +342,6 @@ spec fn Link.follows(self, entry: Int, is_parent: Bool) -> Bool {
   }
 }
 
-spec fn ruling_on(decisions: Decisions, nodes: [Node], earlier: Size, later: Size) -> Ruling? {
-  if earlier >= nodes.size or later >= nodes.size { return none }
-  rulings = try decisions.get((nodes[earlier].stage, nodes[later].stage))
-  rulings.get((earlier, later))
-}
-
-// Whether the link follows the ruling on its regions, and is undecided if there's none.
-spec fn Link.agrees_with(self, decisions: Decisions, nodes: [Node]) -> Bool {
-  ruling =
-    ruling_on(decisions, nodes, @earlier, @later) else return @standing is :automatic | :waiting(_)
-  @follows(ruling.entry, ruling.is_parent)
-}
-
-// Whether every link agrees with the decisions, and each of those that's due so far has its link.
-spec fn Lineage.obeys_up_to(self, past: Int, stage: Int, decisions: Decisions) -> Bool {
-  every links in @incoming {
-    every link in links { link.agrees_with(decisions, @nodes) }
-  }
-    and every (from, to), rulings in decisions {
-      if from < to and (to < stage or (to == stage and from >= past)) {
-        every (earlier, later), _ in rulings { @has_link(earlier, later) }
-      }
-    }
-}
-
-// Whether each ruling is kept under the surveys of its own two regions.
-spec fn is_filed(decisions: Decisions, nodes: [Node]) -> Bool {
-  every (past, stage), rulings in decisions {
-    every (earlier, later), _ in rulings {
-      earlier < nodes.size
-        and later < nodes.size
-        and nodes[earlier].stage == past
-        and nodes[later].stage == stage
-    }
-  }
-}
-
-// Whether each final decision among the first `count` entries has its ruling.
-spec fn Lineage.has_final_rulings(
-  self,
-  decisions: Decisions,
-  entries: [Entry],
-  count: Int,
-) -> Bool {
-  every at, entry in entries {
-    if at < count and entry.change is :decision(decision) and decision.is_final(entries, at + 1) {
-      @numbers.get(decision.earlier) is some(earlier)
-        and @numbers.get(decision.later) is some(later)
-        and ruling_on(decisions, @nodes, earlier, later) is some(ruling)
-        and ruling.entry == at + 1
-        and ruling.is_parent == decision.is_parent
-    }
-  }
-}
-
-spec fn is_entered(decisions: Decisions, entries: [Entry], nodes: [Node]) -> Bool {
-  every _, rulings in decisions {
-    every (earlier, later), ruling in rulings {
-      earlier < nodes.size
-        and later < nodes.size
-        and says(entries, ruling.entry, nodes[earlier], nodes[later], ruling.is_parent)
-    }
-  }
-}
-
 fn Lineage.latest_decisions(self, record: Record) -> Decisions {
   claim is_filed(result, @nodes)
   claim @has_final_rulings(result, record.entries, record.entries.size)
@@ -512,12 +423,6 @@ fn Lineage.links_between(
   proposed = @proposals(past, stage) + @older_damage(past, stage, chains)
   rulings = decisions.get((past, stage)) else return proposed
   overrule(proposed, rulings)
-}
-
-spec fn has_each(links: [Link], rulings: Map<(Size, Size), Ruling>) -> Bool {
-  every (earlier, later), _ in rulings {
-    any link in links { link.earlier == earlier and link.later == later }
-  }
 }
 
 fn overrule(proposed: [Link], rulings: Map<(Size, Size), Ruling>) -> List<Link> {

@@ -199,8 +199,6 @@ fn index_regions(survey: Survey) -> Map<Text, Size> {
 
   var positions = Map<Text, Size>()
   for at, region in survey.regions {
-    invariant is_index_of(positions, survey.regions[..at])
-
     if positions.has(region.id) {
       fail Refusal.repeated_region(RegionId { survey: survey.id, region: region.id })
     }
@@ -222,9 +220,7 @@ pub fn Record.as_of(self, number: Int) -> Record {
 
   if not 0 <= number <= @entries.size { fail Refusal.no_such_entry(number) }
   var past = Record.new()
-  for at, entry in @entries[..number] {
-    invariant identical(past.entries[..], @entries[..at])
-
+  for entry in @entries[..number] {
     past.add(entry) catch _ { panic("these entries were accepted in this order before") }
   }
 

@@ -186,6 +186,18 @@ pub spec fn says(
     and decision.is_parent == is_parent
 }
 
+pub spec fn imports(entries: [Entry], number: Int, id: Str) -> Bool {
+  1 <= number <= entries.size and entries[number - 1].change is :survey(survey) and survey.id == id
+}
+
+pub spec fn is_in_order(nodes: [Node], record: Record) -> Bool {
+  every first in nodes {
+    every second in nodes {
+      if record.is_before(first.id.survey, second.id.survey) { first.stage < second.stage }
+    }
+  }
+}
+
 pub fn Lineage.of(record: Record) -> Lineage {
   // A region is marked repaired just when an entry says so, and hasn't been taken back.
   claim every node in result.nodes {
@@ -220,6 +232,13 @@ pub fn Lineage.of(record: Record) -> Lineage {
     }
   }
 
+  // Each region is in its own survey, and the surveys are in the record's order.
+  claim every node in result.nodes {
+    imports(record.entries, result.stages[node.stage].entry, node.id.survey)
+  }
+
+  claim is_in_order(result.nodes, record)
+
   // What's compared is what the record holds.
   claim every at, node in result.nodes { is_patch_of(result.patches[at], record, node.id) }
 
@@ -243,12 +262,9 @@ pub fn Lineage.of(record: Record) -> Lineage {
 }
 
 fn unlinked(record: Record) -> Lineage {
-  claim every first in result.nodes {
-    every second in result.nodes {
-      if record.is_before(first.id.survey, second.id.survey) { first.stage < second.stage }
-    }
-  }
-
+  claim every node in result.nodes { result.stages[node.stage].id == node.id.survey }
+  claim every stage in result.stages { imports(record.entries, stage.entry, stage.id) }
+  claim is_in_order(result.nodes, record)
   claim every links in result.incoming { links.is_empty() }
   claim every node in result.nodes { node.repair == record.repairs.get(node.id) }
   claim every at, node in result.nodes { is_patch_of(result.patches[at], record, node.id) }
@@ -258,6 +274,8 @@ fn unlinked(record: Record) -> Lineage {
   {
     for position, id in timeline {
       invariant stages.size == position
+      invariant every at, stage in stages { stage.id == timeline[at] }
+      invariant every stage in stages { imports(record.entries, stage.entry, stage.id) }
       invariant every node in nodes { timeline.get(node.stage) == node.id.survey }
       invariant every at, stage in stages { stage.is_number(at, nodes) }
       invariant every node in nodes { node.stage < stages.size }

@@ -234,6 +234,20 @@ test "a change reports each link that it makes, changes or undoes" with scenario
   })
 }
 
+test "three landmarks that are each listed twice still can't be checked" with scenarios {
+  with_tool(() => {
+    var survey = survey_in(2002, [stain("a", 0, 300)])
+    three = copy survey.registration.landmarks[..3]
+    survey.registration.landmarks = three + three
+    write_file("in", json.encode(survey))
+    expect lineage("import in --by Ana") == """
+      #2 TODAY Ana imported 2002 (1 region)
+        alignment is poor: checking it takes 4 landmarks with no 3 in a line
+        2001/a -> 2002/a: waits, as the alignment is poor (overlap 100% and 100%)
+      """
+  })
+}
+
 // Starts with an archive of one survey a year.
 fn with_surveys(first_year: Int, surveys: [List<Region>], scene: fn()) {
   scenarios.run(main, autostart: false, () => {

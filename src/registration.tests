@@ -55,6 +55,37 @@ test "landmarks that can't check each other are poor, however well they fit" {
   expect fit.accuracy([point(10, 10)]) == Accuracy { reach: 2.0, is_poor: true }
 }
 
+// A landmark is listed again, perhaps with one of its two positions measured afresh.
+type Repeat = same(u8) | new_image(u8, Factor) | new_shared(u8, Factor)
+
+fn Repeat.among(self, landmarks: [Landmark]) -> Landmark {
+  (choice, image, shared) = match self {
+    :same(at) => (at, 0, 0)
+    :new_image(at, by) => (at, by, 0)
+    :new_shared(at, by) => (at, 0, by)
+  }
+
+  mark = landmarks[Int(choice) % landmarks.size]
+  Landmark {
+    name: "again",
+    image: mark.image.plus(point(image, 0)),
+    shared: mark.shared.plus(point(0, shared)),
+  }
+}
+
+test "listing landmarks again never makes an alignment look better" (
+  noise: [(Factor, Factor); 5],
+  repeats: List<Repeat>,
+) {
+  image = outline([(0, 0), (900, 50), (1000, 800), (100, 700), (400, 300)])
+  shared = List.filled_by(5, at => image[at].plus(point(noise[at].0, noise[at].1)))
+  once = pairing(image[..each(3, 4, 5)], shared)
+  landmarks = once.landmarks + repeats.map(repeat => repeat.among(once.landmarks))
+  (plain, padded) = (Alignment.fit(once).error, Alignment.fit(Registration { landmarks }).error)
+  expect (padded is none) == (plain is none)
+  if plain is some(least) and padded is some(error) { expect error >= least }
+}
+
 test "landmarks in one corner say little about the far side" {
   fit = Alignment.fit(pairing(rectangle(0, 0, 20, 20), rectangle(0, 0, 20, 20)))
   expect not fit.accuracy([point(30, 30)]).is_poor

@@ -20,6 +20,7 @@
 - "Exactly as drawn" means the same points in the same order, as 64-bit floats. A number's spelling isn't kept, so 1.50 comes back as 1.5.
 - A survey with an unknown field is refused, and so is one whose landmarks are fewer than three or lie in a line, or that reaches more than a billion from the origin.
 - Ids are compared exactly. Kinds are compared whatever their case.
+- Landmarks with exactly the same image position, or the same shared one, don't check each other. The error is the larger of those with and without the repeats.
 - An alignment's error counts as at least a tenth of its tolerance, and matches are looked for no further than five tolerances on each side.
 - A region with no match isn't said to have appeared if it, or any region of the survey before, is poorly aligned. It has no link to decide on, so it isn't listed as pending.
 - Every region is looked for in every later survey, and the most recent surveys get the first claim.

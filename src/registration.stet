@@ -51,6 +51,31 @@ pub type Alignment {
 
 pub fn Alignment.fit(registration: Registration) -> Alignment {
   Registration { landmarks, tolerance } = registration
+  var fit = least_squares(landmarks, tolerance)
+  error = fit.error else return fit
+
+  // A landmark that's listed twice would vouch for itself, so they're also checked without repeats.
+  strict_error = least_squares(without_repeats(landmarks), tolerance).error catch Unfit(_) { none }
+  fit.error = strict_error.map(strict => max(error, strict))
+  fit
+}
+
+// A landmark repeats an earlier one if they have the same position, in the image or shared.
+fn without_repeats(landmarks: [Landmark]) -> List<Landmark> {
+  var in_image = Set<(u64, u64)>(), in_shared = Set<(u64, u64)>(), kept = List<Landmark>()
+  for mark in landmarks {
+    is_new_in_image = in_image.add(key_of(mark.image))
+    is_new_in_shared = in_shared.add(key_of(mark.shared))
+    if is_new_in_image and is_new_in_shared { kept.push(mark) }
+  }
+
+  kept
+}
+
+// Adding 0 turns -0 into 0.
+fn key_of(point: Point) -> (u64, u64) { ((point.x + 0.0).bits(), (point.y + 0.0).bits()) }
+
+fn least_squares(landmarks: [Landmark], tolerance: F64) -> Alignment {
   if not 0.0 < tolerance <= 1e9 { fail Unfit.bad_tolerance }
   if landmarks.size < 3 { fail Unfit.too_few_landmarks }
   if not landmarks.all(mark => mark.image.is_in_range() and mark.shared.is_in_range()) {

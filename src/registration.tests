@@ -86,6 +86,12 @@ test "listing landmarks again never makes an alignment look better" (
   if plain is some(least) and padded is some(error) { expect error >= least }
 }
 
+test "a position of -0 repeats one of 0" {
+  three = outline([(0, 0), (100, 0), (0, 100)])
+  signed = [Point { x: -0.0, y: -0.0 }, Point { x: 100.0, y: -0.0 }, Point { x: -0.0, y: 100.0 }]
+  expect Alignment.fit(pairing(three + signed, three + signed)).error is none
+}
+
 test "landmarks in one corner say little about the far side" {
   fit = Alignment.fit(pairing(rectangle(0, 0, 20, 20), rectangle(0, 0, 20, 20)))
   expect not fit.accuracy([point(30, 30)]).is_poor

@@ -31,6 +31,14 @@ test "with a poor alignment on either side, nothing is said to continue or appea
   expect fates(lineage) == [:undecided, :current, :current]
 }
 
+test "misaligned damage hasn't appeared, though a survey between missed it" {
+  var misaligned = survey_in(1, [stain("a", 900, 910)])
+  misaligned.registration.landmarks[1].shared.x += 80.0
+  lineage =
+    Lineage.of(record_of([misaligned, survey_in(2, []), survey_in(3, [stain("a", 900, 910)])]))
+  expect origins(lineage) == [:baseline, :unaligned]
+}
+
 test "a repair is neither inferred nor inherited, and cuts no link" {
   var record = yearly([
     [stain("a", 0, 100), stain("b", 200, 300), stain("c", 400, 500)],

@@ -82,6 +82,16 @@ pub fn origin(lineage: Lineage, region: Size) -> Origin {
     }
   }
 
+  // Nor is it if earlier damage of its kind, from any survey, may have been put in the wrong place.
+  claim if result is :appeared {
+    every other, patch in lineage.patches {
+      if lineage.nodes[other].stage < lineage.nodes[region].stage
+          and patch.kind == lineage.patches[region].kind {
+        not patch.placement.accuracy.is_poor
+      }
+    }
+  }
+
   parents = direct_parents(lineage, region)
   if parents.size > 1 { return :merged(parents) }
   if parents.first() is some(parent) {

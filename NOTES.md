@@ -22,7 +22,7 @@
 - Ids are compared exactly. Kinds are compared whatever their case.
 - Landmarks with exactly the same image position, or the same shared one, don't check each other. The error is the larger of those with and without the repeats.
 - An alignment's error counts as at least a tenth of its tolerance, and matches are looked for no further than five tolerances on each side.
-- A region with no match isn't said to have appeared if it, or any region of the survey before, is poorly aligned. It has no link to decide on, so it isn't listed as pending.
+- A region with no match isn't said to have appeared if it, any region of the survey before, or any older region of its kind is poorly aligned. It has no link to decide on, so it isn't listed as pending.
 - Every region is looked for in every later survey, and the most recent surveys get the first claim.
 - If a region's links to the surveys in between are all rejected, it has no successor, so a link that waited as older damage is matched afresh and may hold by itself.
 - A conservator can accept or reject any two regions of different surveys, proposed or not, and the latest decision counts. Deciding one link doesn't settle its rivals.

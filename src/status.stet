@@ -103,7 +103,18 @@ pub fn origin(lineage: Lineage, region: Size) -> Origin {
   stage = lineage.nodes[region].stage
   if stage == 0 { return :baseline }
   is_poor = lineage.patches[region].placement.accuracy.is_poor
-  if is_poor or lineage.stages[stage - 1].poor_count > 0 { :unaligned } else { :appeared }
+  if is_poor or lineage.stages[stage - 1].poor_count > 0 { return :unaligned }
+  if has_misaligned(lineage, lineage.patches[region].kind, stage) { :unaligned } else { :appeared }
+}
+
+// Whether any survey before this one has a poorly aligned region of the kind.
+fn has_misaligned(lineage: Lineage, kind: Str, stage: Size) -> Bool {
+  for region, patch in lineage.patches {
+    is_poor = patch.placement.accuracy.is_poor
+    if is_poor and lineage.nodes[region].stage < stage and patch.kind == kind { return true }
+  }
+
+  false
 }
 
 pub fn fate(lineage: Lineage, region: Size) -> Fate {

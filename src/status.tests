@@ -39,6 +39,18 @@ test "misaligned damage hasn't appeared, though a survey between missed it" {
   expect origins(lineage) == [:baseline, :unaligned]
 }
 
+test "a later survey's poor alignment, or an old one's of another kind, hides no new damage" {
+  var surveys = [
+    survey_in(1, [stain("a", 0, 100)]),
+    survey_in(2, []),
+    survey_in(3, [stain("new", 500, 600)]),
+    survey_in(4, [stain("new", 500, 600)]),
+  ]
+  surveys[0].regions[0].kind = "crack"
+  surveys[each(0, 3)].registration = sloppy()
+  expect origin(Lineage.of(record_of(surveys)), 1) == :appeared
+}
+
 test "a repair is neither inferred nor inherited, and cuts no link" {
   var record = yearly([
     [stain("a", 0, 100), stain("b", 200, 300), stain("c", 400, 500)],

@@ -188,6 +188,21 @@ test "history shows a region's line, and the evidence for it" with scenarios {
   })
 }
 
+test "history doesn't call a region unseen while its link waits" with scenarios {
+  with_tool(() => {
+    _ = lineage("import 2003.json --by Ana")
+    _ = lineage("register 2003 sloppy.json --by Ana")
+    expect lineage("history 2001/a") == """
+      2001 (2001-01-01)
+        2001/a (stain): in the first survey; fate undecided; 1 link waits
+      2003 (2003-01-01)
+        undecided, as a link waits
+      links
+        2001/a -> 2003/m: waits, as the alignment is poor (overlap 100% and 100%)
+      """
+  })
+}
+
 test "trace follows a spot through its treatments" with scenarios {
   with_tool(() => {
     cleaned = Survey {

@@ -6,6 +6,7 @@ import ./lineage { Lineage, Standing }
 import ./matching { Doubt }
 import ./plain_links { Seen, Standings, is_ancestor, leads, links_among }
 import ./record { Correction, Record }
+import ./report
 import ./samples { decision, entry_for, is_close, reopening, repair, survey_in }
 import ./sketches { Camera, Marking, Sketch, pick }
 import ./status
@@ -154,6 +155,7 @@ fn History.expect_rules(edit self) -> Standings {
   expect links == links_among(seen, decisions)
   expect_nothing_overlooked(seen, links)
   expect_splits_and_merges(lineage, links)
+  expect_absences(lineage, links)
   links
 }
 
@@ -184,6 +186,19 @@ fn expect_splits_and_merges(lineage: Lineage, links: Standings) {
     expect (fate is :split(_)) == is_split and (fate is :merged(_)) == (is_merge and not is_split)
     expect (origin is :merged(_)) == is_merge
       and (origin is :split(_)) == (is_split and not is_merge)
+  }
+}
+
+// A history says that a survey didn't show the damage only if no answer to a waiting link could
+// join it to one of that survey's regions. Of a later survey it then has to.
+fn expect_absences(lineage: Lineage, links: Standings) {
+  for region in 0..lineage.nodes.size {
+    text = report.region_history(lineage, region)
+    for stage in lineage.stages {
+      may_show = stage.regions().any(other => leads(links, min(region, other), max(region, other)))
+      says_unseen = text.contains("\n{stage.id} ({stage.date})\n  not seen\n")
+      if may_show or region < stage.first { expect says_unseen == (not may_show) }
+    }
   }
 }
 

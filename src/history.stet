@@ -114,6 +114,26 @@ pub fn family(lineage: Lineage, region: Size) -> List<Size> {
     + descendants(lineage, region).keys().sorted()
 }
 
+// The family that a region would have if every waiting link were accepted.
+pub fn possible_family(lineage: Lineage, region: Size) -> Set<Size> {
+  var found = Set.of([region])
+  for member in reverse 0..=region {
+    if not found.has(member) { continue }
+    for link in lineage.incoming[member] {
+      if not link.is_rejected() { _ = found.add(link.earlier) }
+    }
+  }
+
+  for member in region..lineage.nodes.size {
+    if not found.has(member) { continue }
+    for link in lineage.outgoing[member] {
+      if not link.is_rejected() { _ = found.add(link.later) }
+    }
+  }
+
+  found
+}
+
 proof fn descent_adds_up(lineage: Lineage, first: Int, middle: Int, last: Int) {
   decreases last
   claim if lineage.is_parent(first, middle) and is_ancestor(lineage, middle, last) {

@@ -150,13 +150,17 @@ fn standing_text(standing: Standing) -> Text {
 // A region's family, survey by survey, and then the links into and out of it, of whatever standing.
 pub fn region_history(lineage: Lineage, region: Size) -> Text {
   members = history.family(lineage, region)
+  possible = history.possible_family(lineage, region)
   first = lineage.nodes[members[0]].stage
   var lines = List<Text>()
   for stage in lineage.stages[first..] {
     lines.push(stage_heading(stage))
     present = members.filter(member => stage.first <= member < stage.end)
     for member in present { lines.push("  {region_text(lineage, member)}") }
-    if present.is_empty() { lines.push("  not seen") }
+    if present.is_empty() {
+      may_show = stage.regions().any(other => possible.has(other))
+      lines.push(if may_show { "  undecided, as a link waits" } else { "  not seen" })
+    }
   }
 
   family = Set.of(members)

@@ -68,6 +68,15 @@ test "an outline comes back as drawn after a correction" with scenarios {
   })
 }
 
+test "an original's note can't drive the terminal" with scenarios {
+  with_tool(() => {
+    region = Region { ..stain("a", 0, 9), note: "\u{9b}2J\u{202e}ß" }
+    write_file("in", json.encode(survey_in(2005, [region])))
+    _ = lineage("import in --by Ana")
+    expect lineage("original 2005/a").ends_with(`"note":"\u009b2J\u202eß"}`)
+  })
+}
+
 test "a refusal says why, and changes nothing" with scenarios {
   with_tool(() => {
     expect_refusal("import 2001.json --by Ana", "there is already a survey 2001")

@@ -77,6 +77,29 @@ test "an original's note can't drive the terminal" with scenarios {
   })
 }
 
+test "no command prints an unsafe character, and an original loses none" with scenarios {
+  var text = "a\\"
+  for code in 0..=0x10ffff {
+    if Char.of(u32(code)) is some(c) and c.is_unsafe_to_print() { text.push_char(c) }
+  }
+
+  region = Region { ..stain(text, 0, 300), kind: text, note: text }
+  survey = Survey { ..survey_in(2005, [region]), image: text, treatment: text }
+  with_tool(() => {
+    write_file("in", json.encode(survey))
+    write_file("odd", json.encode(Survey { ..survey, id: text }))
+    var printed = lineage("import in --by Ana") + lineage("import odd --by Ana")
+    refusal = run_command("art import odd --by Ana").stderr
+    printed += refusal.replace("\t", " ")  // A refusal keeps its tabs, which do no harm.
+    for question in ["status", "pending", "history 2001/a", "trace 5 5", "log", "original 2005"] {
+      printed += lineage(question)
+    }
+
+    expect printed.char_list().filter(c => c.is_unsafe_to_print() and c != '\n') == []
+    expect json.decode_strict<Survey>(lineage("original 2005")) == survey
+  })
+}
+
 test "a refusal says why, and changes nothing" with scenarios {
   with_tool(() => {
     expect_refusal("import 2001.json --by Ana", "there is already a survey 2001")

@@ -80,8 +80,8 @@ fn load(path: Path, view: View) -> Record {
 }
 
 fn original(record: Record, name: Str) -> Text {
-  if RegionId.read(name) is some(id) { return json.encode(record.region(id)) + "\n" }
-  json.encode(record.survey(name)) + "\n"
+  if RegionId.read(name) is some(id) { return report.json_line(record.region(id)) }
+  report.json_line(record.survey(name))
 }
 
 fn trace_spot(lineage: Lineage, point: Point, image: Text?) -> Text {

@@ -1,4 +1,5 @@
 // Words the library's answers for a person at a terminal.
+import json { Json }
 import printf
 import time
 import ./history
@@ -10,6 +11,20 @@ import ./status
 // Names and notes come from other people's files, so they mustn't be able to drive the terminal.
 fn page(lines: [Text]) -> Text {
   lines.map(line => printf.replace_control_chars(line) + "\n").join("")
+}
+
+// Here such characters are escaped and not replaced, so that the value reads back unchanged.
+pub fn json_line<T: Json>(value: T) -> Text {
+  json.encode(value).char_list().map(escaped_if_unsafe).join("") + "\n"
+}
+
+fn escaped_if_unsafe(c: Char) -> Text {
+  if not c.is_unsafe_to_print() { return "{c}" }
+  if Int(c) < 0x10000 { return "\\u{Int(c).hex(4)}" }
+
+  // JSON writes the higher ones as surrogate pairs.
+  offset = Int(c) - 0x10000
+  "\\u{(0xd800 + offset / 0x400).hex(4)}\\u{(0xdc00 + offset % 0x400).hex(4)}"
 }
 
 pub fn log(record: Record) -> Text {

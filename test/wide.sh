@@ -1,6 +1,7 @@
 #!/bin/sh
-# Runs the built program on one wide merge, after 8,000 other regions. Survey 9 has 300 flakes, and
-# survey 10 misses those and has 300 more. All become one area, and the older links are accepted.
+# Runs the built program on a wide merge and a wide split, among 13,000 other regions. Survey 9 has
+# 300 flakes, and survey 10 misses those and has 300 more. All become one area, of which surveys 12
+# and 13 each show 300 pieces. Every link that waits is accepted, and so are the other regions'.
 set -e
 set -u
 
@@ -18,7 +19,7 @@ awk '
     printf "\"earlier\":\"%s\",\"later\":\"%s\"}}}\n", earlier, later
   }
   BEGIN {
-    for (n = 1; n <= 11; n++) {
+    for (n = 1; n <= 13; n++) {
       entry("\"type\":\"survey\",")
       printf "\"id\":\"s%d\",\"date\":\"%d-01-01\",\"registration\":{\"landmarks\":[%s,%s,%s,%s]},\"regions\":[",
         n, 2000 + n, landmark(0, 0), landmark(6000, 0), landmark(0, 400), landmark(6000, 400)
@@ -27,12 +28,23 @@ awk '
       if (n == 11) box("all", 0, 0, 6000)
       else if (n >= 9) for (f = 0; f < 300; f++) box("f" f, f * 20 + n % 2 * 10, 0, 6)
       print "]}}}"
+      if (n > 1) for (r = 0; r < 1000; r++) accept("s" (n - 1) "/r" r, "s" n "/r" r)
     }
     for (f = 0; f < 300; f++) accept("s9/f" f, "s11/all")
+    for (f = 0; f < 300; f++) accept("s11/all", "s13/f" f)
   }' > wall
 
-# A question takes about a second.
+# A command takes about a second.
 ask() { timeout 30 "$PROGRAM" wall "$@" > out || { echo "$*: failed, or took too long"; exit 1; }; }
 
 ask status
 [ "$(grep -c 'merged into s11/all$' out)" = 600 ]
+[ "$(grep -c ': split from s11/all;' out)" = 600 ]
+ask history s11/all
+[ "$(grep -c ' (flaking): ' out)" = 1201 ]
+ask trace 3 3
+[ "$(grep -c '^  ancestor: ' out)" = 599 ]
+ask pending
+[ "$(cat out)" = 'no links are waiting' ]
+ask reject s9/f0 s11/all --by Ben
+[ "$(grep -c '' out)" = 2 ]

@@ -95,7 +95,8 @@ pub fn origin(lineage: Lineage, region: Size) -> Origin {
   parents = direct_parents(lineage, region)
   if parents.size > 1 { return :merged(parents) }
   if parents.first() is some(parent) {
-    is_split = direct_children(lineage, parent).size > 1
+    is_split =
+      lineage.outgoing[parent].any(link => link.later != region and is_direct(lineage, link))
     return if is_split { :split(parent) } else { :continued(parent) }
   }
 
@@ -136,7 +137,8 @@ pub fn fate(lineage: Lineage, region: Size) -> Fate {
   children = direct_children(lineage, region)
   if children.size > 1 { return :split(children) }
   if children.first() is some(child) {
-    is_merge = direct_parents(lineage, child).size > 1
+    is_merge =
+      lineage.incoming[child].any(link => link.earlier != region and is_direct(lineage, link))
     return if is_merge { :merged(child) } else { :continued(child) }
   }
 
@@ -186,10 +188,11 @@ pub fn is_shortcut(lineage: Lineage, link: Link) -> Bool {
   claim result == is_forebear(lineage, link.earlier, link.later)
 
   proof ancestors_lead_on(lineage, link.earlier)
-  lineage.parents(link.later).any(other => {
-    lineage.nodes[other].stage > lineage.nodes[link.earlier].stage
-      and history.ancestors(lineage, other).has(link.earlier)
-  })
+  stage = lineage.nodes[link.earlier].stage
+  recent = lineage.parents(link.later).filter(other => lineage.nodes[other].stage > stage)
+  if recent.is_empty() { return false }
+  descendants = history.descendants(lineage, link.earlier)
+  recent.any(other => descendants.has(other))
 }
 
 // An ancestor is from an earlier survey, and has a link that leads no further than its

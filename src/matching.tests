@@ -1,6 +1,6 @@
 import ./geometry { Shape }
 import ./registration { Accuracy }
-import ./samples { rectangle }
+import ./samples { outline, rectangle }
 
 fn patch(
   left: Int,
@@ -11,6 +11,12 @@ fn patch(
 ) -> Patch {
   shape = Shape.of(rectangle(left, 0, right, 100)) else panic("a rectangle has an area")
   Patch { kind, placement: Placement { shape, accuracy: Accuracy { reach, is_poor } } }
+}
+
+fn patch_of(corners: [(Int, Int)]) -> Patch {
+  var drawn = patch(0, 1)
+  drawn.placement.shape = Shape.of(outline(corners)) else panic("the sample has an area")
+  drawn
 }
 
 fn matches(earlier: [Patch], later: [Patch]) -> List<Match> {
@@ -55,6 +61,16 @@ test "many crumbs can account for a region, though none would alone" {
   crumbs = List.filled_by(30, at => patch(at * 10, at * 10 + 5))
   found = matches([patch(0, 300)], crumbs)
   expect found.size == 30 and found.all(each_match => each_match.doubt is none)
+}
+
+test "crumbs that cover a tenth of a region don't account for it" {
+  crumbs = List.filled_by(360, at => {
+    (x, y) = (45 + at % 15 * 84, 10 + at / 15 * 40)
+    patch_of([(x - 40, y), (x, y - 6), (x + 40, y), (x, y + 6)])
+  })
+
+  found = matches([patch_of([(0, 0), (1280, 0), (1280, 1280), (0, 1280)])], crumbs)
+  expect found.count(each_match => each_match.doubt is some(:size_change)) == 360
 }
 
 test "regions that regroup all wait" {

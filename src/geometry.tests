@@ -205,3 +205,38 @@ test "a small knot has its exact area" {
   )
   expect is_close(shape(knot).area, exact.area(knot))
 }
+
+// Shares are added up, so an error that's small beside the whole needn't be harmless.
+test "any crumb's share of a large shape is right to a fiftieth of itself" (
+  corners: Corners,
+  reach: Reach,
+  turn: Turn,
+  height: u8,
+) {
+  large = rectangle(-40, -40, 40, 40 + 5 * Int(height))
+  crumb = Shape.of(drawn(corners, turn)) else return
+  share = exact.share(large, drawn(corners, turn), F64(reach) / 2.0)
+  expect is_close(shape(large).share_near(crumb, F64(reach) / 2.0), share, within: share / 50.0)
+}
+
+type Strings = Int where 1 <= it <= 60
+type BeadSize = Int where 1 <= it <= 10
+
+test "a pattern is measured rightly, however it falls among the rows" (
+  strings: Strings,
+  size: BeadSize,
+  offset: Place,
+) {
+  // One outline goes out along the top of each string of beads, and back along the bottom.
+  (half_width, count) = (7 * size, 90 / size)
+  var corners = List<(Int, Int)>()
+  for string in 0..strings {
+    y = 20 * string + 10 + offset
+    for step in 0..2 * count { corners.push((step * half_width, y + step % 2 * size)) }
+    for step in reverse 0..=2 * count { corners.push((step * half_width, y - step % 2 * size)) }
+  }
+
+  share = F64(strings * count * 2 * half_width * size) / F64(1280 * 1280)
+  measured = shape(rectangle(0, 0, 1280, 1280)).share_near(shape(outline(corners)), 0.0)
+  expect is_close(measured, share, within: 0.02)
+}

@@ -18,6 +18,10 @@ const row_share = 1.0 / 64.0
 // An edge is nearly level if it's this many times flatter than the diagonal of a shape's bounds.
 const level_ratio = 8.0
 
+// Another shape is too fine for a shape's rows if it's this many times smaller, or if its edges go
+// across the shape this many times.
+const fine_ratio = 4.0
+
 // Rounding never moves a coordinate this far.
 const slack = max_coordinate * 1e-14
 
@@ -192,7 +196,7 @@ pub fn Shape.share_near(self, other: Shape, reach: F64) -> F64 {
     most[@bounds.band_at(edge.low.y)..@bounds.band_at(edge.high.y) + 1].any(area => area > 0.0)
   })
 
-  @bounds.each_row(edges, @bounds.sudden_changes(edges, other, reach) + @cuts, (y, height) => {
+  @bounds.each_row(edges, @sudden_changes(edges, other, reach) + @cuts, (y, height) => {
     band = @bounds.band_at(y)
     if most[band] == 0.0 { return }
     theirs.move_to(other.edges, y)
@@ -209,20 +213,28 @@ pub fn Shape.share_near(self, other: Shape, reach: F64) -> F64 {
 
 // The heights at which the part of a row that's near the other shape may change all at once. The
 // middle of a row that ran past one wouldn't speak for the rest of it.
-fn Bounds.sudden_changes(self, edges: [Edge], other: Shape, reach: F64) -> List<F64> {
-  (left, right) = (@left - reach - slack, @right + reach + slack)
+fn Shape.sudden_changes(self, edges: [Edge], other: Shape, reach: F64) -> List<F64> {
+  (left, right) = (@bounds.left - reach - slack, @bounds.right + reach + slack)
   others = other.edges.filter(edge => {
     (edge.low.x >= left or edge.high.x >= left) and (edge.low.x <= right or edge.high.x <= right)
   })
 
   var heights = meetings(edges, others, reach)
   heights.extend([other.bounds.low - reach, other.bounds.high + reach])
+  is_fine = fine_ratio * other.area < @area
+    or others.sum(edge => edge.run().abs()) > fine_ratio * @bounds.width()
+  if is_fine {
+    heights.extend(other.cuts)
+    for band in 1..band_count { heights.push(other.bounds_within(reach).y_of(band)) }
+  }
+
   for edge in others {
-    if edge.run().abs() * @height() <= level_ratio * edge.rise() * @width() { continue }
+    is_level = edge.run().abs() * @bounds.height() > level_ratio * edge.rise() * @bounds.width()
+    if not is_fine and not is_level { continue }
     for y in [edge.low.y, edge.high.y] { heights.extend([y - reach, y + reach]) }
   }
 
-  heights.retain(y => @low < y < @high)
+  heights.retain(y => @bounds.low < y < @bounds.high)
   heights
 }
 

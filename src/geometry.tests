@@ -96,7 +96,7 @@ fn placed(corners: Corners, turn: Turn, origin: Point) -> Shape? {
 // Measures every row, with no help from the quick estimate.
 fn plain_share(own: Shape, other: Shape, reach: F64) -> F64 {
   var inside = Sweep { reach: 0.0 }, around = Sweep { reach }, near = [0.0; band_count]
-  cuts = own.bounds.sudden_changes(own.edges, other, reach) + own.cuts
+  cuts = own.sudden_changes(own.edges, other, reach) + own.cuts
   own.bounds.each_row(own.edges, cuts, (y, height) => {
     inside.move_to(own.edges, y)
     around.move_to(other.edges, y)
@@ -217,6 +217,12 @@ test "any crumb's share of a large shape is right to a fiftieth of itself" (
   crumb = Shape.of(drawn(corners, turn)) else return
   share = exact.share(large, drawn(corners, turn), F64(reach) / 2.0)
   expect is_close(shape(large).share_near(crumb, F64(reach) / 2.0), share, within: share / 50.0)
+}
+
+test "the margin around a thin crumb is measured finely too" {
+  (large, crumb) = (rectangle(-40, -40, 40, 40), drawn([(20, 7), (17, 4), (17, 0), (14, 0)], 5))
+  share = exact.share(large, crumb, 1.0)
+  expect is_close(shape(large).share_near(shape(crumb), 1.0), share, within: share / 50.0)
 }
 
 type Strings = Int where 1 <= it <= 60

@@ -590,6 +590,8 @@ fn rule_out(edit shares: Map<Size, F64>, region: Size, share: F64) {
 
 // The number of the region with this id.
 pub fn Lineage.find(self, id: RegionId) -> Size {
+  claim if succeeds { result < @nodes.size and @nodes[result].id == id }
+
   @numbers.get(id) else fail Refusal.no_such_region(id)
 }
 
@@ -598,7 +600,13 @@ pub fn Lineage.stage(self, id: Str) -> read Stage {
 }
 
 // Every link, in the order of the later regions.
-pub fn Lineage.links(self) -> List<Link> { @incoming.flat_map(links => links) }
+pub fn Lineage.links(self) -> List<Link> {
+  claim every links in @incoming {
+    every link in links { is_among(link, result) }
+  }
+
+  @incoming.flat_map(links => links)
+}
 
 pub spec fn Lineage.is_parent(self, parent: Int, child: Int) -> Bool {
   0 <= child < @incoming.size and any link in @incoming[child] {

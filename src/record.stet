@@ -126,7 +126,7 @@ pub spec fn Decision.is_final(self, entries: [Entry], number: Int) -> Bool {
 pub spec fn Record.is_before(self, first: Str, second: Str) -> Bool {
   @filings.get(first) is some(earlier)
     and @filings.get(second) is some(later)
-    and earlier.rank() < later.rank()
+    and (earlier.date < later.date or (earlier.date == later.date and earlier.entry < later.entry))
 }
 
 // Whether an entry registers this survey, and no later one does.
@@ -216,6 +216,7 @@ fn check_placement(survey: Survey, registration: Registration) {
 
 // The record as it stood just after one of its entries.
 pub fn Record.as_of(self, number: Int) -> Record {
+  claim succeeds == (0 <= number <= @entries.size)
   claim if succeeds { identical(result.entries[..], @entries[..number]) }
 
   if not 0 <= number <= @entries.size { fail Refusal.no_such_entry(number) }

@@ -50,6 +50,8 @@ pub type Alignment {
 }
 
 pub fn Alignment.fit(registration: Registration) -> Alignment {
+  claim if succeeds { identical(result.tolerance, registration.tolerance) }
+
   Registration { landmarks, tolerance } = registration
   var fit = least_squares(landmarks, tolerance)
   error = fit.error else return fit
@@ -119,6 +121,9 @@ pub fn Alignment.accuracy(self, points: [Point]) -> Accuracy {
       max(error, 0.1 * @tolerance) * @image.leverage(point).sqrt() <= @tolerance
     }
   }
+
+  // Where a link may hold by itself, no more than the tolerance is allowed for misalignment.
+  claim if not result.is_poor { result.reach <= @tolerance }
 
   error = @error else return Accuracy { reach: @tolerance, is_poor: true }
   typical = max(error, least_error * @tolerance)

@@ -55,18 +55,15 @@ pub data Placement { shape: Shape, accuracy: Accuracy }
 
 // Whether the shape and its accuracy are both those of the whole outline.
 pub spec fn Region.lies_at(self, placement: Placement, alignment: Alignment) -> Bool {
-  @shape_under(alignment) is some(shape)
+  Shape.of(@outline.map(point => alignment.to_shared(point))) is some(shape)
     and identical(placement.shape, shape)
     and identical(placement.accuracy, alignment.accuracy(@outline))
-}
-
-fn Region.shape_under(self, alignment: Alignment) -> Shape? {
-  Shape.of(@outline.map(point => alignment.to_shared(point)))
 }
 
 pub fn Region.placed(self, alignment: Alignment) -> Placement {
   claim if succeeds { @lies_at(result, alignment) }
 
-  shape = @shape_under(alignment) else fail BadOutline { region: @id }
+  points = @outline.map(point => alignment.to_shared(point))
+  shape = Shape.of(points) else fail BadOutline { region: @id }
   Placement { shape, accuracy: alignment.accuracy(@outline) }
 }

@@ -1,6 +1,13 @@
 # Notes
 
 ## Open questions
+- **Should one badly missed landmark make an alignment poor?** Here only the root mean square counts. Among 30 landmarks, one that's out by five tolerances passes as good, and a crack beside it can be linked to its neighbor. Judging each region by its nearest landmark too would stop that, and make more links wait.
+- **Does a rejection rule out ancestry, or only parenthood?** Here it's only parenthood. Reject 2000/a -> 2002/a, and then import a 2001 that matches both, and 2000/a becomes an ancestor of 2002/a unasked. The link that closes such a chain could wait instead.
+- **Should `pending` name poorly aligned surveys?** Here it lists only links. A fit so bad that nothing matches gives "no links are waiting", though `status` says that the alignment is poor.
+- **How long should a poor alignment keep damage from having "appeared"?** Here it's in every later survey, for damage of the same kind anywhere on the object, until the registration is corrected. It could end once the misaligned regions' links are accepted, at the risk of calling a missed piece new.
+- **Should a repair have a date?** Here it puts in doubt only the surveys imported after it was marked. So if old surveys are all imported first, damage that came back is linked unasked, and shown as "though marked repaired". With a date, that link could wait.
+- **Should the archive have checksums?** Here a changed digit in an outline goes unnoticed. A checksum on each line would show that, but older builds couldn't read such lines. Lost last lines would still go unnoticed.
+- **Are landmarks that almost coincide one landmark?** Here they aren't, so three that are each measured twice, in the image and on the object, pass as checked. Those within a tolerance of each other could count as one.
 - **Does a link to older damage put other links in doubt?** Here it does, as any waiting link would. A still older region with no successor then waits too, as "a more recent region fits too", and isn't asked about if it's of another kind.
 - **Does a rejection answer for a region whose link to the rejected parent still waits?** Here it doesn't, since that region isn't an ancestor yet. It's asked about until that link holds.
 
@@ -28,4 +35,5 @@
 - A conservator can accept or reject any two regions of different surveys, proposed or not, and the latest decision counts. Deciding one link doesn't settle its rivals.
 - A rejection carries over to the child's descendants along links that hold or wait. The rejected parent isn't proposed for them, unless one overlaps a further tenth of it. If the rejected pair hadn't been proposed, that's any tenth.
 - A repair belongs to one region, and isn't inherited. Marking it changes no link, and a region that has children still shows them.
-- A damaged archive is reported and never written to.
+- A history says "not seen" of a survey only if no chain of links that hold or wait reaches it.
+- An archive is damaged if a line can't be read, is out of sequence or holds an entry that would be refused. That's reported, and the archive is never written to.

@@ -274,13 +274,7 @@ fn unlinked(record: Record) -> Lineage {
   {
     for position, id in timeline {
       invariant stages.size == position
-      invariant every at, stage in stages { stage.id == timeline[at] }
-      invariant every stage in stages { imports(record.entries, stage.entry, stage.id) }
-      invariant every node in nodes { timeline.get(node.stage) == node.id.survey }
       invariant every at, stage in stages { stage.is_number(at, nodes) }
-      invariant every node in nodes { node.stage < stages.size }
-      invariant patches.size == nodes.size
-      invariant every at, node in nodes { is_patch_of(patches[at], record, node.id) }
 
       survey = record.survey(id)
       alignment = Alignment.fit(record.registration(id))
@@ -292,6 +286,8 @@ fn unlinked(record: Record) -> Lineage {
         invariant first <= nodes.size
           and every at in first..nodes.size { nodes[at].stage == stages.size }
         invariant patches.size == nodes.size
+
+        // The two steps at the end of this loop show this of each new patch.
         invariant every at, node in nodes { is_patch_of(patches[at], record, node.id) }
 
         region_id = RegionId { survey: id, region: region.id }

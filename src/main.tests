@@ -3,7 +3,7 @@ import server/scenarios {
   CommandResult, check_all_or_nothing, check_concurrent, read_file, run_command, write_file,
 }
 import time
-import ./samples { shifted, sloppy, stain, survey_in }
+import ./samples { grid, rectangle, shifted, sloppy, stain, survey_in }
 import ./survey { Region }
 
 // Starts with an archive of one survey, and with files for more.
@@ -390,6 +390,33 @@ test "damage of another kind, or in another place, has still appeared" with scen
         2002/l (stain): continues 2001/l; current
         2002/r (crack): appeared; current
         2002/n (stain): appeared; current
+      """
+  })
+}
+
+fn crack_at(name: Str, x: Int, y: Int) -> Region {
+  Region { id: name, kind: "crack", outline: rectangle(x, y, x + 1, y + 30) }
+}
+
+fn import_survey(survey: Survey) -> Text {
+  write_file("in", json.encode(survey))
+  lineage("import in --by Ana")
+}
+
+test "a crack beside a stray landmark isn't linked to its neighbor" with scenarios {
+  before =
+    survey_in(2000, [crack_at("a", 180, 105), crack_at("b", 188, 105), crack_at("far", 60, 45)])
+  after =
+    survey_in(2001, [crack_at("a", 172, 105), crack_at("b", 180, 105), crack_at("far", 60, 45)])
+  scenarios.run(main, autostart: false, () => {
+    _ = import_survey(Survey { ..before, registration: grid(0) })
+    expect import_survey(Survey { ..after, registration: grid(8) }) == """
+      #2 TODAY Ana imported 2001 (3 regions)
+        alignment is poor for 2 regions: error 1.37, tolerance 2; landmark 18 is missed by 8.00
+        2000/a -> 2001/a: waits, as the alignment is poor (overlap 100% and 100%)
+        2000/a -> 2001/b: waits, as the alignment is poor (overlap 100% and 100%)
+        2000/b -> 2001/b: waits, as the alignment is poor (overlap 100% and 100%)
+        2000/far -> 2001/far: linked (overlap 100% and 100%)
       """
   })
 }

@@ -30,6 +30,17 @@ pub fn sloppy() -> Registration {
   registration
 }
 
+// 35 landmarks, 60 apart. The object has moved right by `slip` at the 18th, which is at 180, 120.
+pub fn grid(slip: Int) -> Registration {
+  var landmarks = List.filled_by(35, at => {
+    place = point(at % 7 * 60, at / 7 * 60)
+    Landmark { image: place, shared: place }
+  })
+
+  landmarks[17].shared.x += F64(slip)
+  Registration { landmarks }
+}
+
 // A stain from `left` to `right`. All of these are equally tall, so only that range matters.
 pub fn stain(name: Str, left: Int, right: Int) -> Region {
   Region { id: name, kind: "stain", outline: rectangle(left, 0, right, 100) }

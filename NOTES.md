@@ -1,7 +1,6 @@
 # Notes
 
 ## Open questions
-- **Should one badly missed landmark make an alignment poor?** Here only the root mean square counts. Among 30 landmarks, one that's out by five tolerances passes as good, and a crack beside it can be linked to its neighbor. Judging each region by its nearest landmark too would stop that, and make more links wait.
 - **Does a rejection rule out ancestry, or only parenthood?** Here it's only parenthood. Reject 2000/a -> 2002/a, and then import a 2001 that matches both, and 2000/a becomes an ancestor of 2002/a unasked. The link that closes such a chain could wait instead.
 - **Should `pending` name poorly aligned surveys?** Here it lists only links. A fit so bad that nothing matches gives "no links are waiting", though `status` says that the alignment is poor.
 - **How long should a poor alignment keep damage from having "appeared"?** Here it's in every later survey, for damage of the same kind anywhere on the object, until the registration is corrected. It could end once the misaligned regions' links are accepted, at the risk of calling a missed piece new.
@@ -20,6 +19,7 @@
 6. A region counts as repaired only if a conservator marked it so. Its absence proves nothing.
 7. When a region overlaps earlier damage of its kind, from any survey, it descends from that damage, or a link on the way waits, or a conservator's rejection has answered it.
 8. Damage that is missing from one survey is never taken to have gone.
+9. No link holds by itself beside a stray landmark.
 
 ## Other rules
 - Surveys are ordered by date, and those of one date by when they were imported. An older survey can be imported later, and the links around it are redone.
@@ -27,7 +27,8 @@
 - "Exactly as drawn" means the same points in the same order, as 64-bit floats. A number's spelling isn't kept, so 1.50 comes back as 1.5.
 - A survey with an unknown field is refused, and so is one whose landmarks are fewer than three or lie in a line, or that reaches more than a billion from the origin.
 - Ids are compared exactly. Kinds are compared whatever their case.
-- Landmarks with exactly the same image position, or the same shared one, don't check each other. The error is the larger of those with and without the repeats.
+- Landmarks with exactly the same image position, or the same shared one, don't check each other. The error is the larger of those with and without the repeats. A landmark's own miss leaves out all that repeat it, and is the larger of those with and without the others' repeats.
+- A stray landmark that's listed twice is named under both of its numbers. A miss within a billionth of twice the tolerance isn't stray, and distances within a billionth of each other are tied.
 - An alignment's error counts as at least a tenth of its tolerance, and matches are looked for no further than five tolerances on each side.
 - A region with no match isn't said to have appeared if it, any region of the survey before, or any older region of its kind is poorly aligned. It has no link to decide on, so it isn't listed as pending.
 - Every region is looked for in every later survey, and the most recent surveys get the first claim.

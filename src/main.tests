@@ -421,6 +421,29 @@ test "a crack beside a stray landmark isn't linked to its neighbor" with scenari
   })
 }
 
+test "a stray landmark is named though no region is beside it" with scenarios {
+  middle = Region { ..stain("a", 0, 1), outline: rectangle(160, 100, 200, 140) }
+  corner = Region { ..middle, outline: rectangle(0, 0, 40, 40) }
+  scenarios.run(main, autostart: false, () => {
+    _ = import_survey(Survey { ..survey_in(2000, [middle]), registration: grid(0) })
+    _ = import_survey(Survey { ..survey_in(2001, [middle]), registration: grid(3) })
+    _ = import_survey(Survey { ..survey_in(2002, [corner]), registration: grid(8) })
+    expect lineage("status") == """
+      2000 (2000-01-01)
+        alignment is good: error 0.00, tolerance 2
+        2000/a (stain): in the first survey; continued as 2001/a
+      2001 (2001-01-01)
+        alignment is good: error 0.52, tolerance 2
+        2001/a (stain): continues 2000/a; not seen since, and not marked repaired
+      2002 (2002-01-01)
+        alignment is good: error 1.37, tolerance 2; landmark 18 is missed by 8.00
+        2002/a (stain): appeared; current
+      """
+    expect lineage("pending") == "no links are waiting"
+    expect lineage("trace 170 110 --in 2002").lines()[0].ends_with(", by a poor alignment")
+  })
+}
+
 table Concurrent | arguments: Str {
   second         | "art import 2002.json --by Ana"
   third          | "art import 2003.json --by Ben"

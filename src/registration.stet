@@ -11,6 +11,12 @@ const least_error = 0.1
 // Under a hopeless fit, looking further than this many tolerances would pair every two regions.
 const longest_reach = 5.0
 
+// A landmark is stray if a fit to the others misses it by more than this many tolerances.
+const stray_miss = 2.0
+
+// Two figures that differ by less than this share are equal, but for rounding.
+const rounding = 1e-9
+
 // One feature of the object: where it is in the image, and in the shared coordinates.
 pub data Landmark { name: Text? = none, image: Point, shared: Point }
 
@@ -35,6 +41,9 @@ pub Unfit is Shown {
 // How far to look around a place to allow for misalignment, and whether to trust what's found.
 pub data Accuracy { reach: F64, is_poor: Bool }
 
+// A stray landmark. They're numbered from 1, as the registration lists them.
+pub data Stray { number: Int, image: Point, miss: F64 }
+
 // The sums of products of points' offsets from their center.
 data Spread { count: F64, center: Point, xx: F64, xy: F64, yy: F64 }
 
@@ -47,6 +56,8 @@ pub type Alignment {
   // The typical error near the landmarks, in shared units. It's none if some landmark can't be
   // checked against the others, as when there are just three.
   pub readonly error: F64?,
+  pub readonly strays: List<Stray> = [],
+  landmarks: List<Landmark>,
 }
 
 pub fn Alignment.fit(registration: Registration) -> Alignment {
@@ -54,12 +65,28 @@ pub fn Alignment.fit(registration: Registration) -> Alignment {
 
   Registration { landmarks, tolerance } = registration
   var fit = least_squares(landmarks, tolerance)
-  error = fit.error else return fit
 
   // A landmark that's listed twice would vouch for itself, so they're also checked without repeats.
-  strict_error = least_squares(without_repeats(landmarks), tolerance).error catch Unfit(_) { none }
-  fit.error = strict_error.map(strict => max(error, strict))
+  strict: Alignment? = least_squares(without_repeats(landmarks), tolerance) catch Unfit(_) { none }
+  if fit.error is some(error) { fit.error = (strict?.error).map(other => max(error, other)) }
+
+  (misses, strict_misses) = (fit.misses(landmarks), (strict else fit).misses(landmarks))
+  for at, mark in landmarks {
+    miss = larger(misses[at], strict_misses[at]) else continue
+    if not is_at_most(miss, stray_miss * tolerance) {
+      fit.strays.push(Stray { number: at + 1, image: mark.image, miss })
+    }
+  }
+
   fit
+}
+
+fn is_at_most(length: F64, limit: F64) -> Bool {
+  length <= limit or length - limit <= rounding * limit
+}
+
+fn larger(first: F64?, second: F64?) -> F64? {
+  if first is some(a) and second is some(b) { max(a, b) } else { first else second }
 }
 
 // A landmark repeats an earlier one if they have the same position, in the image or shared.
@@ -96,12 +123,21 @@ fn least_squares(landmarks: [Landmark], tolerance: F64) -> Alignment {
     per_y = per_y.plus(offset.times(weight.y))
   }
 
-  var fit = Alignment { image, shared_center: shared.center, per_x, per_y, tolerance, error: none }
+  var fit = Alignment {
+    image,
+    shared_center: shared.center,
+    per_x,
+    per_y,
+    tolerance,
+    error: none,
+    landmarks,
+  }
+
   if Spread.of(landmarks.map(mark => fit.to_shared(mark.image))).is_flat() {
     fail Unfit.landmarks_in_line
   }
 
-  fit.error = fit.leave_one_out_error(landmarks)
+  fit.error = fit.leave_one_out_error()
   fit
 }
 
@@ -110,7 +146,8 @@ pub fn Alignment.to_shared(self, point: Point) -> Point {
   @shared_center.plus(@per_x.times(offset.x)).plus(@per_y.times(offset.y))
 }
 
-// The accuracy at the worst of some points of the image. It falls off away from the landmarks.
+// The accuracy at the worst of some points of the image. It falls off away from the landmarks, and
+// beside a stray one.
 pub fn Alignment.accuracy(self, points: [Point]) -> Accuracy {
   // An alignment that couldn't be checked, or that misses by more than its tolerance, is poor.
   claim if not result.is_poor { @error is some(error) and error <= @tolerance }
@@ -122,9 +159,39 @@ pub fn Alignment.accuracy(self, points: [Point]) -> Accuracy {
     }
   }
 
+  // So is one that's beside a stray landmark.
+  claim if any point in points { @has_stray_nearest(point) } { result.is_poor }
+
   // Where a link may hold by itself, no more than the tolerance is allowed for misalignment.
   claim if not result.is_poor { result.reach <= @tolerance }
 
+  overall = @overall_accuracy(points)
+  miss = points.filter_map(point => @stray_miss_at(point)).max_by(miss => miss) else return overall
+  Accuracy { reach: max(overall.reach, min(miss, longest_reach * @tolerance)), is_poor: true }
+}
+
+spec fn Alignment.has_stray_nearest(self, point: Point) -> Bool {
+  any stray in @strays {
+    every mark in @landmarks {
+      point.distance_to(stray.image) <= point.distance_to(mark.image)
+    }
+  }
+}
+
+// The largest miss of the stray landmarks that are as near to a point of the image as any landmark.
+fn Alignment.stray_miss_at(self, point: Point) -> F64? {
+  claim if @has_stray_nearest(point) { result is not none }
+
+  if @strays.is_empty() { return none }
+  nearest =
+    @landmarks.min_by(mark => point.distance_to(mark.image)) else panic("a fit has landmarks")
+  least = point.distance_to(nearest.image)
+  tied = @strays.filter(stray => is_at_most(point.distance_to(stray.image), least))
+  tied.max_by(stray => stray.miss)?.miss
+}
+
+// The accuracy that follows from the error of all the landmarks together.
+fn Alignment.overall_accuracy(self, points: [Point]) -> Accuracy {
   error = @error else return Accuracy { reach: @tolerance, is_poor: true }
   typical = max(error, least_error * @tolerance)
   var local_error = typical
@@ -139,16 +206,42 @@ pub fn Alignment.accuracy(self, points: [Point]) -> Accuracy {
 }
 
 // Dividing a residual by 1 - leverage gives the miss of a fit without that landmark, exactly.
-fn Alignment.leave_one_out_error(self, landmarks: [Landmark]) -> F64? {
+fn Alignment.leave_one_out_error(self) -> F64? {
   var squares = 0.0
-  for mark in landmarks {
-    support = 1.0 - @image.leverage(mark.image)
-    if support < 1e-6 { return none }
-    miss = @to_shared(mark.image).minus(mark.shared).times(1.0 / support)
+  for mark in @landmarks {
+    support = try @image.support(mark.image)
+    miss = @residual(mark).times(1.0 / support)
     squares += miss.dot(miss)
   }
 
   (squares / @image.count).sqrt()
+}
+
+fn Alignment.residual(self, mark: Landmark) -> Point { @to_shared(mark.image).minus(mark.shared) }
+
+// How far each of these is missed by a fit to the landmarks that have neither of its positions.
+fn Alignment.misses(self, marks: [Landmark]) -> List<F64?> {
+  positions = List.filled_by(@landmarks.size, at => Size(at))
+  in_image = positions.group_by(at => key_of(@landmarks[at].image))
+  in_shared = positions.group_by(at => key_of(@landmarks[at].shared))
+  marks.map(mark => {
+    same_image = in_image.get(key_of(mark.image)) else []
+    same_shared = in_shared.get(key_of(mark.shared)) else []
+    @miss_without(mark, same_image + same_shared.filter(at => @landmarks[at].image != mark.image))
+  })
+}
+
+// Fitting again isn't needed. The residuals balance, so the other landmarks move the fit just as
+// far as those left out were holding it back. Returns none if the others define no fit.
+fn Alignment.miss_without(self, mark: Landmark, left_out: [Size]) -> F64? {
+  var others = @image, miss = @residual(mark)
+  for at in left_out { others = try others.without(@landmarks[at].image) }
+  for at in left_out {
+    gone = @landmarks[at]
+    miss = miss.plus(@residual(gone).times(others.pull(gone.image, mark.image)))
+  }
+
+  miss.length()
 }
 
 fn Spread.of(points: [Point]) -> Spread {
@@ -179,7 +272,29 @@ fn Spread.solve(self, offset: Point) -> Point {
 }
 
 // How much an error in the landmarks is magnified at a point, squared. It's below 1 among them.
-fn Spread.leverage(self, point: Point) -> F64 {
-  offset = point.minus(@center)
-  1.0 / @count + offset.dot(@solve(offset))
+fn Spread.leverage(self, point: Point) -> F64 { @pull(point, point) }
+
+// How far a fit moves at one point for an error of 1 at another.
+fn Spread.pull(self, from: Point, at: Point) -> F64 {
+  1.0 / @count + at.minus(@center).dot(@solve(from.minus(@center)))
+}
+
+// How much of the fit at one of the points is due to the others. It's none if they lie in a line.
+fn Spread.support(self, point: Point) -> F64? {
+  support = 1.0 - @leverage(point)
+  if support < 1e-6 { none } else { support }
+}
+
+// Takes out one of the points. Returns none if the others lie in a line.
+fn Spread.without(self, point: Point) -> Spread? {
+  _ = try @support(point)
+  (offset, count) = (point.minus(@center), @count - 1.0)
+  weighted = offset.times(@count / count)
+  Spread {
+    count,
+    center: @center.minus(offset.times(1.0 / count)),
+    xx: @xx - weighted.x * offset.x,
+    xy: @xy - weighted.x * offset.y,
+    yy: @yy - weighted.y * offset.y,
+  }
 }

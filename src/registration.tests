@@ -1,5 +1,5 @@
 import random
-import ./samples { is_close, outline, point, rectangle, shifted, sloppy }
+import ./samples { grid, is_close, outline, point, rectangle, shifted, sloppy }
 import ./sketches { Camera, Marking, Sketch }
 
 fn pairing(image: [Point], shared: [Point]) -> Registration {
@@ -90,6 +90,41 @@ test "a position of -0 repeats one of 0" {
   three = outline([(0, 0), (100, 0), (0, 100)])
   signed = [Point { x: -0.0, y: -0.0 }, Point { x: 100.0, y: -0.0 }, Point { x: -0.0, y: 100.0 }]
   expect Alignment.fit(pairing(three + signed, three + signed)).error is none
+}
+
+test "a landmark that's missed by just twice the tolerance isn't stray" {
+  var registration = grid(0)
+  at = each(0..35)
+  registration.landmarks[at].shared.x += 4.0
+  expect Alignment.fit(registration).strays == []
+  registration.landmarks[at].shared.x += 0.001
+  expect Alignment.fit(registration).strays.map(stray => stray.number) == [at + 1]
+}
+
+test "a stray landmark is missed as far however often it's listed" {
+  var registration = grid(8)
+  repeats = each(1, 100)
+  registration.landmarks.grow_by(repeats, registration.landmarks[17])
+
+  // A hundred of them drag the fit away from the other landmarks, which are then stray too.
+  strays = Alignment.fit(registration).strays.filter(stray => stray.image == point(180, 120))
+  expect strays.size == 1 + repeats and strays.all(stray => is_close(stray.miss, 8.0))
+}
+
+test "rounding doesn't break a tie with a stray landmark" {
+  var registration = grid(8)
+  for edit mark in registration.landmarks { mark.image = mark.image.times(0.01) }
+  halfway = Point { x: each(1.5, 2.1), y: each(0.9, 1.5) }
+  expect Alignment.fit(registration).accuracy([halfway]).is_poor
+}
+
+test "a stray landmark widens the search though another can't be checked" {
+  image = outline([(0, 0), (100, 0), (200, 0), (300, 0), (400, 0), (200, 100)])
+  var registration = pairing(image, image)
+  registration.landmarks[2].shared.x += 7.0
+  fit = Alignment.fit(registration)
+  expect fit.error is none and is_close(fit.accuracy([point(200, 10)]).reach, 7.0)
+  expect fit.accuracy([point(200, 90)]) == Accuracy { reach: 2.0, is_poor: true }
 }
 
 test "landmarks in one corner say little about the far side" {

@@ -5,6 +5,7 @@ import time
 import ./history
 import ./lineage { Lineage, Link, Stage, Standing }
 import ./record { Change, EntryNumber, Record }
+import ./registration { Stray }
 import ./spot { Spot, trace_back }
 import ./status
 
@@ -88,9 +89,15 @@ fn alignment_text(stage: Stage) -> Text {
     else return "alignment is poor: checking it takes 4 landmarks with no 3 in a line"
   figures = "error {error.to_fixed(2)}, tolerance {stage.alignment.tolerance}"
   if error > stage.alignment.tolerance { return "alignment is poor: {figures}" }
-  if stage.poor_count == 0 { return "alignment is good: {figures}" }
-  far = stage.poor_count.with_noun("region", "regions")
-  "alignment is poor for {far} far from the landmarks: {figures}"
+  strays = stage.alignment.strays.map(stray_text).join("")
+  if stage.poor_count == 0 { return "alignment is good: {figures}{strays}" }
+  regions = stage.poor_count.with_noun("region", "regions")
+  cause = if strays.is_empty() { " far from the landmarks" } else { "" }
+  "alignment is poor for {regions}{cause}: {figures}{strays}"
+}
+
+fn stray_text(stray: Stray) -> Text {
+  "; landmark {stray.number} is missed by {stray.miss.to_fixed(2)}"
 }
 
 fn region_text(lineage: Lineage, region: Size) -> Text {

@@ -444,6 +444,28 @@ test "a stray landmark is named though no region is beside it" with scenarios {
   })
 }
 
+test "a survey from in between doesn't bypass a rejection" with scenarios {
+  same = stain("a", 0, 40)
+  with_surveys(2000, [[same]], () => {
+    _ = import_survey(survey_in(2002, [same]))
+    is_rejected_first = each(true, false)
+    if is_rejected_first { _ = lineage("reject 2000/a 2002/a --by Ben") }
+    _ = import_survey(survey_in(2001, [same]))
+    if not is_rejected_first { _ = lineage("reject 2000/a 2002/a --by Ben") }
+    expect lineage("pending")
+      == "2001/a -> 2002/a: waits, as it would bypass a rejection (overlap 100% and 100%)"
+
+    _ = lineage("accept 2001/a 2002/a --by Ben")
+    _ = import_survey(survey_in(2003, [same]))
+    expect lineage("status 2002") == """
+      2002 (2002-01-01)
+        alignment is good: error 0.00, tolerance 2
+        2002/a (stain): continues 2001/a; continued as 2003/a
+      """
+    expect lineage("history 2002/a").contains("2000/a -> 2002/a: rejected in #")
+  })
+}
+
 table Concurrent | arguments: Str {
   second         | "art import 2002.json --by Ana"
   third          | "art import 2003.json --by Ben"

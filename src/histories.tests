@@ -92,9 +92,23 @@ fn History.repair_or_reopen(edit self, name: Str) {
   }
 }
 
+// Rejects, as a region's parent, an ancestor of a region that has a link to it.
+fn History.reject_forebear(edit self, edit rng: Rng, links: Standings) {
+  var pairs = List<(Int, Int)>()
+  for (parent, child), _ in links {
+    for forebear in 0..parent {
+      if is_ancestor(links, forebear, parent) { pairs.push((forebear, child)) }
+    }
+  }
+
+  if pairs.is_empty() { return }
+  (regions, (earlier, later)) = (@regions(), pick(edit rng, pairs))
+  @decide(regions[earlier], regions[later], false)
+}
+
 fn History.step(edit self, edit rng: Rng, links: Standings) {
   regions = @regions()
-  match rng.below(10) {
+  match rng.below(12) {
     0..=2 if @visits.size < 6 => @add_survey(edit rng)
     3..=5 if not links.is_empty() => {
       (earlier, later) = pick(edit rng, links.keys())
@@ -105,6 +119,7 @@ fn History.step(edit self, edit rng: Rng, links: Standings) {
     }
     7..=8 if not regions.is_empty() => @repair_or_reopen(pick(edit rng, regions).name)
     9 => @correct(edit rng)
+    10..=11 => @reject_forebear(edit rng, links)
     else => {}
   }
 }
@@ -154,6 +169,7 @@ fn History.expect_rules(edit self) -> Standings {
   expect links.size == lineage.links().size
   expect links == links_among(seen, decisions)
   expect_nothing_overlooked(seen, links)
+  expect_no_bypass(links)
   expect_splits_and_merges(lineage, links)
   expect_absences(lineage, links)
   links
@@ -169,6 +185,17 @@ fn expect_nothing_overlooked(seen: [Seen], links: Standings) {
           and (parent == earlier or is_ancestor(links, earlier, parent))
           and leads(links, child, later)
       })
+    }
+  }
+}
+
+// Nor does this. No automatic link gives a region an ancestor that was rejected as its parent.
+fn expect_no_bypass(links: Standings) {
+  for (parent, child), standing in links {
+    if standing is not :automatic { continue }
+    for other in 0..parent {
+      expect not (is_ancestor(links, other, parent)
+        and links.get((other, child)) is some(:rejected(_)))
     }
   }
 }
@@ -207,7 +234,7 @@ fn check_history(seed: u32) -> List<Standing> {
   var rng = random.new(seed), history = History { record: Record.new() }
   var links: Standings = Map(), standings = List<Standing>()
   history.add_survey(edit rng)
-  for _ in 0..20 {
+  for _ in 0..24 {
     history.step(edit rng, links)
     links = history.expect_rules()
     for _, standing in links { standings.push_unique(standing) }

@@ -7,7 +7,7 @@ part proofs/lineage
 import bitset { BitSet }
 import time
 import unicode
-import ./history
+import ./history { is_ancestor }
 import ./layout { Layout }
 import ./matching { Doubt, Match, Overlap, Patch, is_convincing, is_measured }
 import ./record { Decision, Entry, EntryNumber, Record, Refusal, repair_stands }
@@ -228,6 +228,17 @@ pub fn Lineage.of(record: Record) -> Lineage {
           result.nodes[link.later],
           link.standing is :accepted(_),
         )
+      }
+    }
+  }
+
+  // No automatic link gives a region an ancestor that was rejected as its parent.
+  claim every links in result.incoming {
+    every link in links {
+      every other in links {
+        if link.standing is :automatic and other.standing is :rejected(_) {
+          not is_ancestor(result, other.earlier, link.earlier)
+        }
       }
     }
   }

@@ -1,7 +1,6 @@
 # Notes
 
 ## Open questions
-- **Does a rejection rule out ancestry, or only parenthood?** Here it's only parenthood. Reject 2000/a -> 2002/a, and then import a 2001 that matches both, and 2000/a becomes an ancestor of 2002/a unasked. The link that closes such a chain could wait instead.
 - **Should `pending` name poorly aligned surveys?** Here it lists only links. A fit so bad that nothing matches gives "no links are waiting", though `status` says that the alignment is poor.
 - **How long should a poor alignment keep damage from having "appeared"?** Here it's in every later survey, for damage of the same kind anywhere on the object, until the registration is corrected. It could end once the misaligned regions' links are accepted, at the risk of calling a missed piece new.
 - **Should a repair have a date?** Here it puts in doubt only the surveys imported after it was marked. So if old surveys are all imported first, damage that came back is linked unasked, and shown as "though marked repaired". With a date, that link could wait.
@@ -20,6 +19,7 @@
 7. When a region overlaps earlier damage of its kind, from any survey, it descends from that damage, or a link on the way waits, or a conservator's rejection has answered it.
 8. Damage that is missing from one survey is never taken to have gone.
 9. No link holds by itself beside a stray landmark.
+10. No automatic link into a region gives it an ancestor that I rejected as its parent.
 
 ## Other rules
 - Surveys are ordered by date, and those of one date by when they were imported. An older survey can be imported later, and the links around it are redone.

@@ -257,18 +257,21 @@ pub fn Lineage.of(record: Record) -> Lineage {
   decisions = lineage.latest_decisions(record)
   for stage in 1..lineage.stages.size {
     invariant lineage.stops_at(stage, stage) and lineage.obeys_up_to(stage, stage, decisions)
+    invariant lineage.has_no_bypass(lineage.incoming, decisions)
 
     var chains = Chains.new(lineage.stages[stage])
 
     // The most recent surveys come first, so that they get the first claim on each region.
     for past in reverse 0..stage {
       invariant lineage.stops_at(past, stage) and lineage.obeys_up_to(past, stage, decisions)
+      invariant lineage.has_no_bypass(lineage.incoming, decisions)
 
       lineage.connect_surveys(past, stage, chains, decisions)
       chains.extend_through(lineage, past)
     }
   }
 
+  proof rejections_hold(lineage, decisions)
   lineage
 }
 
@@ -420,13 +423,18 @@ fn Lineage.connect_surveys(
 ) {
   proved require past < stage and @stops_at(past, stage) and is_filed(decisions, @nodes)
   proved require @obeys_up_to(past + 1, stage, decisions)
+  proved require @has_no_bypass(@incoming, decisions)
   claim @stops_at(past, stage) and @obeys_up_to(past, stage, decisions)
+  claim @has_no_bypass(@incoming, decisions) by {
+    no_new_bypass(old self, self, past, stage, decisions)
+  }
 
   links = @links_between(past, stage, chains, decisions)
   for at, link in links {
     invariant @stops_at(past, stage) and @obeys_up_to(past + 1, stage, decisions)
     invariant every done in links[..at] { @has_link(done.earlier, done.later) }
     invariant every due in links { @admits(due, past, stage) }
+    invariant @only_adds_to(old self, stage) and (old self).has_no_bypass(@incoming, decisions)
 
     @connect(link)
   }
@@ -443,9 +451,10 @@ fn Lineage.links_between(
   proved require is_filed(decisions, @nodes)
   claim every link in result { @admits(link, past, stage) }
   claim every link in result { link.agrees_with(decisions, @nodes) }
+  claim every link in result { @is_no_bypass(link, decisions) }
   claim if decisions.get((past, stage)) is some(rulings) { has_each(result, rulings) }
 
-  proposed = @proposals(past, stage) + @older_damage(past, stage, chains)
+  proposed = @proposals(past, stage, decisions) + @older_damage(past, stage, chains)
   rulings = decisions.get((past, stage)) else return proposed
   overrule(proposed, rulings)
 }
@@ -487,7 +496,8 @@ fn Lineage.is_open(self, region: Size) -> Bool { @outgoing[region].all(link => l
 
 // Compares a survey with the regions of a past one that have no successor yet. A region may only
 // have been hidden or out of the picture, so it's looked for in every later survey.
-fn Lineage.proposals(self, past: Size, stage: Size) -> List<Link> {
+fn Lineage.proposals(self, past: Size, stage: Size, decisions: Decisions) -> List<Link> {
+  claim every link in result { @is_no_bypass(link, decisions) }
   claim every link in result { @admits(link, past, stage) }
   claim every link in result { link.standing is :automatic | :waiting(_) }
 
@@ -502,11 +512,46 @@ fn Lineage.proposals(self, past: Size, stage: Size) -> List<Link> {
 
     // A repair only puts in doubt the surveys that come in after it, so marking one cuts no link.
     is_back = @nodes[earlier].repair is some(marked) and marked < @stages[stage].entry
-    standing = standing_of(found.doubt, is_explained, is_back)
+    var standing = standing_of(found.doubt, is_explained, is_back)
+    if standing is :automatic and @has_rejected_ancestor(earlier, later, decisions) {
+      standing = :waiting(:bypass)
+    }
+
     links.push(Link { earlier, later, standing, overlap })
   }
 
   links
+}
+
+// Whether an ancestor of the earlier region stands rejected as a parent of the later one. Links
+// from older surveys haven't been made yet, so this goes by the decisions.
+fn Lineage.has_rejected_ancestor(self, earlier: Size, later: Size, decisions: Decisions) -> Bool {
+  claim result == @bypasses(earlier, later, decisions)
+
+  // Finding ancestors is slow, and most regions have no rejection.
+  if not @has_rejection(later, decisions) { return false }
+  history.ancestors(self, earlier).any(ancestor => {
+    decisions.get((@nodes[ancestor].stage, @nodes[later].stage)) is some(rulings)
+      and rulings.get((ancestor, later)) is some(ruling)
+      and not ruling.is_parent
+  })
+}
+
+fn Lineage.has_rejection(self, later: Size, decisions: Decisions) -> Bool {
+  claim every earlier in 0..@nodes.size {
+    if is_rejected(decisions, @nodes, earlier, later) { result }
+  }
+
+  for past in 0..@stages.size {
+    invariant every earlier, node in @nodes {
+      if node.stage < past { not is_rejected(decisions, @nodes, earlier, later) }
+    }
+
+    rulings = decisions.get((past, @nodes[later].stage)) else continue
+    if rulings.any((ends, ruling) => ends.1 == later and not ruling.is_parent) { return true }
+  }
+
+  false
 }
 
 // Asks about the past survey's other regions. Their successors needn't account for all of them, so

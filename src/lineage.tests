@@ -194,3 +194,27 @@ test "a region is matched afresh once the link that made it older damage is reje
   record.add(decision("1/p", "2/l", false))
   expect links(record) == ["1/p 2/l rejected", "1/p 3/r automatic"]
 }
+
+// The same stain in each of these many years.
+fn unchanged(years: Int) -> Record {
+  yearly(List.filled(years, List.filled(1, stain("a", 0, 100))))
+}
+
+test "only the link into a region waits for its rejected ancestor, however far back that is" {
+  var record = unchanged(5)
+  record.add(decision("1/a", "4/a", false))
+  expect links(record) == [
+    "1/a 2/a automatic", "2/a 3/a automatic", "3/a 4/a bypass", "1/a 4/a rejected",
+    "4/a 5/a automatic",
+  ]
+  record.add(each(decision("1/a", "4/a", true), decision("1/a", "2/a", false)))
+  expect links(record).has("3/a 4/a automatic")
+}
+
+test "any other reason to wait comes before a bypass" {
+  var record = unchanged(2)
+  record.add(repair("2/a"))
+  record.add(entry_for(:survey(survey_in(3, [stain("a", 0, 100)]))))
+  record.add(decision("1/a", "3/a", false))
+  expect links(record) == ["1/a 2/a automatic", "2/a 3/a recurrence", "1/a 3/a rejected"]
+}

@@ -27,6 +27,7 @@ pub table Doubt   | message: Str {
   gap             | "it went unseen, and a more recent region fits too"
   recurrence      | "the earlier region was marked repaired"
   older_damage    | "older damage was outlined there"
+  bypass          | "it would bypass a rejection"
 }
 
 // The regions are given by their positions in the list of patches.

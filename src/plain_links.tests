@@ -18,11 +18,16 @@ pub type Standings = Map<(Int, Int), Standing>
 
 data Rejection { parent: Int, child: Int, was_proposed: Bool }
 
-data Model { regions: List<Seen>, links: Standings = Map(), rejections: List<Rejection> = [] }
+data Model {
+  regions: List<Seen>,
+  decisions: Standings,
+  links: Standings = Map(),
+  rejections: List<Rejection> = [],
+}
 
 // The regions have to be in order of time.
 pub fn links_among(regions: [Seen], decisions: Standings) -> Standings {
-  var model = Model { regions }
+  var model = Model { regions, decisions }
   for stage in 0..=(regions.last()?.stage else 0) {
     for past in reverse 0..stage {
       before = copy model
@@ -97,7 +102,12 @@ fn Model.proposal(self, earlier: Int, later: Int) -> Standing? {
   if not is_clear { return :waiting(:partial_overlap) }
   if @ambiguity(earlier, later, field) is some(doubt) { return :waiting(doubt) }
   if from.repaired_in is some(marked) and marked < to.imported_in { return :waiting(:recurrence) }
-  if has_recent { :waiting(:gap) } else { :automatic }
+  if has_recent { return :waiting(:gap) }
+  is_bypass = @decisions.any(((parent, child), standing) => {
+    child == later and standing is :rejected(_) and is_ancestor(@links, parent, earlier)
+  })
+
+  if is_bypass { :waiting(:bypass) } else { :automatic }
 }
 
 // The field is the regions of two surveys that are being matched with each other.

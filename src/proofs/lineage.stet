@@ -97,3 +97,91 @@ spec fn has_each(links: [Link], rulings: Map<(Size, Size), Ruling>) -> Bool {
     any link in links { link.earlier == earlier and link.later == later }
   }
 }
+
+spec fn is_rejected(decisions: Decisions, nodes: [Node], earlier: Size, later: Size) -> Bool {
+  ruling_on(decisions, nodes, earlier, later) is some(ruling) and not ruling.is_parent
+}
+
+spec fn Lineage.bypasses(self, earlier: Size, later: Size, decisions: Decisions) -> Bool {
+  any ancestor: Size {
+    is_ancestor(self, ancestor, earlier) and is_rejected(decisions, @nodes, ancestor, later)
+  }
+}
+
+spec fn Lineage.is_no_bypass(self, link: Link, decisions: Decisions) -> Bool {
+  link.standing is not :automatic or not @bypasses(link.earlier, link.later, decisions)
+}
+
+spec fn Lineage.has_no_bypass(self, incoming: [List<Link>], decisions: Decisions) -> Bool {
+  every links in incoming {
+    every link in links { @is_no_bypass(link, decisions) }
+  }
+}
+
+// Whether the regions, and the links into the surveys before this one, are as they were.
+spec fn Lineage.only_adds_to(self, before: Lineage, stage: Int) -> Bool {
+  identical(@nodes, before.nodes) and every region, node in @nodes {
+    if node.stage < stage { identical(@incoming[region], before.incoming[region]) }
+  }
+}
+
+// Links into a survey give the regions before it no new ancestors.
+proof fn no_new_ancestor(before: Lineage, after: Lineage, stage: Int, ancestor: Int, region: Size) {
+  require after.only_adds_to(before, stage)
+  decreases region
+  claim if region < after.nodes.size
+      and after.nodes[region].stage < stage
+      and is_ancestor(after, ancestor, region) {
+    is_ancestor(before, ancestor, region)
+  }
+
+  prove every parent in 0..region {
+    if parent < after.nodes.size
+        and after.nodes[parent].stage < stage
+        and is_ancestor(after, ancestor, parent) {
+      is_ancestor(before, ancestor, parent)
+    }
+  } by {
+    no_new_ancestor(before, after, stage, ancestor, parent)
+  }
+}
+
+proof fn no_new_bypass(
+  before: Lineage,
+  after: Lineage,
+  past: Int,
+  stage: Int,
+  decisions: Decisions,
+) {
+  require after.only_adds_to(before, stage) and after.stops_at(past, stage)
+  require before.has_no_bypass(after.incoming, decisions)
+  claim after.has_no_bypass(after.incoming, decisions)
+
+  prove every region, node in after.nodes {
+    every ancestor: Size {
+      if node.stage < stage and is_ancestor(after, ancestor, region) {
+        is_ancestor(before, ancestor, region)
+      }
+    }
+  } by {
+    no_new_ancestor(before, after, stage, ancestor, region)
+  }
+}
+
+// What holds of the decisions holds of the rejected links.
+proof fn rejections_hold(lineage: Lineage, decisions: Decisions) {
+  require lineage.has_no_bypass(lineage.incoming, decisions)
+  require every links in lineage.incoming {
+    every link in links { link.agrees_with(decisions, lineage.nodes) }
+  }
+
+  claim every links in lineage.incoming {
+    every link in links {
+      every other in links {
+        if link.standing is :automatic and other.standing is :rejected(_) {
+          not is_ancestor(lineage, other.earlier, link.earlier)
+        }
+      }
+    }
+  }
+}

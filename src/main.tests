@@ -3,6 +3,7 @@ import server/scenarios {
   CommandResult, check_all_or_nothing, check_concurrent, read_file, run_command, write_file,
 }
 import time
+import ./registration { Landmark }
 import ./samples { grid, rectangle, shifted, sloppy, stain, survey_in }
 import ./survey { Region }
 
@@ -463,6 +464,26 @@ test "a survey from in between doesn't bypass a rejection" with scenarios {
         2002/a (stain): continues 2001/a; continued as 2003/a
       """
     expect lineage("history 2002/a").contains("2000/a -> 2002/a: rejected in #")
+  })
+}
+
+test "pending names a survey whose fit is too poor to match anything" with scenarios {
+  corner = Region { ..stain("a", 0, 1), outline: rectangle(0, 0, 40, 40) }
+  var landmarks = rectangle(0, 0, 400, 300).map(place => Landmark { image: place, shared: place })
+  landmarks[0].shared.x = 200.0
+  with_surveys(2000, [[corner]], () => {
+    _ = import_survey(Survey {
+      ..survey_in(2001, [corner]),
+      registration: Registration { landmarks },
+    })
+
+    expect lineage("pending") == """
+      2001: alignment is poor: error 200.00, tolerance 2
+      no links are waiting
+      """
+    write_file("good.json", json.encode(shifted(0)))
+    _ = lineage("register 2001 good.json --by Ana")
+    expect lineage("pending") == "no links are waiting"
   })
 }
 

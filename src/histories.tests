@@ -172,6 +172,7 @@ fn History.expect_rules(edit self) -> Standings {
   expect_no_bypass(links)
   expect_splits_and_merges(lineage, links)
   expect_absences(lineage, links)
+  expect_pending(lineage, seen, links)
   links
 }
 
@@ -227,6 +228,25 @@ fn expect_absences(lineage: Lineage, links: Standings) {
       if may_show or region < stage.first { expect says_unseen == (not may_show) }
     }
   }
+}
+
+// `pending` has all that needs attention, and nothing else: first each survey with a poorly aligned
+// region, as `status` describes it, and then each link that waits.
+fn expect_pending(lineage: Lineage, seen: [Seen], links: Standings) {
+  var expected = List<Text>()
+  for at, stage in lineage.stages {
+    if not seen.any(region => region.stage == at and region.is_poor) { continue }
+    expected.push("{stage.id}: {report.surveys(lineage, stage.id).lines()[1].trim()}")
+  }
+
+  waiting = links.keys().filter(ends => links[ends] is :waiting(_))
+  for (earlier, later) in waiting {
+    expected.push("{lineage.nodes[earlier].id} -> {lineage.nodes[later].id}")
+  }
+
+  if waiting.is_empty() { expected.push("no links are waiting") }
+  expect report.pending(lineage).lines().map(line => "{line.cut_text(": waits, as ").0}")
+    == expected
 }
 
 // Returns the standings that came up.

@@ -1,7 +1,6 @@
 # Notes
 
 ## Open questions
-- **Should `pending` name poorly aligned surveys?** Here it lists only links. A fit so bad that nothing matches gives "no links are waiting", though `status` says that the alignment is poor.
 - **How long should a poor alignment keep damage from having "appeared"?** Here it's in every later survey, for damage of the same kind anywhere on the object, until the registration is corrected. It could end once the misaligned regions' links are accepted, at the risk of calling a missed piece new.
 - **Should a repair have a date?** Here it puts in doubt only the surveys imported after it was marked. So if old surveys are all imported first, damage that came back is linked unasked, and shown as "though marked repaired". With a date, that link could wait.
 - **Should the archive have checksums?** Here a changed digit in an outline goes unnoticed. A checksum on each line would show that, but older builds couldn't read such lines. Lost last lines would still go unnoticed.

@@ -29,7 +29,7 @@ type Command =
   | reopen(region: RegionId, Signature)  // take that mark back
   | original(name: Text)  // print SURVEY or SURVEY/REGION as drawn
   | status(survey: Text?, View)  // show what became of each region, in one survey or all
-  | pending(View)  // list the links that wait for a decision
+  | pending(View)  // list poorly aligned surveys, and the links that wait for a decision
   | history(region: RegionId, View)  // show a region's ancestors and descendants
   | trace_spot(x: F64, y: F64, Trace)  // follow a spot back through its treatments
   | log(View)  // list the record's entries

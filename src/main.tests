@@ -419,6 +419,12 @@ test "a crack beside a stray landmark isn't linked to its neighbor" with scenari
         2000/b -> 2001/b: waits, as the alignment is poor (overlap 100% and 100%)
         2000/far -> 2001/far: linked (overlap 100% and 100%)
       """
+    expect lineage("pending") == """
+      2001: alignment is poor for 2 regions: error 1.37, tolerance 2; landmark 18 is missed by 8.00
+      2000/a -> 2001/a: waits, as the alignment is poor (overlap 100% and 100%)
+      2000/a -> 2001/b: waits, as the alignment is poor (overlap 100% and 100%)
+      2000/b -> 2001/b: waits, as the alignment is poor (overlap 100% and 100%)
+      """
   })
 }
 

@@ -140,10 +140,13 @@ fn fate_text(lineage: Lineage, region: Size) -> Text {
   }
 }
 
+// A poor alignment may match nothing, and so leave no link to wait. Its survey is listed anyway.
 pub fn pending(lineage: Lineage) -> Text {
+  poor = lineage.stages.filter(stage => stage.poor_count > 0)
+  var lines = poor.map(stage => "{stage.id}: {alignment_text(stage)}")
   waiting = lineage.links().filter(link => link.is_waiting())
-  if waiting.is_empty() { return "no links are waiting\n" }
-  page(waiting.map(link => link_text(lineage, link)))
+  if waiting.is_empty() { lines.push("no links are waiting") }
+  page(lines + waiting.map(link => link_text(lineage, link)))
 }
 
 fn link_text(lineage: Lineage, link: Link) -> Text {

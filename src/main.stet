@@ -5,10 +5,11 @@ import cli
 import io
 import json { Json }
 import system
+import time
 import ./archive
 import ./geometry { Point }
 import ./lineage { Lineage }
-import ./record { Change, Correction, Decision, Entry, Mark, Record }
+import ./record { Change, Correction, Decision, Entry, Mark, Record, Repair }
 import ./registration { Registration }
 import ./report
 import ./spot { Spot }
@@ -25,7 +26,7 @@ type Command =
   | register(survey: Text, file: cli.File, Signature)  // correct a survey's registration
   | accept(earlier: RegionId, later: RegionId, Signature)  // make one region another's parent
   | reject(earlier: RegionId, later: RegionId, Signature)  // rule that it isn't
-  | repair(region: RegionId, Signature)  // mark a region repaired
+  | repair(region: RegionId, Repairing)  // mark a region repaired
   | reopen(region: RegionId, Signature)  // take that mark back
   | original(name: Text)  // print SURVEY or SURVEY/REGION as drawn
   | status(survey: Text?, View)  // show what became of each region, in one survey or all
@@ -37,6 +38,12 @@ type Command =
 data Signature {
   by: Name,     // who is making this entry
   note: Text?,  // why, or what was done
+}
+
+data Repairing {
+  by: Name,          // who is making this entry
+  note: Text?,       // why, or what was done
+  date: time.Date?,  // the day of the repair, such as 2010-09-14
 }
 
 data View {
@@ -51,6 +58,7 @@ data Trace {
 Options is cli.Cli { archive as "ARCHIVE", command as "COMMAND" }
 Command is cli.Cli { import_survey as "import", trace_spot as "trace" }
 Signature is cli.Cli { by as "--by NAME" }
+Repairing is cli.Cli { by as "--by NAME", date as "--date DATE" }
 View is cli.Cli { as_of as "--as-of ENTRY" }
 Trace is cli.Cli { image as "--in SURVEY", as_of as "--as-of ENTRY" }
 
@@ -103,7 +111,9 @@ fn run(options: Options) -> Text {
     :reject(earlier, later, signature) => {
       add(path, signature, :decision(Decision { earlier, later, is_parent: false }))
     }
-    :repair(region, signature) => add(path, signature, :repair(Mark { region }))
+    :repair(region, Repairing { by, note, date }) => {
+      add(path, Signature { by, note }, :repair(Repair { region, date }))
+    }
     :reopen(region, signature) => add(path, signature, :reopening(Mark { region }))
     :original(name) => original(archive.load(path), name)
     :status(survey, view) => report.surveys(Lineage.of(load(path, view)), survey)

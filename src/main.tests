@@ -493,6 +493,30 @@ test "pending names a survey whose fit is too poor to match anything" with scena
   })
 }
 
+test "a repair may have a date, from the day of its survey on" with scenarios {
+  with_tool(() => {
+    expect_refusal(
+      "repair 2001/a --date 2000-12-31 --by Ben",
+      "2001/a can't have been repaired before its survey of 2001-01-01",
+    )
+
+    for date in ["2001-02-29", "2001-13-01", "2001-6-1", "2001-06-01T00:00:00Z", "June"] {
+      expect run_command("art repair 2001/a --date {date} --by Ben").exit_code == 2
+    }
+
+    _ = lineage("repair 2001/a --date 2001-01-01 --by Ben --note filled")
+    _ = lineage("repair 2001/b --by Ben")
+    expect lineage("log").lines()[1..].join("\n") == """
+      #2 TODAY Ben marked 2001/a repaired on 2001-01-01: filled
+      #3 TODAY Ben marked 2001/b repaired
+      """
+    saved = read_file("art") else panic("it was imported")
+    expect saved.contains(`{"type":"repair","region":"2001/a","date":"2001-01-01"}`)
+    expect saved.contains(`{"type":"repair","region":"2001/b"}`)
+    expect run_command("art reopen 2001/a --date 2001-06-01 --by Ben").exit_code == 2
+  })
+}
+
 table Concurrent | arguments: Str {
   second         | "art import 2002.json --by Ana"
   third          | "art import 2003.json --by Ben"

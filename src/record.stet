@@ -10,7 +10,7 @@ pub type Change =
   | survey(Survey)
   | correction(Correction)
   | decision(Decision)
-  | repair(Mark)
+  | repair(Repair)
   | reopening(Mark)  // This takes back a repair that was marked by mistake.
 
 // A new registration for a survey. It's used in place of the earlier ones, which are kept.
@@ -18,6 +18,9 @@ pub data Correction { survey: Text, registration: Registration }
 
 // Whether one region is another's parent. The latest decision about the two is the one that counts.
 pub data Decision { earlier: RegionId, later: RegionId, is_parent: Bool }
+
+// `date` is the day of the repair itself, which may be long before it's entered.
+pub data Repair { region: RegionId, date: time.Date? = none }
 
 pub data Mark { region: RegionId }
 
@@ -36,6 +39,7 @@ pub type Refusal =
   | not_earlier(RegionId, RegionId)
   | already_repaired(RegionId)
   | not_repaired(RegionId)
+  | repair_before_survey(RegionId, time.Date)
 
 pub Refusal is Shown {
   fn text(self) -> Text {
@@ -48,6 +52,7 @@ pub Refusal is Shown {
       :not_earlier(earlier, later) => "{earlier} isn't from an earlier survey than {later}"
       :already_repaired(id) => "{id} is already marked repaired"
       :not_repaired(id) => "{id} isn't marked repaired"
+      :repair_before_survey(id, date) => "{id} can't have been repaired before its survey of {date}"
     }
   }
 }
@@ -182,6 +187,11 @@ pub fn Record.add(edit self, take entry: Entry) {
     :repair(mark) => {
       _ = @region(mark.region)
       if @repairs.has(mark.region) { fail Refusal.already_repaired(mark.region) }
+      surveyed = @filing(mark.region.survey).date
+      if mark.date is some(date) and date < surveyed {
+        fail Refusal.repair_before_survey(mark.region, surveyed)
+      }
+
       @repairs[mark.region] = number
     }
     :reopening(mark) => {

@@ -62,7 +62,10 @@ fn change_text(change: Change) -> Text {
       verdict = if decision.is_parent { "accepted" } else { "rejected" }
       "{verdict} {decision.earlier} -> {decision.later}"
     }
-    :repair(mark) => "marked {mark.region} repaired"
+    :repair(mark) => {
+      day = mark.date.map(date => " on {date}") else ""
+      "marked {mark.region} repaired{day}"
+    }
     :reopening(mark) => "took back the repair of {mark.region}"
   }
 }

@@ -1,7 +1,7 @@
 // Sample values that several modules' tests share.
 import time
 import ./geometry { Point }
-import ./record { Change, Decision, Entry, Mark, Record }
+import ./record { Change, Decision, Entry, Mark, Record, Repair }
 import ./registration { Landmark, Registration }
 import ./survey { Region, RegionId, Survey }
 
@@ -71,6 +71,8 @@ pub fn decision(earlier: Str, later: Str, is_parent: Bool) -> Entry {
   entry_for(:decision(Decision { earlier: id(earlier), later: id(later), is_parent }))
 }
 
-pub fn repair(region: Str) -> Entry { entry_for(:repair(Mark { region: id(region) })) }
+pub fn repair(region: Str, date: time.Date? = none) -> Entry {
+  entry_for(:repair(Repair { region: id(region), date }))
+}
 
 pub fn reopening(region: Str) -> Entry { entry_for(:reopening(Mark { region: id(region) })) }

@@ -517,6 +517,33 @@ test "a repair may have a date, from the day of its survey on" with scenarios {
   })
 }
 
+test "damage that came back waits, though its repair is typed in late" with scenarios {
+  same = stain("a", 0, 40)
+  with_surveys(2000, [[same], []], () => {
+    _ = import_survey(survey_in(2020, [same]))
+    waits =
+      "2000/a -> 2020/a: waits, as the earlier region was marked repaired (overlap 100% and 100%)"
+    expect lineage("repair 2000/a --date 2000-06-01 --by Ben")
+      == "#4 TODAY Ben marked 2000/a repaired on 2000-06-01\n  {waits}"
+    expect lineage("pending") == waits
+    expect lineage("reopen 2000/a --by Ben").contains("2000/a -> 2020/a: linked")
+  })
+}
+
+test "a survey from before a repair isn't in doubt, though it's imported afterwards"
+    with scenarios {
+  same = stain("a", 0, 40)
+  with_surveys(2000, [[same]], () => {
+    _ = lineage("repair 2000/a --date 2001-01-02 --by Ben")
+    _ = import_survey(survey_in(2001, [same]))
+    expect lineage("status 2000") == """
+      2000 (2000-01-01)
+        alignment is good: error 0.00, tolerance 2
+        2000/a (stain): in the first survey; continued as 2001/a; though marked repaired in #2
+      """
+  })
+}
+
 table Concurrent | arguments: Str {
   second         | "art import 2002.json --by Ana"
   third          | "art import 2003.json --by Ben"

@@ -1,6 +1,7 @@
 // Draws histories with every kind of entry in any order, and after each entry compares every link,
 // and its reason for waiting, with a plain model's.
 import random { Rng }
+import time
 import ./exact
 import ./lineage { Lineage, Standing }
 import ./matching { Doubt }
@@ -14,7 +15,7 @@ import ./survey { Region, Survey }
 
 data Visit {
   id: Text,
-  year: Int,
+  date: time.Date,
   entry: Int,
   camera: Camera,
   marking: Marking,
@@ -23,12 +24,14 @@ data Visit {
 
 data Drawn { name: Text, stage: Size, sketch: Sketch }
 
+data Marked { entry: Int, date: time.Date? }
+
 // Beside the record, this keeps its own account of what was entered.
 data History {
   record: Record,
   visits: List<Visit> = [],  // These are in order of time.
   decisions: Map<(Text, Text), Standing> = Map(),
-  repairs: Map<Text, Int> = Map(),
+  repairs: Map<Text, Marked> = Map(),
   shares: Map<(Text, Text), F64> = Map(),  // These have been checked since the last correction.
 }
 
@@ -56,8 +59,8 @@ fn History.add_survey(edit self, edit rng: Rng) {
 
   survey = Survey { ..survey_in(year, regions), id, registration: marking.registration(camera) }
   @record.add(entry_for(:survey(survey)))
-  position = @visits.count(visit => visit.year <= year)
-  @visits.insert(position, Visit { id, year, entry, camera, marking, sketches })
+  position = @visits.count(visit => visit.date <= survey.date)
+  @visits.insert(position, Visit { id, date: survey.date, entry, camera, marking, sketches })
 }
 
 fn History.correct(edit self, edit rng: Rng) {
@@ -83,13 +86,20 @@ fn History.decide(edit self, earlier: Drawn, later: Drawn, is_parent: Bool) {
   }
 }
 
-fn History.repair_or_reopen(edit self, name: Str) {
-  if @repairs.swap_remove(name) is not none {
-    @record.add(reopening(name))
-  } else {
-    @record.add(repair(name))
-    @repairs[name] = @record.entries.size
+// Most repairs have a date, within a day of one that a survey may have.
+fn History.repair_or_reopen(edit self, edit rng: Rng) {
+  Drawn { name, stage, .. } = pick(edit rng, @regions())
+  if @repairs.swap_remove(name) is not none { return @record.add(reopening(name)) }
+
+  new_year = time.Date.of(1 + rng.below(5), 1, 1) else panic("that's a date")
+  var date = if rng.below(3) == 0 { none } else { new_year.plus_days(rng.below(3) - 1) }
+  if date is some(day) and day < @visits[stage].date {
+    expect @record.add(repair(name, date)) fails _
+    date = @visits[stage].date
   }
+
+  @record.add(repair(name, date))
+  @repairs[name] = Marked { entry: @record.entries.size, date }
 }
 
 // Rejects, as a region's parent, an ancestor of a region that has a link to it.
@@ -117,7 +127,7 @@ fn History.step(edit self, edit rng: Rng, links: Standings) {
     6 if not regions.is_empty() => {
       @decide(pick(edit rng, regions), pick(edit rng, regions), rng.below(2) == 0)
     }
-    7..=8 if not regions.is_empty() => @repair_or_reopen(pick(edit rng, regions).name)
+    7..=8 if not regions.is_empty() => @repair_or_reopen(edit rng)
     9 => @correct(edit rng)
     10..=11 => @reject_forebear(edit rng, links)
     else => {}
@@ -157,7 +167,9 @@ fn History.expect_rules(edit self) -> Standings {
       is_poor: visit.marking.accuracy(drawn.sketch.outline).is_poor,
       shares,
       imported_in: visit.entry,
-      repaired_in: @repairs.get(drawn.name),
+      surveyed_on: visit.date,
+      repaired_in: @repairs.get(drawn.name)?.entry,
+      repaired_on: @repairs.get(drawn.name)?.date,
     })
 
     for later, child in regions {

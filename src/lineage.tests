@@ -218,3 +218,27 @@ test "any other reason to wait comes before a bypass" {
   record.add(decision("1/a", "3/a", false))
   expect links(record) == ["1/a 2/a automatic", "2/a 3/a recurrence", "1/a 3/a rejected"]
 }
+
+type Year = Int where 1 <= it <= 4
+type Place = Int where 0 <= it <= 2
+
+test "a dated repair has the same effect wherever it's entered" (
+  later: [(Year, Place); 3],
+  repaired_in: Year,
+) {
+  mark = repair("1/a", time.Date.of(repaired_in, 1, 1))
+  imports = List.filled_by(later.size, at => {
+    (year, place) = later[at]
+    survey = survey_in(year, [stain("a", place * 100, place * 100 + 90)])
+    entry_for(:survey(Survey { ..survey, id: "s{at}" }))
+  })
+
+  var outcomes = Set<List<Text>>()
+  for position in 0..=imports.size {
+    var record = yearly([[stain("a", 0, 190)]])
+    for entry in imports[..position] + [mark] + imports[position..] { record.add(entry) }
+    outcomes.add(links(record))
+  }
+
+  expect outcomes.size == 1
+}

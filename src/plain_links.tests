@@ -1,6 +1,7 @@
 // The rules for links in README.md and NOTES.md, applied slowly to every two regions.
 //
 // This is given the shares. It uses none of the library's searches, tallies or thresholds.
+import time
 import ./lineage { Standing }
 import ./matching { Doubt }
 
@@ -11,7 +12,9 @@ pub data Seen {
   is_poor: Bool,
   shares: List<F64>,
   imported_in: Int,
+  surveyed_on: time.Date,
   repaired_in: Int?,
+  repaired_on: time.Date?,
 }
 
 pub type Standings = Map<(Int, Int), Standing>
@@ -101,7 +104,13 @@ fn Model.proposal(self, earlier: Int, later: Int) -> Standing? {
   if from.is_poor or to.is_poor { return :waiting(:poor_alignment) }
   if not is_clear { return :waiting(:partial_overlap) }
   if @ambiguity(earlier, later, field) is some(doubt) { return :waiting(doubt) }
-  if from.repaired_in is some(marked) and marked < to.imported_in { return :waiting(:recurrence) }
+  is_back = if from.repaired_on is some(day) {
+    to.surveyed_on >= day
+  } else {
+    from.repaired_in is some(marked) and marked < to.imported_in
+  }
+
+  if is_back { return :waiting(:recurrence) }
   if has_recent { return :waiting(:gap) }
   is_bypass = @decisions.any(((parent, child), standing) => {
     child == later and standing is :rejected(_) and is_ancestor(@links, parent, earlier)

@@ -1,12 +1,7 @@
 # Notes
 
 ## Open questions
-- **How long should a poor alignment keep damage from having "appeared"?** Here it's in every later survey, for damage of the same kind anywhere on the object, until the registration is corrected. It could end once the misaligned regions' links are accepted, at the risk of calling a missed piece new.
-- **Should a repair have a date?** Here it puts in doubt only the surveys imported after it was marked. So if old surveys are all imported first, damage that came back is linked unasked, and shown as "though marked repaired". With a date, that link could wait.
-- **Should the archive have checksums?** Here a changed digit in an outline goes unnoticed. A checksum on each line would show that, but older builds couldn't read such lines. Lost last lines would still go unnoticed.
-- **Are landmarks that almost coincide one landmark?** Here they aren't, so three that are each measured twice, in the image and on the object, pass as checked. Those within a tolerance of each other could count as one.
-- **Does a link to older damage put other links in doubt?** Here it does, as any waiting link would. A still older region with no successor then waits too, as "a more recent region fits too", and isn't asked about if it's of another kind.
-- **Does a rejection answer for a region whose link to the rejected parent still waits?** Here it doesn't, since that region isn't an ancestor yet. It's asked about until that link holds.
+- **Is a large region beside a stray landmark that lies inside it, or along an edge?** Here only its corners count, as the rule says. So a long crack that's outlined with four points can pass a stray landmark and still be linked unasked. The alignment line names the landmark, but `pending` doesn't. Judging the whole outline would make such links wait.
 
 ## Rules that must always hold
 1. Nothing that I recorded is ever changed or lost, and I can get every outline back exactly as I drew it.
@@ -19,6 +14,7 @@
 8. Damage that is missing from one survey is never taken to have gone.
 9. No link holds by itself beside a stray landmark.
 10. No automatic link into a region gives it an ancestor that I rejected as its parent.
+11. What a dated repair puts in doubt doesn't depend on when I typed it in.
 
 ## Other rules
 - Surveys are ordered by date, and those of one date by when they were imported. An older survey can be imported later, and the links around it are redone.
@@ -32,8 +28,10 @@
 - A region with no match isn't said to have appeared if it, any region of the survey before, or any older region of its kind is poorly aligned. It has no link to decide on, so it isn't listed as pending.
 - Every region is looked for in every later survey, and the most recent surveys get the first claim.
 - If a region's links to the surveys in between are all rejected, it has no successor, so a link that waited as older damage is matched afresh and may hold by itself.
+- A link to older damage puts other links in doubt, as any waiting link would. A still older region with no successor then waits too, as "a more recent region fits too", and isn't asked about if it's of another kind.
 - A conservator can accept or reject any two regions of different surveys, proposed or not, and the latest decision counts. Deciding one link doesn't settle its rivals.
 - A rejection carries over to the child's descendants along links that hold or wait. The rejected parent isn't proposed for them, unless one overlaps a further tenth of it. If the rejected pair hadn't been proposed, that's any tenth.
-- A repair belongs to one region, and isn't inherited. Marking it changes no link, and a region that has children still shows them.
+- A rejection doesn't answer for a region whose link to the rejected parent still waits, since it isn't an ancestor yet.
+- A repair belongs to one region, and isn't inherited. Marking it without a date changes no link, and a region that has children still shows them. To give a repair a date or change it, reopen the region and mark it again.
 - A history says "not seen" of a survey only if no chain of links that hold or wait reaches it.
 - An archive is damaged if a line can't be read, is out of sequence or holds an entry that would be refused. That's reported, and the archive is never written to.

@@ -28,7 +28,13 @@ pub data Stage {
 }
 
 // `repair` is the entry that marks this very region repaired. Its descendants don't inherit that.
-pub data Node { id: RegionId, kind: Text, stage: Size, repair: EntryNumber? }
+pub data Node {
+  id: RegionId,
+  kind: Text,
+  stage: Size,
+  repair: EntryNumber?,
+  repair_date: time.Date?,
+}
 
 // A conservator's decision gives the number of its entry.
 pub type Standing = automatic | waiting(Doubt) | accepted(EntryNumber) | rejected(EntryNumber)
@@ -90,7 +96,9 @@ spec fn comes_from_after(stage: Int, incoming: [Link], nodes: [Node]) -> Bool {
 }
 
 spec fn Node.was_repaired_before(self, stage: Stage) -> Bool {
-  @repair is some(marked) and marked < stage.entry
+  @repair is some(marked)
+    and ((@repair_date is some(day) and not stage.date < day)
+      or (@repair_date is none and marked < stage.entry))
 }
 
 // Every list but `stages` has one item for each region.
@@ -190,6 +198,17 @@ pub spec fn imports(entries: [Entry], number: Int, id: Str) -> Bool {
   1 <= number <= entries.size and entries[number - 1].change is :survey(survey) and survey.id == id
 }
 
+pub spec fn Node.has_repair_date(self, entries: [Entry]) -> Bool {
+  marked = @repair else return @repair_date is none
+  marked <= entries.size
+    and entries[marked - 1].change is :repair(mark)
+    and mark.date == @repair_date
+}
+
+pub spec fn Stage.has_survey_date(self, entries: [Entry]) -> Bool {
+  @entry <= entries.size and entries[@entry - 1].change is :survey(survey) and survey.date == @date
+}
+
 pub spec fn is_in_order(nodes: [Node], record: Record) -> Bool {
   every first in nodes {
     every second in nodes {
@@ -209,6 +228,10 @@ pub fn Lineage.of(record: Record) -> Lineage {
       if repair_stands(record.entries, at + 1, node.id) { node.repair is not none }
     }
   }
+
+  // The dates of repairs and of surveys are those that were entered.
+  claim every node in result.nodes { node.has_repair_date(record.entries) }
+  claim every stage in result.stages { stage.has_survey_date(record.entries) }
 
   // A decision stands until a later one on the same two regions, whatever else is entered.
   claim every at, entry in record.entries {
@@ -281,6 +304,8 @@ fn unlinked(record: Record) -> Lineage {
   claim is_in_order(result.nodes, record)
   claim every links in result.incoming { links.is_empty() }
   claim every node in result.nodes { node.repair == record.repairs.get(node.id) }
+  claim every node in result.nodes { node.has_repair_date(record.entries) }
+  claim every stage in result.stages { stage.has_survey_date(record.entries) }
   claim every at, node in result.nodes { is_patch_of(result.patches[at], record, node.id) }
 
   var stages = List<Stage>(), nodes = List<Node>(), patches = List<Patch>()
@@ -310,6 +335,7 @@ fn unlinked(record: Record) -> Lineage {
           kind: region.kind,
           stage: stages.size,
           repair: record.repairs.get(region_id),
+          repair_date: record.repair_date(region_id),
         })
 
         patches.push(Patch {
@@ -510,8 +536,7 @@ fn Lineage.proposals(self, past: Size, stage: Size, decisions: Decisions) -> Lis
     is_explained = @incoming[later].any(link => not link.is_rejected())
     if is_explained and found.doubt is some(:different_kind) { continue }
 
-    // A repair only puts in doubt the surveys that come in after it, so marking one cuts no link.
-    is_back = @nodes[earlier].repair is some(marked) and marked < @stages[stage].entry
+    is_back = @stages[stage].follows_repair_of(@nodes[earlier])
     var standing = standing_of(found.doubt, is_explained, is_back)
     if standing is :automatic and @has_rejected_ancestor(earlier, later, decisions) {
       standing = :waiting(:bypass)
@@ -521,6 +546,12 @@ fn Lineage.proposals(self, past: Size, stage: Size, decisions: Decisions) -> Lis
   }
 
   links
+}
+
+// A repair with no date only puts in doubt the surveys that come in after it, so it cuts no link.
+fn Stage.follows_repair_of(self, node: Node) -> Bool {
+  marked = node.repair else return false
+  if node.repair_date is some(day) { day <= @date } else { marked < @entry }
 }
 
 // Whether an ancestor of the earlier region stands rejected as a parent of the later one. Links

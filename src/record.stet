@@ -294,6 +294,12 @@ pub fn Record.registration(self, id: Str) -> read Registration {
   }
 }
 
+// The day on which a region was repaired. It's none if no mark stands, or the mark has no date.
+pub fn Record.repair_date(self, id: RegionId) -> time.Date? {
+  :repair(mark) = @entry(try @repairs.get(id)).change else panic("a repair leads to its mark")
+  mark.date
+}
+
 // The surveys' ids in order of date, and those of one date in the order that they were imported.
 pub fn Record.timeline(self) -> List<Text> {
   claim every at, first in result {

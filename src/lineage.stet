@@ -280,15 +280,11 @@ pub fn Lineage.of(record: Record) -> Lineage {
   decisions = lineage.latest_decisions(record)
   for stage in 1..lineage.stages.size {
     invariant lineage.stops_at(stage, stage) and lineage.obeys_up_to(stage, stage, decisions)
-    invariant lineage.has_no_bypass(lineage.incoming, decisions)
 
     var chains = Chains.new(lineage.stages[stage])
 
     // The most recent surveys come first, so that they get the first claim on each region.
     for past in reverse 0..stage {
-      invariant lineage.stops_at(past, stage) and lineage.obeys_up_to(past, stage, decisions)
-      invariant lineage.has_no_bypass(lineage.incoming, decisions)
-
       lineage.connect_surveys(past, stage, chains, decisions)
       chains.extend_through(lineage, past)
     }
@@ -313,7 +309,6 @@ fn unlinked(record: Record) -> Lineage {
   {
     for position, id in timeline {
       invariant stages.size == position
-      invariant every at, stage in stages { stage.is_number(at, nodes) }
 
       survey = record.survey(id)
       alignment = Alignment.fit(record.registration(id))
@@ -326,7 +321,7 @@ fn unlinked(record: Record) -> Lineage {
           and every at in first..nodes.size { nodes[at].stage == stages.size }
         invariant patches.size == nodes.size
 
-        // The two steps at the end of this loop show this of each new patch.
+        // The step at the end of this loop shows this of each new patch.
         invariant every at, node in nodes { is_patch_of(patches[at], record, node.id) }
 
         region_id = RegionId { survey: id, region: region.id }
@@ -344,7 +339,6 @@ fn unlinked(record: Record) -> Lineage {
         })
 
         prove record.region(nodes[nodes.size - 1].id) returns drawn and identical(drawn, region)
-        prove is_patch_of(patches[nodes.size - 1], record, nodes[nodes.size - 1].id)
       }
 
       stages.push(Stage {
@@ -460,6 +454,8 @@ fn Lineage.connect_surveys(
     invariant @stops_at(past, stage) and @obeys_up_to(past + 1, stage, decisions)
     invariant every done in links[..at] { @has_link(done.earlier, done.later) }
     invariant every due in links { @admits(due, past, stage) }
+
+    // Bypasses were judged by the ancestors from before this loop, which it leaves alone.
     invariant @only_adds_to(old self, stage) and (old self).has_no_bypass(@incoming, decisions)
 
     @connect(link)

@@ -1,7 +1,7 @@
 # Notes
 
 ## Open questions
-- **Is a large region beside a stray landmark that lies inside it, or along an edge?** Here only its corners count, as the rule says. So a long crack that's outlined with four points can pass a stray landmark and still be linked unasked. The alignment line names the landmark, but `pending` doesn't. Judging the whole outline would make such links wait.
+None.
 
 ## Rules that must always hold
 1. Nothing that I recorded is ever changed or lost, and I can get every outline back exactly as I drew it.
@@ -15,6 +15,9 @@
 9. No link holds by itself beside a stray landmark.
 10. No automatic link into a region gives it an ancestor that I rejected as its parent.
 11. What a dated repair puts in doubt doesn't depend on when I typed it in.
+12. Nothing on or beyond a photograph's horizon is ever given a place on the object.
+13. Under either mapping, no link holds by itself where the alignment is poor or unchecked.
+14. A suggestion, once I register it, is accepted and gives just the error that it promised.
 
 ## Other rules
 - Surveys are ordered by date, and those of one date by when they were imported. An older survey can be imported later, and the links around it are redone.
@@ -24,6 +27,11 @@
 - Ids are compared exactly. Kinds are compared whatever their case.
 - Landmarks with exactly the same image position, or the same shared one, don't check each other. The error is the larger of those with and without the repeats. A landmark's own miss leaves out all that repeat it, and is the larger of those with and without the others' repeats.
 - A stray landmark that's listed twice is named under both of its numbers. A miss within a billionth of twice the tolerance isn't stray, and distances within a billionth of each other are tied.
+- A `mapping` of `null` is refused, like any other value that isn't one of the two names.
+- Landmarks fix a single perspective mapping only if some four have no three in a line, in the image and likewise on the object, and the best fit doesn't map them all onto a line.
+- "Beyond the horizon" is the side away from the landmarks. A point is on the horizon if it's no further from it than a millionth of the way to the landmarks' center.
+- A refusal names every region that reaches the horizon. If the horizon runs among the landmarks themselves, neither side is the object's, so it names no region.
+- A suggestion keeps the tolerance, and goes by the overall error alone. Some regions may still be poorly aligned under it. It leaves out one listing of a landmark, and not that landmark's repeats.
 - An alignment's error counts as at least a tenth of its tolerance, and matches are looked for no further than five tolerances on each side.
 - A region with no match isn't said to have appeared if it, any region of the survey before, or any older region of its kind is poorly aligned. It has no link to decide on, so it isn't listed as pending.
 - Every region is looked for in every later survey, and the most recent surveys get the first claim.

@@ -3,6 +3,7 @@
 // The mapping is affine, so it can shift, turn, scale, shear and mirror. It's fitted by least
 // squares, and checked by how far each landmark would be missed by a fit to all the others.
 import json { Json }
+import ./affine { Affine }
 import ./geometry { Point }
 
 // No landmark is placed perfectly, so the error counts as at least this share of the tolerance.
@@ -19,6 +20,8 @@ const rounding = 1e-9
 
 // One feature of the object: where it is in the image, and in the shared coordinates.
 pub data Landmark { name: Text? = none, image: Point, shared: Point }
+
+pub fn Landmark.is_in_range(self) -> Bool { @image.is_in_range() and @shared.is_in_range() }
 
 pub data Registration {
   landmarks: List<Landmark>,
@@ -44,14 +47,8 @@ pub data Accuracy { reach: F64, is_poor: Bool }
 // A stray landmark. They're numbered from 1, as the registration lists them.
 pub data Stray { number: Int, image: Point, miss: F64 }
 
-// The sums of products of points' offsets from their center.
-data Spread { count: F64, center: Point, xx: F64, xy: F64, yy: F64 }
-
 pub type Alignment {
-  image: Spread,
-  shared_center: Point,
-  per_x: Point,  // This is how far a shared point moves for one step along the image's x axis.
-  per_y: Point,
+  transform: Affine,
   pub readonly tolerance: F64,
   // The typical error near the landmarks, in shared units. It's none if some landmark can't be
   // checked against the others, as when there are just three.
@@ -106,45 +103,12 @@ fn key_of(point: Point) -> (u64, u64) { ((point.x + 0.0).bits(), (point.y + 0.0)
 
 fn least_squares(landmarks: [Landmark], tolerance: F64) -> Alignment {
   if not 0.0 < tolerance <= 1e9 { fail Unfit.bad_tolerance }
-  if landmarks.size < 3 { fail Unfit.too_few_landmarks }
-  if not landmarks.all(mark => mark.image.is_in_range() and mark.shared.is_in_range()) {
-    fail Unfit.out_of_range
-  }
-
-  image = Spread.of(landmarks.map(mark => mark.image))
-  shared = Spread.of(landmarks.map(mark => mark.shared))
-  if image.is_flat() or shared.is_flat() { fail Unfit.landmarks_in_line }
-
-  var per_x = Point { x: 0.0, y: 0.0 }, per_y = per_x
-  for mark in landmarks {
-    weight = image.solve(mark.image.minus(image.center))
-    offset = mark.shared.minus(shared.center)
-    per_x = per_x.plus(offset.times(weight.x))
-    per_y = per_y.plus(offset.times(weight.y))
-  }
-
-  var fit = Alignment {
-    image,
-    shared_center: shared.center,
-    per_x,
-    per_y,
-    tolerance,
-    error: none,
-    landmarks,
-  }
-
-  if Spread.of(landmarks.map(mark => fit.to_shared(mark.image))).is_flat() {
-    fail Unfit.landmarks_in_line
-  }
-
+  var fit = Alignment { transform: Affine.fit(landmarks), tolerance, error: none, landmarks }
   fit.error = fit.leave_one_out_error()
   fit
 }
 
-pub fn Alignment.to_shared(self, point: Point) -> Point {
-  offset = point.minus(@image.center)
-  @shared_center.plus(@per_x.times(offset.x)).plus(@per_y.times(offset.y))
-}
+pub fn Alignment.to_shared(self, point: Point) -> Point { @transform.to_shared(point) }
 
 // The accuracy at the worst of some points of the image. It falls off away from the landmarks, and
 // beside a stray one.
@@ -155,7 +119,7 @@ pub fn Alignment.accuracy(self, points: [Point]) -> Accuracy {
   // So is one that's in doubt at any of the points, for being too far from the landmarks.
   claim if not result.is_poor and @error is some(error) {
     every point in points {
-      max(error, 0.1 * @tolerance) * @image.leverage(point).sqrt() <= @tolerance
+      max(error, 0.1 * @tolerance) * @transform.leverage(point).sqrt() <= @tolerance
     }
   }
 
@@ -196,7 +160,7 @@ fn Alignment.overall_accuracy(self, points: [Point]) -> Accuracy {
   typical = max(error, least_error * @tolerance)
   var local_error = typical
   for point in points {
-    local_error = max(local_error, typical * @image.leverage(point).sqrt())
+    local_error = max(local_error, typical * @transform.leverage(point).sqrt())
   }
 
   Accuracy {
@@ -205,19 +169,15 @@ fn Alignment.overall_accuracy(self, points: [Point]) -> Accuracy {
   }
 }
 
-// Dividing a residual by 1 - leverage gives the miss of a fit without that landmark, exactly.
 fn Alignment.leave_one_out_error(self) -> F64? {
   var squares = 0.0
   for mark in @landmarks {
-    support = try @image.support(mark.image)
-    miss = @residual(mark).times(1.0 / support)
+    miss = try @transform.leave_one_out(mark)
     squares += miss.dot(miss)
   }
 
-  (squares / @image.count).sqrt()
+  (squares / F64(@landmarks.size)).sqrt()
 }
-
-fn Alignment.residual(self, mark: Landmark) -> Point { @to_shared(mark.image).minus(mark.shared) }
 
 // How far each of these is missed by a fit to the landmarks that have neither of its positions.
 fn Alignment.misses(self, marks: [Landmark]) -> List<F64?> {
@@ -227,74 +187,7 @@ fn Alignment.misses(self, marks: [Landmark]) -> List<F64?> {
   marks.map(mark => {
     same_image = in_image.get(key_of(mark.image)) else []
     same_shared = in_shared.get(key_of(mark.shared)) else []
-    @miss_without(mark, same_image + same_shared.filter(at => @landmarks[at].image != mark.image))
+    left_out = same_image + same_shared.filter(at => @landmarks[at].image != mark.image)
+    @transform.miss_without(mark, @landmarks, left_out).map(miss => miss.length())
   })
-}
-
-// Fitting again isn't needed. The residuals balance, so the other landmarks move the fit just as
-// far as those left out were holding it back. Returns none if the others define no fit.
-fn Alignment.miss_without(self, mark: Landmark, left_out: [Size]) -> F64? {
-  var others = @image, miss = @residual(mark)
-  for at in left_out { others = try others.without(@landmarks[at].image) }
-  for at in left_out {
-    gone = @landmarks[at]
-    miss = miss.plus(@residual(gone).times(others.pull(gone.image, mark.image)))
-  }
-
-  miss.length()
-}
-
-fn Spread.of(points: [Point]) -> Spread {
-  count = F64(points.size)
-  center = Point { x: points.sum(p => p.x) / count, y: points.sum(p => p.y) / count }
-  offsets = points.map(p => p.minus(center))
-  Spread {
-    count,
-    center,
-    xx: offsets.sum(p => p.x * p.x),
-    xy: offsets.sum(p => p.x * p.y),
-    yy: offsets.sum(p => p.y * p.y),
-  }
-}
-
-fn Spread.determinant(self) -> F64 { @xx * @yy - @xy * @xy }
-
-// Whether the points lie along one line or at one place, give or take rounding.
-fn Spread.is_flat(self) -> Bool {
-  @xx + @yy < 1e-12 or @determinant() <= 1e-9 * (@xx + @yy).powi(2)
-}
-
-// Multiplies an offset by the inverse of the spread.
-fn Spread.solve(self, offset: Point) -> Point {
-  Point { x: @yy * offset.x - @xy * offset.y, y: @xx * offset.y - @xy * offset.x }.times(
-    1.0 / @determinant()
-  )
-}
-
-// How much an error in the landmarks is magnified at a point, squared. It's below 1 among them.
-fn Spread.leverage(self, point: Point) -> F64 { @pull(point, point) }
-
-// How far a fit moves at one point for an error of 1 at another.
-fn Spread.pull(self, from: Point, at: Point) -> F64 {
-  1.0 / @count + at.minus(@center).dot(@solve(from.minus(@center)))
-}
-
-// How much of the fit at one of the points is due to the others. It's none if they lie in a line.
-fn Spread.support(self, point: Point) -> F64? {
-  support = 1.0 - @leverage(point)
-  if support < 1e-6 { none } else { support }
-}
-
-// Takes out one of the points. Returns none if the others lie in a line.
-fn Spread.without(self, point: Point) -> Spread? {
-  _ = try @support(point)
-  (offset, count) = (point.minus(@center), @count - 1.0)
-  weighted = offset.times(@count / count)
-  Spread {
-    count,
-    center: @center.minus(offset.times(1.0 / count)),
-    xx: @xx - weighted.x * offset.x,
-    xy: @xy - weighted.x * offset.y,
-    yy: @yy - weighted.y * offset.y,
-  }
 }

@@ -35,6 +35,9 @@ pub Point is StandIn {
 
 pub fn Point.is_in_range(self) -> Bool { @x.abs() <= max_coordinate and @y.abs() <= max_coordinate }
 
+// Points have the same key if they're equal. Adding 0 turns -0 into 0.
+pub fn Point.key(self) -> (u64, u64) { ((@x + 0.0).bits(), (@y + 0.0).bits()) }
+
 pub fn Point.plus(self, other: Point) -> Point { Point { x: @x + other.x, y: @y + other.y } }
 pub fn Point.minus(self, other: Point) -> Point { Point { x: @x - other.x, y: @y - other.y } }
 pub fn Point.times(self, factor: F64) -> Point { Point { x: @x * factor, y: @y * factor } }

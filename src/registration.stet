@@ -35,6 +35,9 @@ pub table Unfit     | message: Str {
   out_of_range      | "a landmark is more than a billion from the origin"
   landmarks_in_line | "the landmarks lie along one line, or map the image onto one"
   bad_tolerance     | "the tolerance must be above 0, and at most a billion"
+  perspective_count | "a perspective mapping takes 4 to 100 landmarks"
+  no_single_mapping | "the landmarks fix no single mapping: that takes 4 with no 3 in a line"
+  beyond_horizon    | "the best perspective mapping puts a landmark on or beyond the horizon"
 }
 
 pub Unfit is Shown {
@@ -90,16 +93,13 @@ fn larger(first: F64?, second: F64?) -> F64? {
 fn without_repeats(landmarks: [Landmark]) -> List<Landmark> {
   var in_image = Set<(u64, u64)>(), in_shared = Set<(u64, u64)>(), kept = List<Landmark>()
   for mark in landmarks {
-    is_new_in_image = in_image.add(key_of(mark.image))
-    is_new_in_shared = in_shared.add(key_of(mark.shared))
+    is_new_in_image = in_image.add(mark.image.key())
+    is_new_in_shared = in_shared.add(mark.shared.key())
     if is_new_in_image and is_new_in_shared { kept.push(mark) }
   }
 
   kept
 }
-
-// Adding 0 turns -0 into 0.
-fn key_of(point: Point) -> (u64, u64) { ((point.x + 0.0).bits(), (point.y + 0.0).bits()) }
 
 fn least_squares(landmarks: [Landmark], tolerance: F64) -> Alignment {
   if not 0.0 < tolerance <= 1e9 { fail Unfit.bad_tolerance }
@@ -182,11 +182,11 @@ fn Alignment.leave_one_out_error(self) -> F64? {
 // How far each of these is missed by a fit to the landmarks that have neither of its positions.
 fn Alignment.misses(self, marks: [Landmark]) -> List<F64?> {
   positions = List.filled_by(@landmarks.size, at => Size(at))
-  in_image = positions.group_by(at => key_of(@landmarks[at].image))
-  in_shared = positions.group_by(at => key_of(@landmarks[at].shared))
+  in_image = positions.group_by(at => @landmarks[at].image.key())
+  in_shared = positions.group_by(at => @landmarks[at].shared.key())
   marks.map(mark => {
-    same_image = in_image.get(key_of(mark.image)) else []
-    same_shared = in_shared.get(key_of(mark.shared)) else []
+    same_image = in_image.get(mark.image.key()) else []
+    same_shared = in_shared.get(mark.shared.key()) else []
     left_out = same_image + same_shared.filter(at => @landmarks[at].image != mark.image)
     @transform.miss_without(mark, @landmarks, left_out).map(miss => miss.length())
   })

@@ -2,7 +2,7 @@
 import json { Json }
 import time
 import ./registration { Alignment, Registration }
-import ./survey { Name, Region, RegionId, Survey }
+import ./survey { BeyondHorizon, Name, Region, RegionId, Survey }
 
 pub data Entry { at: Moment, by: Name, note: Text? = none, change: Change }
 
@@ -221,6 +221,11 @@ fn index_regions(survey: Survey) -> Map<Text, Size> {
 
 fn check_placement(survey: Survey, registration: Registration) {
   alignment = Alignment.fit(registration)
+  beyond = survey.regions.filter(region => not region.is_shown_by(alignment))
+  if not beyond.is_empty() {
+    fail BeyondHorizon { regions: beyond.map(region => "{region.id}") }
+  }
+
   for region in survey.regions { _ = region.placed(alignment) }
 }
 

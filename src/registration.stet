@@ -1,10 +1,10 @@
 // Fits the mapping from a survey's image onto the shared coordinates, and judges how good it is.
 //
-// The mapping is affine, so it can shift, turn, scale, shear and mirror. It's fitted by least
-// squares, and checked by how far each landmark would be missed by a fit to all the others.
+// The mapping is affine or perspective. It's fitted by least squares, and checked by how far each
+// landmark would be missed by a fit to all the others.
 import json { Json }
-import ./affine { Affine }
 import ./geometry { Point }
+import ./transform { Transform }
 
 // No landmark is placed perfectly, so the error counts as at least this share of the tolerance.
 const least_error = 0.1
@@ -23,12 +23,19 @@ pub data Landmark { name: Text? = none, image: Point, shared: Point }
 
 pub fn Landmark.is_in_range(self) -> Bool { @image.is_in_range() and @shared.is_in_range() }
 
-pub data Registration {
-  landmarks: List<Landmark>,
-  tolerance: F64 = 2.0,  // This is the largest error that isn't poor, in shared units.
+// It takes `to_check` landmarks for each to be checked by the others.
+pub table Mapping | to_check: Int {
+  affine          | 4
+  perspective     | 5
 }
 
-pub Registration is Json
+pub data Registration {
+  landmarks: List<Landmark>,
+  tolerance: F64 = 2.0,      // This is the largest error that isn't poor, in shared units.
+  mapping: Mapping? = none,  // If this isn't given, the mapping is affine.
+}
+
+pub Registration is Json { null_is_none = false }
 
 pub table Unfit     | message: Str {
   too_few_landmarks | "a registration needs at least 3 landmarks"
@@ -51,7 +58,8 @@ pub data Accuracy { reach: F64, is_poor: Bool }
 pub data Stray { number: Int, image: Point, miss: F64 }
 
 pub type Alignment {
-  transform: Affine,
+  transform: Transform,
+  pub readonly mapping: Mapping,
   pub readonly tolerance: F64,
   // The typical error near the landmarks, in shared units. It's none if some landmark can't be
   // checked against the others, as when there are just three.
@@ -62,17 +70,27 @@ pub type Alignment {
 
 pub fn Alignment.fit(registration: Registration) -> Alignment {
   claim if succeeds { identical(result.tolerance, registration.tolerance) }
+  claim if succeeds {
+    every mark in registration.landmarks { result.shows(mark.image) }
+  }
 
-  Registration { landmarks, tolerance } = registration
-  var fit = least_squares(landmarks, tolerance)
+  Registration { landmarks, tolerance, .. } = registration
+  mapping = registration.mapping else Mapping.affine
+  var fit = least_squares(mapping, landmarks, tolerance)
+  var misses = fit.misses_of(landmarks)
 
   // A landmark that's listed twice would vouch for itself, so they're also checked without repeats.
-  strict: Alignment? = least_squares(without_repeats(landmarks), tolerance) catch Unfit(_) { none }
-  if fit.error is some(error) { fit.error = (strict?.error).map(other => max(error, other)) }
+  firsts = without_repeats(landmarks)
+  if firsts.size < landmarks.size {
+    strict: Alignment? = least_squares(mapping, firsts, tolerance) catch Unfit(_) { none }
+    if fit.error is some(error) { fit.error = (strict?.error).map(other => max(error, other)) }
+    if strict is some(other) {
+      for at, miss in other.misses_of(landmarks) { misses[at] = larger(misses[at], miss) }
+    }
+  }
 
-  (misses, strict_misses) = (fit.misses(landmarks), (strict else fit).misses(landmarks))
   for at, mark in landmarks {
-    miss = larger(misses[at], strict_misses[at]) else continue
+    miss = misses[at] else continue
     if not is_at_most(miss, stray_miss * tolerance) {
       fit.strays.push(Stray { number: at + 1, image: mark.image, miss })
     }
@@ -101,14 +119,22 @@ fn without_repeats(landmarks: [Landmark]) -> List<Landmark> {
   kept
 }
 
-fn least_squares(landmarks: [Landmark], tolerance: F64) -> Alignment {
+fn least_squares(mapping: Mapping, landmarks: [Landmark], tolerance: F64) -> Alignment {
   if not 0.0 < tolerance <= 1e9 { fail Unfit.bad_tolerance }
-  var fit = Alignment { transform: Affine.fit(landmarks), tolerance, error: none, landmarks }
+  transform = Transform.fit(mapping, landmarks)
+  var fit = Alignment { transform, mapping, tolerance, error: none, landmarks }
   fit.error = fit.leave_one_out_error()
   fit
 }
 
-pub fn Alignment.to_shared(self, point: Point) -> Point { @transform.to_shared(point) }
+// Whether a point of the image has a place on the object. Nothing on or beyond the horizon does.
+pub fn Alignment.shows(self, point: Point) -> Bool { @transform.shows(point) }
+
+pub fn Alignment.to_shared(self, point: Point) -> Point {
+  proved require @shows(point)
+
+  @transform.to_shared(point)
+}
 
 // The accuracy at the worst of some points of the image. It falls off away from the landmarks, and
 // beside a stray one.
@@ -171,8 +197,8 @@ fn Alignment.overall_accuracy(self, points: [Point]) -> Accuracy {
 
 fn Alignment.leave_one_out_error(self) -> F64? {
   var squares = 0.0
-  for mark in @landmarks {
-    miss = try @transform.leave_one_out(mark)
+  for at in 0..@landmarks.size {
+    miss = try @transform.leave_one_out(@landmarks, at)
     squares += miss.dot(miss)
   }
 
@@ -180,7 +206,7 @@ fn Alignment.leave_one_out_error(self) -> F64? {
 }
 
 // How far each of these is missed by a fit to the landmarks that have neither of its positions.
-fn Alignment.misses(self, marks: [Landmark]) -> List<F64?> {
+fn Alignment.misses_of(self, marks: [Landmark]) -> List<F64?> {
   positions = List.filled_by(@landmarks.size, at => Size(at))
   in_image = positions.group_by(at => @landmarks[at].image.key())
   in_shared = positions.group_by(at => @landmarks[at].shared.key())

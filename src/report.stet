@@ -88,8 +88,9 @@ fn stage_heading(stage: Stage) -> Text {
 }
 
 fn alignment_text(stage: Stage) -> Text {
+  needed = stage.alignment.mapping.to_check
   error = stage.alignment.error
-    else return "alignment is poor: checking it takes 4 landmarks with no 3 in a line"
+    else return "alignment is poor: checking it takes {needed} landmarks with no 3 in a line"
   figures = "error {error.to_fixed(2)}, tolerance {stage.alignment.tolerance}"
   if error > stage.alignment.tolerance { return "alignment is poor: {figures}" }
   strays = stage.alignment.strays.map(stray_text).join("")

@@ -41,6 +41,17 @@ pub fn grid(slip: Int) -> Registration {
   Registration { landmarks }
 }
 
+// Where a photograph that's taken from the left shows a place. Its horizon is at x = 14400.
+pub fn slanted(place: Point) -> Point { place.times(14400.0 / (1600.0 + place.x)) }
+
+// Eight landmarks in that photograph, of which the first four are the panel's corners.
+pub fn slanted_panel() -> Registration {
+  places = rectangle(0, 0, 400, 300) + outline([(200, 20), (200, 280), (0, 150), (400, 150)])
+  var landmarks = places.map(place => Landmark { image: slanted(place), shared: place })
+  landmarks[0].name = "top left nail"
+  Registration { landmarks, mapping: :perspective }
+}
+
 // A stain from `left` to `right`. All of these are equally tall, so only that range matters.
 pub fn stain(name: Str, left: Int, right: Int) -> Region {
   Region { id: name, kind: "stain", outline: rectangle(left, 0, right, 100) }

@@ -13,6 +13,12 @@ pub SpotOutOfRange is Shown {
   fn text(self) -> Text { "the spot is more than a billion from the origin" }
 }
 
+pub data SpotBeyondHorizon {}
+
+pub SpotBeyondHorizon is Shown {
+  fn text(self) -> Text { "the spot is on or beyond the horizon" }
+}
+
 pub fn Spot.at(point: Point) -> Spot {
   if not point.is_in_range() { fail SpotOutOfRange {} }
   Spot { point, accuracy: Accuracy { reach: 0.0, is_poor: false } }
@@ -20,6 +26,9 @@ pub fn Spot.at(point: Point) -> Spot {
 
 // The spot that a point of one survey's image shows.
 pub fn Spot.in_image(stage: Stage, point: Point) -> Spot {
+  claim if not stage.alignment.shows(point) { fails SpotBeyondHorizon }
+
+  if not stage.alignment.shows(point) { fail SpotBeyondHorizon {} }
   Spot { ..Spot.at(stage.alignment.to_shared(point)), accuracy: stage.alignment.accuracy([point]) }
 }
 

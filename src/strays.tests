@@ -47,7 +47,7 @@ fn miss_of(mark: Landmark, landmarks: [Landmark]) -> F64 {
 
 // Each stray landmark's miss, by its position in the list.
 fn strays_of(registration: Registration) -> Map<Int, F64> {
-  Registration { landmarks, tolerance } = registration
+  Registration { landmarks, tolerance, .. } = registration
   var firsts = List<Landmark>(), strays = Map<Int, F64>()
   for at, mark in landmarks {
     if not landmarks[..at].any(other => repeats(mark, other)) { firsts.push(mark) }

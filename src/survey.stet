@@ -50,19 +50,35 @@ pub BadOutline is Shown {
   }
 }
 
+pub data BeyondHorizon { regions: List<Text> }
+
+pub BeyondHorizon is Shown {
+  fn text(self) -> Text {
+    "part of an outline is on or beyond the horizon: {@regions.join(", ")}"
+  }
+}
+
 // Where a region is in the shared coordinates, and how sure that is.
 pub data Placement { shape: Shape, accuracy: Accuracy }
 
 // Whether the shape and its accuracy are both those of the whole outline.
 pub spec fn Region.lies_at(self, placement: Placement, alignment: Alignment) -> Bool {
-  Shape.of(@outline.map(point => alignment.to_shared(point))) is some(shape)
+  @is_shown_by(alignment)
+    and Shape.of(@outline.map(point => alignment.to_shared(point))) is some(shape)
     and identical(placement.shape, shape)
     and identical(placement.accuracy, alignment.accuracy(@outline))
 }
 
+// The horizon is straight, so an edge can't reach it unless one of its ends does.
+pub fn Region.is_shown_by(self, alignment: Alignment) -> Bool {
+  @outline.all(point => alignment.shows(point))
+}
+
 pub fn Region.placed(self, alignment: Alignment) -> Placement {
   claim if succeeds { @lies_at(result, alignment) }
+  claim if any point in @outline { not alignment.shows(point) } { fails BeyondHorizon }
 
+  if not @is_shown_by(alignment) { fail BeyondHorizon { regions: [@id] } }
   points = @outline.map(point => alignment.to_shared(point))
   shape = Shape.of(points) else fail BadOutline { region: @id }
   Placement { shape, accuracy: alignment.accuracy(@outline) }

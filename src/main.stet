@@ -31,6 +31,7 @@ type Command =
   | original(name: Text)  // print SURVEY or SURVEY/REGION as drawn
   | status(survey: Text?, View)  // show what became of each region, in one survey or all
   | pending(View)  // list poorly aligned surveys, and the links that wait for a decision
+  | landmarks(survey: Text, View)  // show how far each of a survey's landmarks is missed
   | history(region: RegionId, View)  // show a region's ancestors and descendants
   | trace_spot(x: F64, y: F64, Trace)  // follow a spot back through its treatments
   | log(View)  // list the record's entries
@@ -118,6 +119,7 @@ fn run(options: Options) -> Text {
     :original(name) => original(archive.load(path), name)
     :status(survey, view) => report.surveys(Lineage.of(load(path, view)), survey)
     :pending(view) => report.pending(Lineage.of(load(path, view)))
+    :landmarks(survey, view) => report.landmarks(load(path, view), survey)
     :history(id, view) => {
       lineage = Lineage.of(load(path, view))
       report.region_history(lineage, lineage.find(id))

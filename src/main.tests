@@ -87,7 +87,8 @@ test "no command prints an unsafe character, and an original loses none" with sc
   }
 
   region = Region { ..stain(text, 0, 300), kind: text, note: text }
-  survey = Survey { ..survey_in(2005, [region]), image: text, treatment: text }
+  var survey = Survey { ..survey_in(2005, [region]), image: text, treatment: text }
+  survey.registration.landmarks[0].name = text
   with_tool(() => {
     write_file("in", json.encode(survey))
     write_file("odd", json.encode(Survey { ..survey, id: text }))
@@ -98,6 +99,7 @@ test "no command prints an unsafe character, and an original loses none" with sc
       printed += lineage(question)
     }
 
+    printed += lineage("landmarks 2005")
     expect printed.char_list().filter(c => c.is_unsafe_to_print() and c != '\n') == []
     expect json.decode_strict<Survey>(lineage("original 2005")) == survey
   })
@@ -697,6 +699,55 @@ test "an import or a correction is refused, naming each region at the horizon" w
       "register 2001 in --by Ana",
       "the best perspective mapping puts a landmark on or beyond the horizon",
     )
+  })
+}
+
+test "landmarks gives each one's miss, now or as things stood" with scenarios {
+  var misplaced = slanted_panel()
+  misplaced.landmarks[5].shared.y = 260.0
+  with_slanted(Registration { ..slanted_panel(), mapping: none }, () => {
+    _ = register(misplaced)
+    saved = read_file("art")
+    expect lineage("landmarks 2001 --as-of 2") == """
+      2001 (affine): alignment is poor: error 26.50, tolerance 2
+        landmark 1 (top left nail): missed by 34.65
+        landmark 2: missed by 32.15
+        landmark 3: missed by 32.15
+        landmark 4: missed by 34.65
+        landmark 5: missed by 22.64
+        landmark 6: missed by 22.64
+        landmark 7: missed by 7.04
+        landmark 8: missed by 8.57
+      """
+    expect lineage("landmarks 2001") == """
+      2001 (perspective): alignment is poor: error 11.60, tolerance 2
+        landmark 1 (top left nail): missed by 1.61
+        landmark 2: missed by 1.61
+        landmark 3: missed by 17.95
+        landmark 4: missed by 17.95
+        landmark 5: missed by 0.30
+        landmark 6: missed by 20.00
+        landmark 7: missed by 3.67
+        landmark 8: missed by 3.67
+      """
+    expect read_file("art") == saved
+    expect_refusal("landmarks 2001 --as-of 1", "there is no survey 2001")
+  })
+}
+
+test "landmarks says which of them can't be checked" with scenarios {
+  var registration = slanted_panel()
+  registration.landmarks[4] = Landmark { image: slanted(point(200, 150)), shared: point(200, 150) }
+  registration.landmarks.truncate(5)
+  with_slanted(registration, () => {
+    expect lineage("landmarks 2001") == """
+      2001 (perspective): alignment is poor: checking it takes 5 landmarks with no 3 in a line
+        landmark 1 (top left nail): can't be checked
+        landmark 2: can't be checked
+        landmark 3: can't be checked
+        landmark 4: can't be checked
+        landmark 5: missed by 0.00
+      """
   })
 }
 

@@ -64,6 +64,8 @@ pub type Alignment {
   // The typical error near the landmarks, in shared units. It's none if some landmark can't be
   // checked against the others, as when there are just three.
   pub readonly error: F64?,
+  // Each landmark's own miss, in the registration's order. It's none if that can't be checked.
+  pub readonly misses: List<F64?> = [],
   pub readonly strays: List<Stray> = [],
   landmarks: List<Landmark>,
 }
@@ -77,7 +79,7 @@ pub fn Alignment.fit(registration: Registration) -> Alignment {
   Registration { landmarks, tolerance, .. } = registration
   mapping = registration.mapping else Mapping.affine
   var fit = least_squares(mapping, landmarks, tolerance)
-  var misses = fit.misses_of(landmarks)
+  fit.misses = fit.misses_of(landmarks)
 
   // A landmark that's listed twice would vouch for itself, so they're also checked without repeats.
   firsts = without_repeats(landmarks)
@@ -85,12 +87,12 @@ pub fn Alignment.fit(registration: Registration) -> Alignment {
     strict: Alignment? = least_squares(mapping, firsts, tolerance) catch Unfit(_) { none }
     if fit.error is some(error) { fit.error = (strict?.error).map(other => max(error, other)) }
     if strict is some(other) {
-      for at, miss in other.misses_of(landmarks) { misses[at] = larger(misses[at], miss) }
+      for at, miss in other.misses_of(landmarks) { fit.misses[at] = larger(fit.misses[at], miss) }
     }
   }
 
   for at, mark in landmarks {
-    miss = misses[at] else continue
+    miss = fit.misses[at] else continue
     if not is_at_most(miss, stray_miss * tolerance) {
       fit.strays.push(Stray { number: at + 1, image: mark.image, miss })
     }

@@ -5,7 +5,7 @@ import time
 import ./history
 import ./lineage { Lineage, Link, Stage, Standing }
 import ./record { Change, EntryNumber, Record }
-import ./registration { Stray }
+import ./registration { Alignment, Stray }
 import ./spot { Spot, trace_back }
 import ./status
 
@@ -87,15 +87,35 @@ fn stage_heading(stage: Stage) -> Text {
   "{stage.id} ({stage.date}){treatment}"
 }
 
-fn alignment_text(stage: Stage) -> Text {
-  needed = stage.alignment.mapping.to_check
-  error = stage.alignment.error
+// How well each of a survey's landmarks agrees with the others. This needs no links.
+pub fn landmarks(record: Record, id: Str) -> Text {
+  registration = record.registration(id)
+  alignment = Alignment.fit(registration)
+  poor_count = record.survey(id).regions.count(region => alignment.accuracy(region.outline).is_poor)
+  var lines: List<Text> = [
+    "{id} ({alignment.mapping.name}): {alignment_line(alignment, poor_count)}",
+  ]
+  for at, mark in registration.landmarks {
+    name = mark.name.map(text => " ({text})") else ""
+    verdict =
+      alignment.misses[at].map(miss => "missed by {miss.to_fixed(2)}") else "can't be checked"
+    lines.push("  landmark {at + 1}{name}: {verdict}")
+  }
+
+  page(lines)
+}
+
+fn alignment_text(stage: Stage) -> Text { alignment_line(stage.alignment, stage.poor_count) }
+
+fn alignment_line(alignment: Alignment, poor_count: Size) -> Text {
+  needed = alignment.mapping.to_check
+  error = alignment.error
     else return "alignment is poor: checking it takes {needed} landmarks with no 3 in a line"
-  figures = "error {error.to_fixed(2)}, tolerance {stage.alignment.tolerance}"
-  if error > stage.alignment.tolerance { return "alignment is poor: {figures}" }
-  strays = stage.alignment.strays.map(stray_text).join("")
-  if stage.poor_count == 0 { return "alignment is good: {figures}{strays}" }
-  regions = stage.poor_count.with_noun("region", "regions")
+  figures = "error {error.to_fixed(2)}, tolerance {alignment.tolerance}"
+  if error > alignment.tolerance { return "alignment is poor: {figures}" }
+  strays = alignment.strays.map(stray_text).join("")
+  if poor_count == 0 { return "alignment is good: {figures}{strays}" }
+  regions = poor_count.with_noun("region", "regions")
   cause = if strays.is_empty() { " far from the landmarks" } else { "" }
   "alignment is poor for {regions}{cause}: {figures}{strays}"
 }

@@ -112,4 +112,6 @@ test "a place is as badly aligned as a stray landmark that's nearest to it" (see
   named = strays.map((at, miss) => "; landmark {at + 1} is missed by {miss.to_fixed(2)}").join("")
   is_within = stage.alignment.error is some(overall) and overall <= tolerance
   expect line.ends_with(", tolerance {tolerance}" + if is_within { named } else { "" })
+  expect report.landmarks(record_of(surveys), stage.id).lines()[0]
+    == "{stage.id} (affine): {line.trim()}"
 }

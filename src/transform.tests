@@ -38,7 +38,7 @@ fn draw_repeat(edit rng: Rng, landmarks: [Landmark]) -> Landmark {
   }
 }
 
-test "the error and the stray landmarks are those of plain refits" (seed: u32) {
+test "the error, the misses and the strays are those of plain refits" (seed: u32) {
   set_time_limit(120s)
   var rng = random.new(seed)
   firsts = View.draw(edit rng).landmarks(edit rng, 8 + rng.below(2), rng.float() * 2.0)
@@ -48,6 +48,7 @@ test "the error and the stray landmarks are those of plain refits" (seed: u32) {
     and is_close(error, max(plain_error(firsts), plain_error(landmarks)), 1e-4)
   for at, mark in landmarks {
     miss = max(plain_miss(firsts, mark), plain_miss(landmarks, mark))
+    expect fit.misses[at] is some(own) and is_close(own, miss, 1e-4)
     stray = fit.strays.first_where(found => found.number == at + 1)
     expect (stray is not none) == (miss > 2.0) and is_close(stray?.miss else miss, miss, 1e-4)
   }

@@ -31,7 +31,7 @@ type Command =
   | original(name: Text)  // print SURVEY or SURVEY/REGION as drawn
   | status(survey: Text?, View)  // show what became of each region, in one survey or all
   | pending(View)  // list poorly aligned surveys, and the links that wait for a decision
-  | landmarks(survey: Text, View)  // show how far each of a survey's landmarks is missed
+  | landmarks(survey: Text, View)  // show each landmark's miss, and what would mend a poor fit
   | history(region: RegionId, View)  // show a region's ancestors and descendants
   | trace_spot(x: F64, y: F64, Trace)  // follow a spot back through its treatments
   | log(View)  // list the record's entries

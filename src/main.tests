@@ -718,6 +718,7 @@ test "landmarks gives each one's miss, now or as things stood" with scenarios {
         landmark 6: missed by 22.64
         landmark 7: missed by 7.04
         landmark 8: missed by 8.57
+      as perspective the error would be 0.00
       """
     expect lineage("landmarks 2001") == """
       2001 (perspective): alignment is poor: error 11.60, tolerance 2
@@ -729,6 +730,7 @@ test "landmarks gives each one's miss, now or as things stood" with scenarios {
         landmark 6: missed by 20.00
         landmark 7: missed by 3.67
         landmark 8: missed by 3.67
+      without landmark 6 the error would be 0.00
       """
     expect read_file("art") == saved
     expect_refusal("landmarks 2001 --as-of 1", "there is no survey 2001")

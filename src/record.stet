@@ -2,7 +2,7 @@
 import json { Json }
 import time
 import ./registration { Alignment, Registration }
-import ./survey { BeyondHorizon, Name, Region, RegionId, Survey }
+import ./survey { Name, Region, RegionId, Survey }
 
 pub data Entry { at: Moment, by: Name, note: Text? = none, change: Change }
 
@@ -154,6 +154,10 @@ spec fn is_index_of(positions: Map<Text, Size>, regions: [Region]) -> Bool {
     and every at, region in regions { positions.get(region.id) is some(found) and found == at }
 }
 
+pub spec fn Record.can_register(self, id: Str, registration: Registration) -> Bool {
+  @survey(id) returns survey and survey.can_take(registration)
+}
+
 pub fn Record.new() -> Record { Record {} }
 
 pub fn Record.add(edit self, take entry: Entry) {
@@ -161,12 +165,21 @@ pub fn Record.add(edit self, take entry: Entry) {
   claim if succeeds { identical(@entries, old @entries + [old entry]) }
   claim if fails { identical(self, old self) }
 
+  // A correction is accepted just if all of its survey can be placed, and an import only then.
+  claim if (old entry).change is :correction(correction) {
+    succeeds == (old self).can_register(correction.survey, correction.registration)
+  }
+
+  claim if succeeds and (old entry).change is :survey(survey) {
+    survey.can_take(survey.registration)
+  }
+
   number = @entries.size + 1
   match entry.change {
     :survey(survey) => {
       if @filings.has(survey.id) { fail Refusal.survey_exists(survey.id) }
       regions = index_regions(survey)
-      check_placement(survey, survey.registration)
+      survey.check_placement(Alignment.fit(survey.registration))
       @filings[survey.id] = Filing {
         entry: number,
         date: survey.date,
@@ -175,7 +188,7 @@ pub fn Record.add(edit self, take entry: Entry) {
       }
     }
     :correction(correction) => {
-      check_placement(@survey(correction.survey), correction.registration)
+      @survey(correction.survey).check_placement(Alignment.fit(correction.registration))
       @filings[correction.survey].registered_in = number
     }
     :decision(decision) => {
@@ -217,16 +230,6 @@ fn index_regions(survey: Survey) -> Map<Text, Size> {
   }
 
   positions
-}
-
-fn check_placement(survey: Survey, registration: Registration) {
-  alignment = Alignment.fit(registration)
-  beyond = survey.regions.filter(region => not region.is_shown_by(alignment))
-  if not beyond.is_empty() {
-    fail BeyondHorizon { regions: beyond.map(region => "{region.id}") }
-  }
-
-  for region in survey.regions { _ = region.placed(alignment) }
 }
 
 // The record as it stood just after one of its entries.

@@ -2,6 +2,7 @@
 import json { Json }
 import printf
 import time
+import ./advice { Suggestion }
 import ./history
 import ./lineage { Lineage, Link, Stage, Standing }
 import ./record { Change, EntryNumber, Record }
@@ -87,7 +88,7 @@ fn stage_heading(stage: Stage) -> Text {
   "{stage.id} ({stage.date}){treatment}"
 }
 
-// How well each of a survey's landmarks agrees with the others. This needs no links.
+// How well each of a survey's landmarks agrees with the others, and what would mend a poor fit.
 pub fn landmarks(record: Record, id: Str) -> Text {
   registration = record.registration(id)
   alignment = Alignment.fit(registration)
@@ -102,7 +103,16 @@ pub fn landmarks(record: Record, id: Str) -> Text {
     lines.push("  landmark {at + 1}{name}: {verdict}")
   }
 
-  page(lines)
+  page(lines + advice.suggestions(record, id).map(suggestion_text))
+}
+
+fn suggestion_text(suggestion: Suggestion) -> Text {
+  change = match suggestion.remedy {
+    :other_mapping(mapping) => "as {mapping.name}"
+    :without_landmark(number) => "without landmark {number}"
+  }
+
+  "{change} the error would be {suggestion.error.to_fixed(2)}"
 }
 
 fn alignment_text(stage: Stage) -> Text { alignment_line(stage.alignment, stage.poor_count) }

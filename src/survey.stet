@@ -70,7 +70,7 @@ pub spec fn Region.lies_at(self, placement: Placement, alignment: Alignment) -> 
 }
 
 // The horizon is straight, so an edge can't reach it unless one of its ends does.
-pub fn Region.is_shown_by(self, alignment: Alignment) -> Bool {
+fn Region.is_shown_by(self, alignment: Alignment) -> Bool {
   @outline.all(point => alignment.shows(point))
 }
 
@@ -82,4 +82,22 @@ pub fn Region.placed(self, alignment: Alignment) -> Placement {
   points = @outline.map(point => alignment.to_shared(point))
   shape = Shape.of(points) else fail BadOutline { region: @id }
   Placement { shape, accuracy: alignment.accuracy(@outline) }
+}
+
+pub spec fn Survey.can_take(self, registration: Registration) -> Bool {
+  Alignment.fit(registration) returns alignment and @check_placement(alignment) returns _
+}
+
+// Fails unless every region can be placed. All those that reach the horizon are named at once.
+pub fn Survey.check_placement(self, alignment: Alignment) {
+  claim every region in @regions {
+    if any point in region.outline { not alignment.shows(point) } { fails BeyondHorizon }
+  }
+
+  beyond = @regions.filter(region => not region.is_shown_by(alignment))
+  if not beyond.is_empty() {
+    fail BeyondHorizon { regions: beyond.map(region => "{region.id}") }
+  }
+
+  for region in @regions { _ = region.placed(alignment) }
 }

@@ -1,4 +1,6 @@
 // Suggests corrections for a survey whose overall error is too large, or can't be checked.
+import parallel
+import ./perspective { Perspective }
 import ./record { Correction, Record }
 import ./registration { Alignment, Mapping, Registration }
 import ./survey { Survey }
@@ -25,7 +27,7 @@ pub fn suggestions(record: Record, id: Str) -> List<Suggestion> {
 
   var remedies: List<Remedy> = [:other_mapping(other_than(alignment.mapping))]
   for number in 1..=present.landmarks.size { remedies.push(:without_landmark(number)) }
-  remedies.filter_map(remedy => remedy.try_on(survey, present))
+  parallel.map(remedies, remedy => remedy.try_on(survey, present)).filter_map(found => found)
 }
 
 // Whether the registration has just the error that's promised, and that's within its tolerance.
@@ -49,9 +51,19 @@ fn Remedy.try_on(self, survey: Survey, take registration: Registration) -> Sugge
     :without_landmark(number) => _ = registration.landmarks.remove(number - 1)
   }
 
+  if is_hopeless(registration) { return none }
   alignment = Alignment.fit(registration) catch _ { return none }
   error = try alignment.error
   if not error <= registration.tolerance { return none }
   survey.check_placement(alignment) catch _ { return none }
   Suggestion { remedy: self, registration, error }
+}
+
+// A landmark is missed no less when it's left out of a fit. So one perspective fit can rule out
+// landmarks that are far from any view, whose hundred refits are the slowest.
+fn is_hopeless(registration: Registration) -> Bool {
+  Registration { landmarks, tolerance, mapping } = registration
+  if mapping is not some(:perspective) { return false }
+  fit = Perspective.fit(landmarks) catch _ { return true }
+  fit.squared_misses() > F64(landmarks.size) * tolerance.powi(2)
 }

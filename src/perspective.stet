@@ -94,6 +94,9 @@ pub fn Perspective.to_shared(self, point: Point) -> Point {
   @frame.shared_center.plus(place.times(@frame.unit))
 }
 
+// The sum of the fitted landmarks' squared misses, in shared units.
+pub fn Perspective.squared_misses(self) -> F64 { @best.squares * @frame.unit.powi(2) }
+
 // How much a small error in the landmarks is magnified at a point, squared. The first term is what
 // it would be with a fixed horizon. The second is for the horizon's own error, over the two axes.
 pub fn Perspective.leverage(self, point: Point) -> F64 {

@@ -10,11 +10,11 @@ import unicode
 import ./history { is_ancestor }
 import ./layout { Layout }
 import ./matching { Doubt, Match, Overlap, Patch, is_convincing, is_measured }
-import ./record { Decision, Entry, EntryNumber, Record, Refusal, repair_stands }
+import ./record { Decision, Entry, EntryNumber, Record, Refusal, date_stands, repair_stands }
 import ./registration { Alignment }
 import ./survey { RegionId }
 
-// A survey, with its current alignment. Its regions are those from `first` up to `end`.
+// A survey, with its current date and alignment. Its regions are those from `first` up to `end`.
 pub data Stage {
   id: Text,
   entry: EntryNumber,
@@ -206,7 +206,7 @@ pub spec fn Node.has_repair_date(self, entries: [Entry]) -> Bool {
 }
 
 pub spec fn Stage.has_survey_date(self, entries: [Entry]) -> Bool {
-  @entry <= entries.size and entries[@entry - 1].change is :survey(survey) and survey.date == @date
+  any number in 1..=entries.size { date_stands(entries, number, @id, @date) }
 }
 
 pub spec fn is_in_order(nodes: [Node], record: Record) -> Bool {
@@ -229,14 +229,17 @@ pub fn Lineage.of(record: Record) -> Lineage {
     }
   }
 
-  // The dates of repairs and of surveys are those that were entered.
+  // The dates of repairs and of surveys are the latest that were entered.
   claim every node in result.nodes { node.has_repair_date(record.entries) }
   claim every stage in result.stages { stage.has_survey_date(record.entries) }
 
-  // A decision stands until a later one on the same two regions, whatever else is entered.
+  // A decision stands until a later one on the same two regions, whatever else is entered. Only a
+  // rejection can lack its link, while the region that it rejects as a parent is the later one.
   claim every at, entry in record.entries {
     if entry.change is :decision(decision) and decision.is_final(record.entries, at + 1) {
       result.obeys(decision, at + 1)
+        or (not decision.is_parent
+          and record.is_before(decision.later.survey, decision.earlier.survey))
     }
   }
 
@@ -344,7 +347,7 @@ fn unlinked(record: Record) -> Lineage {
       stages.push(Stage {
         id,
         entry: record.imported_in(id),
-        date: survey.date,
+        date: record.date(id),
         treatment: survey.treatment,
         alignment,
         first,
@@ -377,7 +380,8 @@ pub fn Stage.regions(self) -> List<Size> {
   List.filled_by(@end - @first, at => Size(@first + at))
 }
 
-// For each pair of surveys, the links between them as a conservator last decided them.
+// For each pair of surveys, the links between them as a conservator last decided them. A pair
+// that a new date has swapped holds only rejections, and gets no links.
 type Decisions = Map<(Size, Size), Map<(Size, Size), Ruling>>
 
 data Ruling { entry: EntryNumber, is_parent: Bool }

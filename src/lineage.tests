@@ -1,6 +1,7 @@
 import ./record { Correction }
 import ./samples {
-  decision, entry_for, id, record_of, reopening, repair, shifted, sloppy, stain, survey_in, yearly,
+  decision, entry_for, id, new_year, record_of, redating, reopening, repair, shifted, sloppy, stain,
+  survey_in, yearly,
 }
 import ./survey { Region, Survey }
 
@@ -241,4 +242,27 @@ test "a dated repair has the same effect wherever it's entered" (
   }
 
   expect outcomes.size == 1
+}
+
+test "a rejection waits out a swap of its surveys, and stands when they're swapped back" {
+  var record = unchanged(2)
+  record.add(decision("1/a", "2/a", false))
+  record.add(redating("1", new_year(3)))
+  expect links(record) == ["2/a 1/a automatic"]
+  record.add(redating("2", new_year(4)))
+  expect links(record) == ["1/a 2/a rejected"]
+}
+
+test "a survey that's redated to lie in between doesn't bypass a rejection" {
+  var record = unchanged(3)
+  record.add(decision("2/a", "3/a", false))
+  record.add(redating("1", new_year(3)))
+  expect links(record) == ["2/a 1/a automatic", "1/a 3/a bypass", "2/a 3/a rejected"]
+}
+
+test "a survey that's redated after an undated repair wasn't imported after it" {
+  var record = unchanged(2)
+  record.add(repair("1/a"))
+  record.add(redating("2", new_year(9)))
+  expect links(record) == ["1/a 2/a automatic"]
 }

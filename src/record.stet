@@ -12,9 +12,13 @@ pub type Change =
   | decision(Decision)
   | repair(Repair)
   | reopening(Mark)  // This takes back a repair that was marked by mistake.
+  | redating(Redating)
 
 // A new registration for a survey. It's used in place of the earlier ones, which are kept.
 pub data Correction { survey: Text, registration: Registration }
+
+// A new date for a survey. The latest one counts, and the survey keeps the one that it came with.
+pub data Redating { survey: Text, date: time.Date }
 
 // Whether one region is another's parent. The latest decision about the two is the one that counts.
 pub data Decision { earlier: RegionId, later: RegionId, is_parent: Bool }
@@ -40,6 +44,8 @@ pub type Refusal =
   | already_repaired(RegionId)
   | not_repaired(RegionId)
   | repair_before_survey(RegionId, time.Date)
+  | reverses_accepted(List<(RegionId, RegionId)>)
+  | passes_repairs(List<RegionId>)
 
 pub Refusal is Shown {
   fn text(self) -> Text {
@@ -53,14 +59,23 @@ pub Refusal is Shown {
       :already_repaired(id) => "{id} is already marked repaired"
       :not_repaired(id) => "{id} isn't marked repaired"
       :repair_before_survey(id, date) => "{id} can't have been repaired before its survey of {date}"
+      :reverses_accepted(links) => {
+        names = links.map(((earlier, later)) => "{earlier} -> {later}").join(", ")
+        "that date would put a child before its accepted parent, so first reject {names}"
+      }
+      :passes_repairs(ids) => {
+        names = ids.map(id => "{id}").join(", ")
+        "that date would put a repair before its own survey, so first reopen {names}"
+      }
     }
   }
 }
 
-// Where to find a survey, its regions and its current registration.
+// Where to find a survey, its regions, and its current date and registration.
 data Filing {
   entry: EntryNumber,
   date: time.Date,
+  dated_in: EntryNumber,
   regions: Map<Text, Size>,
   registered_in: EntryNumber,
 }
@@ -78,12 +93,12 @@ pub type Record {
     }
   }
 
-  // Each filing leads to its own survey and to that survey's latest registration.
+  // Each filing leads to its own survey and to that survey's latest date and registration.
   claim every id, filing in @filings {
     filing.entry <= @entries.size
       and @entries[filing.entry - 1].change is :survey(survey)
       and survey.id == id
-      and survey.date == filing.date
+      and date_stands(@entries, filing.dated_in, id, filing.date)
       and is_index_of(filing.regions, survey.regions)
       and registration_stands(@entries, filing.registered_in, id)
   }
@@ -95,8 +110,11 @@ pub type Record {
     }
   }
 
-  claim every entry in @entries {
-    if entry.change is :decision(decision) {
+  // An accepted parent comes before its child, whatever dates have been corrected.
+  claim every at, entry in @entries {
+    if entry.change is :decision(decision)
+        and decision.is_parent
+        and decision.is_final(@entries, at + 1) {
       @is_before(decision.earlier.survey, decision.later.survey)
     }
   }
@@ -132,6 +150,21 @@ pub spec fn Record.is_before(self, first: Str, second: Str) -> Bool {
   @filings.get(first) is some(earlier)
     and @filings.get(second) is some(later)
     and (earlier.date < later.date or (earlier.date == later.date and earlier.entry < later.entry))
+}
+
+// Whether an entry gives this survey this date, and no later one gives it any.
+pub spec fn date_stands(entries: [Entry], number: Int, id: Str, date: time.Date) -> Bool {
+  1 <= number <= entries.size
+    and entries[number - 1].date_of(id) == date
+    and every at in number..entries.size { entries[at].date_of(id) is none }
+}
+
+spec fn Entry.date_of(self, id: Str) -> time.Date? {
+  match @change {
+    :survey(survey) if survey.id == id => survey.date
+    :redating(redating) if redating.survey == id => redating.date
+    else => none
+  }
 }
 
 // Whether an entry registers this survey, and no later one does.
@@ -183,6 +216,7 @@ pub fn Record.add(edit self, take entry: Entry) {
       @filings[survey.id] = Filing {
         entry: number,
         date: survey.date,
+        dated_in: number,
         regions,
         registered_in: number,
       }
@@ -212,9 +246,51 @@ pub fn Record.add(edit self, take entry: Entry) {
       if not @repairs.has(mark.region) { fail Refusal.not_repaired(mark.region) }
       _ = @repairs.swap_remove(mark.region)
     }
+    :redating(redating) => {
+      _ = @filing(redating.survey)
+      reversed = @accepted_links_reversed_by(redating)
+      if not reversed.is_empty() { fail Refusal.reverses_accepted(reversed) }
+      passed = @repairs_passed_by(redating)
+      if not passed.is_empty() { fail Refusal.passes_repairs(passed) }
+
+      edit filing = @filings[redating.survey]
+      filing.date = redating.date
+      filing.dated_in = number
+    }
   }
 
   @entries.push(entry)
+}
+
+// A rejection is never in the way, since a region that comes later is still no parent.
+fn Record.accepted_links_reversed_by(self, redating: Redating) -> List<(RegionId, RegionId)> {
+  var verdicts = Map<(RegionId, RegionId), Bool>()
+  for entry in @entries {
+    :decision(decision) = entry.change else continue
+    if @is_reversed_by(redating, decision.earlier.survey, decision.later.survey) {
+      verdicts[(decision.earlier, decision.later)] = decision.is_parent
+    }
+  }
+
+  verdicts.keys().filter(ends => verdicts[ends])
+}
+
+// Whether one of the two surveys is being redated, and the first would no longer come first.
+fn Record.is_reversed_by(self, redating: Redating, first: Str, second: Str) -> Bool {
+  if first != redating.survey and second != redating.survey { return false }
+  @rank_after(redating, first) >= @rank_after(redating, second)
+}
+
+fn Record.rank_after(self, redating: Redating, id: Str) -> (time.Date, Int) {
+  filing = @filings[id]
+  if id == redating.survey { (redating.date, filing.entry) } else { filing.rank() }
+}
+
+// The survey's regions whose repairs are dated before its new date.
+fn Record.repairs_passed_by(self, redating: Redating) -> List<RegionId> {
+  @repairs.keys().filter(id => {
+    id.survey == redating.survey and @repair_date(id) is some(day) and day < redating.date
+  })
 }
 
 fn index_regions(survey: Survey) -> Map<Text, Size> {
@@ -250,6 +326,9 @@ pub fn Record.entry(self, number: EntryNumber) -> read Entry { @entries[number -
 
 // The number of the entry that imported a survey.
 pub fn Record.imported_in(self, id: Str) -> EntryNumber { @filing(id).entry }
+
+// The latest date of a survey.
+pub fn Record.date(self, id: Str) -> time.Date { @filing(id).date }
 
 fn Record.filing(self, id: Str) -> read Filing {
   @filings.get(id) else fail Refusal.no_such_survey(id)

@@ -41,7 +41,7 @@ pub fn latest_entry(record: Record) -> Text {
   match record.entry(number).change {
     :survey(survey) => lines.push("  {alignment_text(after.stage(survey.id))}")
     :correction(correction) => lines.push("  {alignment_text(after.stage(correction.survey))}")
-    :decision(_) | :repair(_) | :reopening(_) => {}
+    :decision(_) | :repair(_) | :reopening(_) | :redating(_) => {}
   }
 
   for link in after.links_changed_from(before) { lines.push("  {link_text(after, link)}") }
@@ -68,6 +68,7 @@ fn change_text(change: Change) -> Text {
       "marked {mark.region} repaired{day}"
     }
     :reopening(mark) => "took back the repair of {mark.region}"
+    :redating(redating) => "corrected the date of {redating.survey} to {redating.date}"
   }
 }
 

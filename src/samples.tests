@@ -1,7 +1,7 @@
 // Sample values that several modules' tests share.
 import time
 import ./geometry { Point }
-import ./record { Change, Decision, Entry, Mark, Record, Repair }
+import ./record { Change, Decision, Entry, Mark, Record, Redating, Repair }
 import ./registration { Landmark, Registration }
 import ./survey { Region, RegionId, Survey }
 
@@ -57,10 +57,11 @@ pub fn stain(name: Str, left: Int, right: Int) -> Region {
   Region { id: name, kind: "stain", outline: rectangle(left, 0, right, 100) }
 }
 
+pub fn new_year(year: Int) -> time.Date { time.Date.of(year, 1, 1) else panic("that's a date") }
+
 // A well aligned survey, whose id is its year.
 pub fn survey_in(year: Int, take regions: List<Region>) -> Survey {
-  date = time.Date.of(year, 1, 1) else panic("that's a date")
-  Survey { id: "{year}", date, registration: shifted(0), regions }
+  Survey { id: "{year}", date: new_year(year), registration: shifted(0), regions }
 }
 
 pub fn id(text: Str) -> RegionId { RegionId.read(text) else panic("that's a region's id") }
@@ -87,3 +88,7 @@ pub fn repair(region: Str, date: time.Date? = none) -> Entry {
 }
 
 pub fn reopening(region: Str) -> Entry { entry_for(:reopening(Mark { region: id(region) })) }
+
+pub fn redating(survey: Str, date: time.Date) -> Entry {
+  entry_for(:redating(Redating { survey, date }))
+}

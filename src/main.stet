@@ -9,7 +9,7 @@ import time
 import ./archive
 import ./geometry { Point }
 import ./lineage { Lineage }
-import ./record { Change, Correction, Decision, Entry, Mark, Record, Repair }
+import ./record { Change, Correction, Decision, Entry, Mark, Record, Redating, Repair }
 import ./registration { Registration }
 import ./report
 import ./spot { Spot }
@@ -24,6 +24,7 @@ data Options {
 type Command =
   | import_survey(file: cli.File, Signature)  // add a survey from a JSON file
   | register(survey: Text, file: cli.File, Signature)  // correct a survey's registration
+  | redate(survey: Text, date: time.Date, Signature)  // correct a survey's date
   | accept(earlier: RegionId, later: RegionId, Signature)  // make one region another's parent
   | reject(earlier: RegionId, later: RegionId, Signature)  // rule that it isn't
   | repair(region: RegionId, Repairing)  // mark a region repaired
@@ -106,6 +107,7 @@ fn run(options: Options) -> Text {
       registration = read_json<Registration>(file)
       add(path, signature, :correction(Correction { survey, registration }))
     }
+    :redate(survey, date, signature) => add(path, signature, :redating(Redating { survey, date }))
     :accept(earlier, later, signature) => {
       add(path, signature, :decision(Decision { earlier, later, is_parent: true }))
     }

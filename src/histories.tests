@@ -6,9 +6,9 @@ import ./exact
 import ./lineage { Lineage, Standing }
 import ./matching { Doubt }
 import ./plain_links { Seen, Standings, is_ancestor, leads, links_among }
-import ./record { Correction, Record }
+import ./record { Correction, Record, Refusal }
 import ./report
-import ./samples { decision, entry_for, is_close, reopening, repair, survey_in }
+import ./samples { decision, entry_for, is_close, new_year, redating, reopening, repair, survey_in }
 import ./sketches { Camera, Marking, Sketch, pick }
 import ./status
 import ./survey { Region, Survey }
@@ -71,6 +71,68 @@ fn History.correct(edit self, edit rng: Rng) {
   @shares.clear()
 }
 
+// The date is refused just if an accepted link would lead backwards, or a repair precede its
+// survey.
+fn History.redate(edit self, edit rng: Rng) {
+  (moved, date) = (rng.below(@visits.size), new_year(1 + rng.below(5)))
+  id = @visits[moved].id
+  var visits = copy @visits
+  visits[moved].date = date
+  visits.sort_by(visit => (visit.date, visit.entry))
+
+  stages = Map.of_pairs(List.filled_by(visits.size, at => (visits[at].id, at)))
+  is_backwards = @decisions.any(((earlier, later), standing) => {
+    standing is :accepted(_) and stages[earlier.cut('/').0] > stages[later.cut('/').0]
+  })
+
+  is_too_late = @repairs.any((name, marked) => {
+    name.cut('/').0 == id and marked.date is some(day) and day < date
+  })
+
+  if is_backwards {
+    expect @record.add(redating(id, date)) fails Refusal.reverses_accepted(_)
+  } else if is_too_late {
+    expect @record.add(redating(id, date)) fails Refusal.passes_repairs(_)
+  } else {
+    @record.add(redating(id, date))
+    @visits = visits
+    @expect_as_if_imported()
+  }
+}
+
+// Makes the same entries again, but imports each survey with its latest date and redates none.
+fn History.expect_as_if_imported(self) {
+  dates = Map.of(@visits, visit => (visit.id, visit.date))
+  var twin = Record.new()
+  for entry in @record.entries {
+    match entry.change {
+      :survey(survey) => twin.add(entry_for(:survey(Survey { ..survey, date: dates[survey.id] })))
+      :redating(_) => {}
+      // An entry that these dates rule out couldn't have been made, nor its repair taken back.
+      else => twin.add(entry) catch Refusal(refusal) {
+        expect refusal is :not_earlier(_, _) | :repair_before_survey(_, _) | :not_repaired(_)
+      }
+    }
+  }
+
+  expect twin.repairs.size == @record.repairs.size
+  expect unnumbered_links(twin) == unnumbered_links(@record)
+}
+
+// The twin's entries have other numbers.
+fn unnumbered_links(record: Record) -> List<(Text, Standing)> {
+  lineage = Lineage.of(record)
+  lineage.links().map(link => {
+    standing: Standing = match link.standing {
+      :accepted(_) => :accepted(1)
+      :rejected(_) => :rejected(1)
+      else => link.standing
+    }
+
+    ("{lineage.nodes[link.earlier].id} -> {lineage.nodes[link.later].id}", standing)
+  })
+}
+
 fn History.decide(edit self, earlier: Drawn, later: Drawn, is_parent: Bool) {
   if earlier.stage >= later.stage {
     expect @record.add(decision(earlier.name, later.name, is_parent)) fails _
@@ -91,8 +153,8 @@ fn History.repair_or_reopen(edit self, edit rng: Rng) {
   Drawn { name, stage, .. } = pick(edit rng, @regions())
   if @repairs.swap_remove(name) is not none { return @record.add(reopening(name)) }
 
-  new_year = time.Date.of(1 + rng.below(5), 1, 1) else panic("that's a date")
-  var date = if rng.below(3) == 0 { none } else { new_year.plus_days(rng.below(3) - 1) }
+  around = new_year(1 + rng.below(5))
+  var date = if rng.below(3) == 0 { none } else { around.plus_days(rng.below(3) - 1) }
   if date is some(day) and day < @visits[stage].date {
     expect @record.add(repair(name, date)) fails _
     date = @visits[stage].date
@@ -118,7 +180,7 @@ fn History.reject_forebear(edit self, edit rng: Rng, links: Standings) {
 
 fn History.step(edit self, edit rng: Rng, links: Standings) {
   regions = @regions()
-  match rng.below(12) {
+  match rng.below(14) {
     0..=2 if @visits.size < 6 => @add_survey(edit rng)
     3..=5 if not links.is_empty() => {
       (earlier, later) = pick(edit rng, links.keys())
@@ -130,6 +192,7 @@ fn History.step(edit self, edit rng: Rng, links: Standings) {
     7..=8 if not regions.is_empty() => @repair_or_reopen(edit rng)
     9 => @correct(edit rng)
     10..=11 => @reject_forebear(edit rng, links)
+    12..=13 => @redate(edit rng)
     else => {}
   }
 }
@@ -266,7 +329,7 @@ fn check_history(seed: u32) -> List<Standing> {
   var rng = random.new(seed), history = History { record: Record.new() }
   var links: Standings = Map(), standings = List<Standing>()
   history.add_survey(edit rng)
-  for _ in 0..24 {
+  for _ in 0..28 {
     history.step(edit rng, links)
     links = history.expect_rules()
     for _, standing in links { standings.push_unique(standing) }

@@ -110,6 +110,15 @@ pub type Record {
     }
   }
 
+  // A decision is about two different surveys, though a new date may have swapped them.
+  claim every entry in @entries {
+    if entry.change is :decision(decision) {
+      @filings.has(decision.earlier.survey)
+        and @filings.has(decision.later.survey)
+        and decision.earlier.survey != decision.later.survey
+    }
+  }
+
   // An accepted parent comes before its child, whatever dates have been corrected.
   claim every at, entry in @entries {
     if entry.change is :decision(decision)
@@ -117,6 +126,11 @@ pub type Record {
         and decision.is_final(@entries, at + 1) {
       @is_before(decision.earlier.survey, decision.later.survey)
     }
+  }
+
+  // Nor is a repair ever dated before its own survey.
+  claim every id, number in @repairs {
+    @filings.get(id.survey) is some(filing) and not is_repair_before(@entries, number, filing.date)
   }
 
   // No entry is ever changed, moved or removed.
@@ -131,6 +145,13 @@ pub spec fn repair_stands(entries: [Entry], number: Int, id: RegionId) -> Bool {
     and entries[number - 1].change is :repair(mark)
     and mark.region == id
     and every at in number..entries.size { not entries[at].reopens(id) }
+}
+
+spec fn is_repair_before(entries: [Entry], number: Int, date: time.Date) -> Bool {
+  1 <= number <= entries.size
+    and entries[number - 1].change is :repair(mark)
+    and mark.date is some(day)
+    and day < date
 }
 
 spec fn Entry.reopens(self, id: RegionId) -> Bool {
@@ -207,6 +228,11 @@ pub fn Record.add(edit self, take entry: Entry) {
     survey.can_take(survey.registration)
   }
 
+  // Two regions can only be decided on in the order that their surveys then have.
+  claim if succeeds and (old entry).change is :decision(decision) {
+    @is_before(decision.earlier.survey, decision.later.survey)
+  }
+
   number = @entries.size + 1
   match entry.change {
     :survey(survey) => {
@@ -264,8 +290,26 @@ pub fn Record.add(edit self, take entry: Entry) {
 
 // A rejection is never in the way, since a region that comes later is still no parent.
 fn Record.accepted_links_reversed_by(self, redating: Redating) -> List<(RegionId, RegionId)> {
+  claim every at, entry in @entries {
+    if entry.change is :decision(decision)
+        and decision.is_parent
+        and decision.is_final(@entries, at + 1)
+        and @is_reversed_by(redating, decision.earlier.survey, decision.later.survey) {
+      not result.is_empty()
+    }
+  }
+
   var verdicts = Map<(RegionId, RegionId), Bool>()
-  for entry in @entries {
+  for done, entry in @entries {
+    invariant every at, past in @entries {
+      if at < done
+          and past.change is :decision(made)
+          and made.is_final(@entries, at + 1)
+          and @is_reversed_by(redating, made.earlier.survey, made.later.survey) {
+        verdicts.get((made.earlier, made.later)) == made.is_parent
+      }
+    }
+
     :decision(decision) = entry.change else continue
     if @is_reversed_by(redating, decision.earlier.survey, decision.later.survey) {
       verdicts[(decision.earlier, decision.later)] = decision.is_parent

@@ -38,3 +38,9 @@ done
 [ "$("$PROGRAM" wall status | grep -c '/\(r[0-9]*\) (stain): continues s[1-7]/\1;')" = 6300 ]
 [ "$("$PROGRAM" wall trace 1180 1180 | grep -c 'here: s[1-8]/r899 ')" = 8 ]
 [ "$("$PROGRAM" wall history s4/r450 | grep -c ': linked')" = 7 ]
+
+# The first survey becomes the last, so its 900 links are dropped and 900 others are made.
+"$PROGRAM" wall redate s1 2009-01-01 --by Ana > out
+[ "$(grep -c '^  s8/\(r[0-9]*\) -> s1/\1: linked' out)" = 900 ]
+[ "$(grep -c '^  s1/\(r[0-9]*\) -> s2/\1: dropped' out)" = 900 ]
+[ "$(wc -l < out)" -eq 1801 ]

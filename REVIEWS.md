@@ -54,3 +54,81 @@ Smaller things:
 - A `--note` that isn't UTF-8 is saved with U+FFFD in place of the bad bytes, and isn't refused.
 - Time grows with the square of the regions that have no successor. For 10 surveys of 5,000 scattered
   flakes, `status` took 15 seconds. It took 12 for 20 surveys of 500 close regions, all poorly aligned.
+
+## 2027-01-07, second review, of 9486d27
+
+**One bug was found, and it's of speed.** No entry was lost, and no link broke the written
+rules. This review looked where the first didn't, all through the built command:
+
+- The questions, in 1,000 random histories with turned, mirrored and angled views. 12,000 traced spots
+  were compared with the true outlines, and 13,000 `--as-of` answers with those given at the time. Each
+  continuation, split, merge, family and "not seen" was compared with the printed links.
+- Long archives: 1,000 surveys, 9,500 decisions, 200 corrections, and 100 surveys of touching regions.
+  No question took over 6 seconds. Ten surveys of 200 crossing cracks took 7.
+- Outlines traced pixel by pixel, of up to 27,000 points, and refusals that name 600 regions or links.
+- A save that fails for lack of room, a full output, the archive's owner and permissions, CRLF lines,
+  a survey file given as the archive, negative spots, and ids with a dash, a slash or Persian letters.
+
+### Bug: one finely traced crack takes minutes if it runs level
+
+This writes six surveys of one crack, 1 m long and traced at every second pixel, with 10 pixels to
+the millimeter. The `upright` files are the same, with the two shared axes swapped.
+
+```python
+import json, math
+for n in range(6):
+  y = lambda x: round(3000 + 2 * math.sin(x * x + n))
+  top = [[x, y(x)] for x in range(0, 10000, 2)]
+  outline = top + [[x, v + 8] for x, v in top[::-1]]
+  for name, turn in ("level", 1), ("upright", -1):
+    marks = [{"image": [x, v], "shared": [x / 10, v / 10][::turn]} for x in (0, 10000) for v in (0, 6000)]
+    marks[0]["shared"] = [0.5, 0.5]
+    json.dump({"id": f"s{n}", "date": f"{2000 + n}-01-01", "registration": {"landmarks": marks},
+      "regions": [{"id": "c", "kind": "crack", "outline": outline}]}, open(f"{name}{n}.json", "w"))
+```
+
+Import each set into an archive of its own, in order, and ask for `status`.
+
+- **Right:** both take a second or so. They're the same crack, and both get the same five links.
+- **Seen:** the upright imports took 1 second in all, and `status` 0.15. The level ones took over
+  5 minutes, of which the sixth took 111 seconds, and `status` took 62.
+
+A panel's cracks follow its grain, so they're often level, and a tracing tool gives this many points.
+A wandering crack of 24,000 pixel steps took 31 seconds for just two surveys, against 0.3 upright.
+README.md admits to this cost, but only as far as 10 seconds, and every later command that works out
+links pays it again.
+
+### For the owner to decide
+
+These are in addition to the nine above. Each was seen. The worst are first.
+
+10. **A correction that leaves out the tolerance sets it back to 2.** A survey with a tolerance of 0.2
+    was "poor: error 1.00", and its link waited. Registering the very same landmarks, with no
+    `tolerance`, made it "good: error 1.00, tolerance 2", and the link automatic. README.md says
+    this of the mapping, but not of the tolerance. Should a correction keep the survey's own?
+11. **An angled photograph can pass as good far from its landmarks.** Four affine landmarks span
+    100 mm, and the scale changes by 0.4% across them. The alignment is "good: error 0.40", but an
+    unchanged crack 350 mm beyond them is misplaced by 8. It's "not seen since", its twin has
+    "appeared", and `pending` is silent. README.md does say to spread the landmarks around the damage.
+12. **Two surveys can disagree about the shared coordinates unnoticed.** One measures y down and the
+    other up, so landmark "A" is at `[0, 0]` in one and `[0, 100]` in the other. Both are "good", the
+    unchanged stain has "appeared", and `pending` is silent. Should landmarks of one name have to agree?
+13. **A repair may be dated in the future, and then puts nothing in doubt.** After `repair a/p --date
+    2105-01-01`, a slip for 2015, the region is "marked repaired". A stain in its place in 2020 is
+    linked unasked, though with no date at all it would have waited.
+14. **A crack that's drawn as a bent line is taken for an area.** NOTES.md says that a crack can't be
+    drawn as a line, but `[[100,100],[300,100],[300,300]]` is accepted, as a triangle. `trace 250 150`
+    finds it "here", 50 from the line, and a separate crack inside the bend is linked to it unasked.
+15. **A misspelled kind makes a split piece new damage.** A stain splits in two, and one piece is typed
+    as "stains". It lies wholly on the old stain, but has "appeared", and nothing waits.
+16. **Specks that don't touch are linked at "100% and 100%".** Two losses of 1 mm, 1.5 mm apart, were
+    linked unasked under errors of 1.5 and the default tolerance. This is 8, in millimeters.
+17. **`pending` can hide a repair.** Where new damage half covers a repaired region, the link waits "as
+    the outlines only partly overlap", and the line says nothing of the repair.
+
+Smaller things:
+
+- If `--by` or `--note` is given twice, the first is dropped without a word.
+- `log` dates entries in UTC, so one made in the evening in Hawaii has the next day's date.
+- `log` prints a note's line breaks and tabs as U+FFFD, and no command prints that note as it was typed.
+- The Turkish kinds "kırık" and "KIRIK" count as different, though only their case is. Their link waits.

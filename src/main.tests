@@ -5,7 +5,7 @@ import server/scenarios {
 import time
 import ./registration { Landmark, Mapping }
 import ./samples {
-  grid, point, rectangle, shifted, slanted, slanted_panel, sloppy, stain, survey_in,
+  entry_for, grid, point, rectangle, shifted, slanted, slanted_panel, sloppy, stain, survey_in,
 }
 import ./survey { Region }
 
@@ -888,6 +888,47 @@ test "a swap and an acceptance at once can't both be entered" with scenarios {
       "art accept after/l before/s --by Ben",
       reads: ["art log", "art status"],
     )
+  })
+}
+
+// The JSON of a value whose tolerance is 2, with another in its place or with none.
+fn with_tolerance<T: Json>(value: T, tolerance: F64?) -> Text {
+  field = tolerance.map(figure => ",\"tolerance\":{figure}") else ""
+  json.encode(value).replace(`,"tolerance":2`, field)
+}
+
+test "a correction with no tolerance keeps the survey's own" with scenarios {
+  var survey = survey_in(2010, [stain("p", 100, 160)])
+  survey.registration.landmarks[0].shared.x = 1.0
+  with_surveys(2000, [copy survey.regions], () => {
+    write_file("in", with_tolerance(survey, 0.2))
+    _ = lineage("import in --by Ana")
+    write_file("in", with_tolerance(survey.registration, none))
+    expect lineage("register 2010 in --by Ana") == """
+      #3 TODAY Ana corrected the registration of 2010
+        alignment is poor: error 1.00, tolerance 0.2
+      """
+    expect lineage("pending").contains("2000/p -> 2010/p: waits, as the alignment is poor")
+    expect read_file("art") is some(saved) and saved.lines()[2].contains(`"tolerance":0.2`)
+  })
+}
+
+test "a correction that's already recorded keeps its tolerance" with scenarios {
+  var survey = survey_in(2010, [stain("p", 100, 160)])
+  survey.registration.landmarks[0].shared.x = 1.0
+  correction =
+    entry_for(:correction(Correction { survey: "2010", registration: survey.registration }))
+  with_surveys(2000, [copy survey.regions], () => {
+    write_file("in", with_tolerance(survey, 0.2))
+    _ = lineage("import in --by Ana")
+    saved = read_file("art") else panic("it was imported")
+    entry = with_tolerance(correction, each(some(2.0), none))
+    write_file("art", saved + `{"number":3,"entry":` + entry + "}\n")
+    expect lineage("status 2010") == """
+      2010 (2010-01-01)
+        alignment is good: error 1.00, tolerance 2
+        2010/p (stain): continues 2000/p; current
+      """
   })
 }
 

@@ -932,6 +932,58 @@ test "a correction that's already recorded keeps its tolerance" with scenarios {
   })
 }
 
+type Year = Int where 2001 <= it <= 2002
+type Quarters = Int where 1 <= it <= 12
+type Step = survey(Quarters?) | correction(Quarters?, Mapping?) | new_date(Year) | repair
+type Steps = List<(Year, Step)> where it.size <= 8
+
+test "a survey's tolerance changes only when a new one is given" (steps: Steps) with scenarios {
+  scenarios.run(main, autostart: false, () => {
+    var tolerances = Map<Int, F64>()
+    opening: List<(Year, Step)> = [(2001, :survey(1))]
+    for (year, step) in opening + steps {
+      var given: F64? = none
+      arguments = match step {
+        :survey(quarters) => {
+          given = quarters.map(count => F64(count) / 4.0)
+          write_file("in", with_tolerance(survey_in(year, [stain("a", 0, 100)]), given))
+          "import in"
+        }
+        :correction(quarters, mapping) => {
+          given = quarters.map(count => F64(count) / 4.0)
+          write_file("in", with_tolerance(Registration { ..grid(0), mapping }, given))
+          "register {year} in"
+        }
+        :new_date(other) => "redate {year} {other}-06-01"
+        :repair => "repair {year}/a"
+      }
+
+      if run_command("art {arguments} --by Ana").exit_code == 0 {
+        tolerances[year] = given else tolerances.get(year) else 2.0
+      } else {
+        expect step is :repair or tolerances.has(year) == (step is :survey(_))
+      }
+
+      for id, tolerance in tolerances {
+        expect lineage("status {id}").lines()[1].ends_with(", tolerance {tolerance}")
+      }
+    }
+  })
+}
+
+test "a correction with no tolerance doesn't undo one that's given at the same time"
+    with scenarios {
+  with_tool(() => {
+    write_file("plain", with_tolerance(sloppy(), none))
+    write_file("strict", with_tolerance(shifted(0), 0.2))
+    check_concurrent(
+      "art register 2001 plain --by Ana",
+      "art register 2001 strict --by Ben",
+      reads: ["art log", "art status"],
+    )
+  })
+}
+
 table Concurrent | arguments: Str {
   second         | "art import 2002.json --by Ana"
   third          | "art import 2003.json --by Ben"

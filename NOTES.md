@@ -21,6 +21,7 @@
 13. Under either mapping, no link holds by itself where the alignment is poor or unchecked.
 14. A suggestion, once I register it, is accepted and gives just the error that it promised.
 15. After a survey's date is corrected, the automatic links are just those that I'd have had if it had been imported with that date.
+16. A survey's tolerance changes only when I give a new one.
 
 ## Other rules
 - Surveys are ordered by their latest dates, and those of one date by when they were imported. An older survey can be imported later, and the links around it are redone. Redating a survey doesn't count as importing it, for that order or for an undated repair.
@@ -32,7 +33,7 @@
 - Ids are compared exactly. Kinds are compared whatever their case.
 - Landmarks with exactly the same image position, or the same shared one, don't check each other. The error is the larger of those with and without the repeats. A landmark's own miss leaves out all that repeat it, and is the larger of those with and without the others' repeats.
 - A stray landmark that's listed twice is named under both of its numbers. A miss within a billionth of twice the tolerance isn't stray, and distances within a billionth of each other are tied.
-- A `mapping` of `null` is refused, like any other value that isn't one of the two names.
+- A `mapping` of `null` is refused, like any other value that isn't one of the two names. So is a `tolerance` of `null`.
 - Landmarks fix a single perspective mapping only if some four have no three in a line, in the image and likewise on the object, and the best fit doesn't map them all onto a line.
 - "Beyond the horizon" is the side away from the landmarks. A point is on the horizon if it's no further from it than a millionth of the way to the landmarks' center.
 - A refusal names every region that reaches the horizon. If the horizon runs among the landmarks themselves, neither side is the object's, so it names no region.

@@ -18,11 +18,15 @@ pub fn load(path: Path) -> Record { parse(io.read(path)) }
 
 // Adds an entry, and returns the record that now ends with it. The file is made if it's missing.
 // Runs take turns, and a crash leaves the file either as it was or with the whole entry.
-pub fn append(path: Path, entry: Entry) -> Record {
+pub fn append(path: Path, entry: Entry) -> Record { append_with(path, _ => entry) }
+
+// The same, for an entry that depends on the record. No other run's entry can come in between.
+pub fn append_with<E>(path: Path, next_entry: readonly fn(Record) -> Entry fails E) -> Record {
   var record = Record.new()
   io.update(path, contents => {
     saved = contents else []
     record = parse(saved)
+    entry = next_entry(record)
     record.add(entry)
     with_line(saved, json.encode(Line { number: record.entries.size, entry }))
   })

@@ -9,8 +9,8 @@ import time
 import ./archive
 import ./geometry { Point }
 import ./lineage { Lineage }
-import ./record { Change, Correction, Decision, Entry, Mark, Record, Redating, Repair }
-import ./registration { Registration }
+import ./record { Change, Decision, Entry, Mark, Record, Redating, Repair }
+import ./registration { Revision }
 import ./report
 import ./spot { Spot }
 import ./survey { Name, RegionId, Survey }
@@ -65,7 +65,7 @@ View is cli.Cli { as_of as "--as-of ENTRY" }
 Trace is cli.Cli { image as "--in SURVEY", as_of as "--as-of ENTRY" }
 
 // The archive is only ever written by adding an entry.
-claim never uses files except [files.read, archive.append]
+claim never uses files except [files.read, archive.append_with]
 
 data BadInput { file: Text, reason: Text }
 
@@ -79,9 +79,19 @@ fn read_json<T: Json + Owned>(file: cli.File) -> T {
   json.decode_strict<T>(contents) catch e { fail BadInput { file: file.text(), reason: "{e}" } }
 }
 
+fn Signature.entry(self, at: Moment, take change: Change) -> Entry {
+  Entry { at, by: @by, note: @note, change }
+}
+
 fn add(path: Path, signature: Signature, take change: Change) -> Text {
-  entry = Entry { at: Clock.now(), by: signature.by, note: signature.note, change }
-  report.latest_entry(archive.append(path, entry))
+  report.latest_entry(archive.append(path, signature.entry(Clock.now(), change)))
+}
+
+fn correct(path: Path, signature: Signature, survey: Str, revision: Revision) -> Text {
+  now = Clock.now()
+  report.latest_entry(archive.append_with(path, record => {
+    signature.entry(now, :correction(record.correction(survey, revision)))
+  }))
 }
 
 fn load(path: Path, view: View) -> Record {
@@ -103,10 +113,8 @@ fn run(options: Options) -> Text {
   path = options.archive.path()
   match options.command {
     :import_survey(file, signature) => add(path, signature, :survey(read_json<Survey>(file)))
-    :register(survey, file, signature) => {
-      registration = read_json<Registration>(file)
-      add(path, signature, :correction(Correction { survey, registration }))
-    }
+    :register(survey, file, signature) =>
+      correct(path, signature, survey, read_json<Revision>(file))
     :redate(survey, date, signature) => add(path, signature, :redating(Redating { survey, date }))
     :accept(earlier, later, signature) => {
       add(path, signature, :decision(Decision { earlier, later, is_parent: true }))

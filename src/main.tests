@@ -3,7 +3,8 @@ import server/scenarios {
   CommandResult, check_all_or_nothing, check_concurrent, read_file, run_command, write_file,
 }
 import time
-import ./registration { Landmark, Mapping }
+import ./record { Correction }
+import ./registration { Landmark, Mapping, Registration }
 import ./samples {
   entry_for, grid, point, rectangle, shifted, slanted, slanted_panel, sloppy, stain, survey_in,
 }
@@ -117,6 +118,8 @@ test "a refusal says why, and changes nothing" with scenarios {
       "register 2001 typo --by Ana",
       "typo: line 1: tolerence isn't allowed here. Did you mean tolerance?",
     )
+    write_file("null", with_tolerance(shifted(0), 1.0).replace(`"tolerance":1`, `"tolerance":null`))
+    expect run_command("art register 2001 null --by Ana").exit_code == 1
     expect run_command("art import 2002.json").exit_code == 2
   })
 }

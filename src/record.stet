@@ -1,7 +1,7 @@
 // The record of one object: a list of entries that only ever grows. All else is worked out from it.
 import json { Json }
 import time
-import ./registration { Alignment, Registration }
+import ./registration { Alignment, Registration, Revision }
 import ./survey { Name, Region, RegionId, Survey }
 
 pub data Entry { at: Moment, by: Name, note: Text? = none, change: Change }
@@ -422,6 +422,23 @@ pub fn Record.registration(self, id: Str) -> read Registration {
     :survey(survey) => survey.registration
     :correction(correction) => correction.registration
     else => panic("a filing leads to a registration")
+  }
+}
+
+// The correction that a revision comes to, if it's the next entry.
+pub fn Record.correction(self, id: Str, take revision: Revision) -> Correction {
+  // The tolerance is the survey's latest, unless a new one is given.
+  claim if succeeds {
+    result.survey == id
+      and @registration(id) returns latest
+      and identical(result.registration.tolerance, (old revision).tolerance else latest.tolerance)
+  }
+
+  Revision { landmarks, tolerance, mapping } = take revision
+  latest = @registration(id).tolerance
+  Correction {
+    survey: id,
+    registration: Registration { landmarks, tolerance: tolerance else latest, mapping },
   }
 }
 

@@ -37,6 +37,11 @@ pub data Registration {
 
 pub Registration is Json { null_is_none = false }
 
+// What a conservator gives to correct a registration. With no tolerance, the survey keeps its own.
+pub data Revision { landmarks: List<Landmark>, tolerance: F64? = none, mapping: Mapping? = none }
+
+pub Revision is Json { null_is_none = false }
+
 pub table Unfit     | message: Str {
   too_few_landmarks | "a registration needs at least 3 landmarks"
   out_of_range      | "a landmark is more than a billion from the origin"

@@ -987,6 +987,42 @@ test "a correction with no tolerance doesn't undo one that's given at the same t
   })
 }
 
+const ancestor_repaired = "waits, as an ancestor was marked repaired (overlap 100% and 100%)"
+
+test "a survey in between doesn't cancel a dated repair" with scenarios {
+  same = stain("p", 100, 160)
+  with_surveys(2000, [[same]], () => {
+    for year in [2003, 2010] { _ = import_survey(survey_in(year, [same])) }
+    _ = lineage("repair 2000/p --date {each("2003-01-02", "2005-01-01", "2010-01-01")} --by Ana")
+    expect lineage("pending") == "2003/p -> 2010/p: {ancestor_repaired}"
+    expect lineage("status 2003").ends_with("continues 2000/p; fate undecided; 1 link waits")
+
+    _ = lineage("accept 2003/p 2010/p --by Ana")
+    _ = import_survey(survey_in(2020, [same]))
+    expect lineage("status 2010") == """
+      2010 (2010-01-01)
+        alignment is good: error 0.00, tolerance 2
+        2010/p (stain): continues 2003/p; continued as 2020/p
+      """
+  })
+}
+
+test "an undated repair puts in doubt the next import of every piece" with scenarios {
+  pieces: List<Region> = [stain("l", 100, 125), stain("r", 135, 160)]
+  with_surveys(2000, [[stain("p", 100, 160)], pieces], () => {
+    _ = lineage("repair 2000/p --by Ana")
+    _ = import_survey(survey_in(2010, pieces))
+    expect lineage("pending") == """
+      2001/l -> 2010/l: {ancestor_repaired}
+      2001/r -> 2010/r: {ancestor_repaired}
+      """
+    _ = lineage("reopen 2000/p --by Ana")
+    expect lineage("pending") == "no links are waiting"
+    _ = lineage("repair 2000/p --by Ana")
+    expect lineage("pending") == "no links are waiting"
+  })
+}
+
 table Concurrent | arguments: Str {
   second         | "art import 2002.json --by Ana"
   third          | "art import 2003.json --by Ben"

@@ -46,12 +46,17 @@ fn History.regions(self) -> List<Drawn> {
   regions
 }
 
-// Years repeat, and come in any order.
+// Years repeat, and come in any order. Some surveys find just what another did, so lines grow long.
 fn History.add_survey(edit self, edit rng: Rng) {
   entry = @record.entries.size + 1
   (id, year) = ("s{entry}", 1 + rng.below(5))
   (camera, marking) = (Camera.draw(edit rng), Marking.draw(edit rng))
-  sketches = List.filled_by(rng.below(5), _ => Sketch.draw(edit rng))
+  sketches = if not @visits.is_empty() and rng.below(3) == 0 {
+    copy @visits[rng.below(@visits.size)].sketches
+  } else {
+    List.filled_by(rng.below(5), _ => Sketch.draw(edit rng))
+  }
+
   regions = List.filled_by(sketches.size, at => {
     outline = sketches[at].outline.map(spot => camera.shows(spot))
     Region { id: "{at}", kind: sketches[at].kind, outline }
@@ -178,9 +183,28 @@ fn History.reject_forebear(edit self, edit rng: Rng, links: Standings) {
   @decide(regions[earlier], regions[later], false)
 }
 
+// Marks an ancestor of a link's earlier region repaired, on the day of one of the link's surveys.
+fn History.repair_forebear(edit self, edit rng: Rng, links: Standings) {
+  var choices = List<(Int, Int)>()
+  for (parent, child), _ in links {
+    for forebear in 0..parent {
+      if is_ancestor(links, forebear, parent) {
+        choices.extend([(forebear, parent), (forebear, child)])
+      }
+    }
+  }
+
+  if choices.is_empty() { return }
+  (regions, (forebear, seen)) = (@regions(), pick(edit rng, choices))
+  (name, date) = (regions[forebear].name, @visits[regions[seen].stage].date)
+  if @repairs.has(name) { return }
+  @record.add(repair(name, date))
+  @repairs[name] = Marked { entry: @record.entries.size, date }
+}
+
 fn History.step(edit self, edit rng: Rng, links: Standings) {
   regions = @regions()
-  match rng.below(14) {
+  match rng.below(16) {
     0..=2 if @visits.size < 6 => @add_survey(edit rng)
     3..=5 if not links.is_empty() => {
       (earlier, later) = pick(edit rng, links.keys())
@@ -193,6 +217,7 @@ fn History.step(edit self, edit rng: Rng, links: Standings) {
     9 => @correct(edit rng)
     10..=11 => @reject_forebear(edit rng, links)
     12..=13 => @redate(edit rng)
+    14..=15 => @repair_forebear(edit rng, links)
     else => {}
   }
 }
@@ -245,6 +270,7 @@ fn History.expect_rules(edit self) -> Standings {
   expect links == links_among(seen, decisions)
   expect_nothing_overlooked(seen, links)
   expect_no_bypass(links)
+  expect_no_repair_crossed(seen, links)
   expect_splits_and_merges(lineage, links)
   expect_absences(lineage, links)
   expect_pending(lineage, seen, links)
@@ -272,6 +298,23 @@ fn expect_no_bypass(links: Standings) {
     for other in 0..parent {
       expect not (is_ancestor(links, other, parent)
         and links.get((other, child)) is some(:rejected(_)))
+    }
+  }
+}
+
+// Nor does this. Only an accepted link leads from repaired damage to a survey after the repair.
+fn expect_no_repair_crossed(seen: [Seen], links: Standings) {
+  var unasked = copy links
+  unasked.retain((_, standing) => standing is :automatic)
+  for repaired, region in seen {
+    marked = region.repaired_in else continue
+    for later, other in seen {
+      if not is_ancestor(unasked, repaired, later) { continue }
+      if region.repaired_on is some(day) {
+        expect other.surveyed_on < day
+      } else {
+        expect other.imported_in < marked
+      }
     }
   }
 }
@@ -329,7 +372,7 @@ fn check_history(seed: u32) -> List<Standing> {
   var rng = random.new(seed), history = History { record: Record.new() }
   var links: Standings = Map(), standings = List<Standing>()
   history.add_survey(edit rng)
-  for _ in 0..28 {
+  for _ in 0..32 {
     history.step(edit rng, links)
     links = history.expect_rules()
     for _, standing in links { standings.push_unique(standing) }

@@ -101,6 +101,15 @@ spec fn Node.was_repaired_before(self, stage: Stage) -> Bool {
       or (@repair_date is none and marked < stage.entry))
 }
 
+// Whether an ancestor of the earlier region was repaired between the two regions' surveys.
+pub spec fn Lineage.crosses_repair(self, earlier: Size, later: Size) -> Bool {
+  earlier < @nodes.size and later < @nodes.size and any ancestor, node in @nodes {
+    is_ancestor(self, ancestor, earlier)
+      and node.was_repaired_before(@stages[@nodes[later].stage])
+      and not node.was_repaired_before(@stages[@nodes[earlier].stage])
+  }
+}
+
 // Every list but `stages` has one item for each region.
 pub type Lineage {
   pub readonly stages: List<Stage>,
@@ -266,6 +275,13 @@ pub fn Lineage.of(record: Record) -> Lineage {
           not is_ancestor(result, other.earlier, link.earlier)
         }
       }
+    }
+  }
+
+  // Nor does one carry damage across the repair of an ancestor.
+  claim every links in result.incoming {
+    every link in links {
+      if link.standing is :automatic { not result.crosses_repair(link.earlier, link.later) }
     }
   }
 

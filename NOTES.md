@@ -22,6 +22,7 @@
 14. A suggestion, once I register it, is accepted and gives just the error that it promised.
 15. After a survey's date is corrected, the automatic links are just those that I'd have had if it had been imported with that date.
 16. A survey's tolerance changes only when I give a new one.
+17. No damage continues across its own or an ancestor's repair unless I accept that link.
 
 ## Other rules
 - Surveys are ordered by their latest dates, and those of one date by when they were imported. An older survey can be imported later, and the links around it are redone. Redating a survey doesn't count as importing it, for that order or for an undated repair.
@@ -46,6 +47,7 @@
 - A conservator can accept or reject any two regions of different surveys, proposed or not, and the latest decision counts. Deciding one link doesn't settle its rivals.
 - A rejection carries over to the child's descendants along links that hold or wait. The rejected parent isn't proposed for them, unless one overlaps a further tenth of it. If the rejected pair hadn't been proposed, that's any tenth.
 - A rejection doesn't answer for a region whose link to the rejected parent still waits, since it isn't an ancestor yet.
-- A repair belongs to one region, and isn't inherited. Marking it without a date changes no link, and a region that has children still shows them. To give a repair a date or change it, reopen the region and mark it again.
+- A repair puts no link in doubt through a link that still waits, since its region isn't an ancestor yet. So accepting one link can make a later one wait.
+- Only the region that was marked is called repaired. Marking it without a date changes no link, and a region that has children still shows them. To give a repair a date or change it, reopen the region and mark it again.
 - A history says "not seen" of a survey only if no chain of links that hold or wait reaches it.
 - An archive is damaged if a line can't be read, is out of sequence or holds an entry that would be refused. That's reported, and the archive is never written to.

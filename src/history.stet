@@ -79,17 +79,33 @@ spec fn has_children_of(found: Set<Size>, lineage: Lineage, region: Size) -> Boo
 
 pub fn descendants(lineage: Lineage, region: Size) -> Set<Size> {
   // These are just the regions that have this one as an ancestor.
-  claim every other: Size { result.has(other) == is_ancestor(lineage, region, other) } by {
+  claim every other: Size { result.has(other) == is_ancestor(lineage, region, other) }
+
+  descendants_of_any(lineage, [region])
+}
+
+pub fn descendants_of_any(lineage: Lineage, regions: [Size]) -> Set<Size> {
+  claim every known in result {
+    any region in regions { is_ancestor(lineage, region, known) }
+  }
+
+  claim every region in regions {
+    every other: Size {
+      if is_ancestor(lineage, region, other) { result.has(other) }
+    }
+  } by {
     has_descendant(result, lineage, region, other)
   }
 
-  var found = Set.of(lineage.children(region))
-  for candidate in region + 1..lineage.nodes.size {
+  oldest = regions.min() else return Set()
+  var found = Set.of(regions.flat_map(region => lineage.children(region)))
+  for candidate in oldest + 1..lineage.nodes.size {
     invariant every known in found {
-      region < known < lineage.nodes.size and is_ancestor(lineage, region, known)
+      oldest < known < lineage.nodes.size
+        and any region in regions { is_ancestor(lineage, region, known) }
     }
 
-    invariant has_children_of(found, lineage, region)
+    invariant every region in regions { has_children_of(found, lineage, region) }
     invariant every known in found {
       if known < candidate { has_children_of(found, lineage, known) }
     }

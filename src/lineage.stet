@@ -27,7 +27,7 @@ pub data Stage {
   layout: Layout,
 }
 
-// `repair` is the entry that marks this very region repaired. Its descendants don't inherit that.
+// `repair` is the entry that marks this very region repaired. Its descendants aren't marked by it.
 pub data Node {
   id: RegionId,
   kind: Text,
@@ -546,7 +546,11 @@ fn Lineage.proposals(self, past: Size, stage: Size, decisions: Decisions) -> Lis
   open = @stages[past].regions().filter(region => @is_open(region))
   var links = List<Link>()
   if open.is_empty() { return links }
-  for found in matching.compare(@patches, open, @stages[stage].regions()) {
+  matches = matching.compare(@patches, open, @stages[stage].regions())
+  if matches.is_empty() { return links }
+
+  treated = @descendants_of_repairs(past, stage)
+  for found in matches {
     matching.Pair { earlier, later, overlap } = found.pair
     if @was_answered(found.pair) { continue }
     is_explained = @incoming[later].any(link => not link.is_rejected())
@@ -558,6 +562,7 @@ fn Lineage.proposals(self, past: Size, stage: Size, decisions: Decisions) -> Lis
       standing = :waiting(:bypass)
     }
 
+    if standing is :automatic and treated.has(earlier) { standing = :waiting(:ancestor_repair) }
     links.push(Link { earlier, later, standing, overlap })
   }
 
@@ -568,6 +573,33 @@ fn Lineage.proposals(self, past: Size, stage: Size, decisions: Decisions) -> Lis
 fn Stage.follows_repair_of(self, node: Node) -> Bool {
   marked = node.repair else return false
   if node.repair_date is some(day) { day <= @date } else { marked < @entry }
+}
+
+// The regions that have an ancestor which was repaired between these two surveys.
+fn Lineage.descendants_of_repairs(self, past: Size, stage: Size) -> Set<Size> {
+  require past < @stages.size and stage < @stages.size
+  claim every ancestor, node in @nodes {
+    if node.was_repaired_before(@stages[stage]) and not node.was_repaired_before(@stages[past]) {
+      every region: Size {
+        if is_ancestor(self, ancestor, region) { result.has(region) }
+      }
+    }
+  }
+
+  from = @stages[past]
+  to = @stages[stage]
+  var repaired = List<Size>()
+  for region, node in @nodes {
+    invariant every at in 0..region {
+      if @nodes[at].was_repaired_before(to) and not @nodes[at].was_repaired_before(from) {
+        repaired.has(at)
+      }
+    }
+
+    if to.follows_repair_of(node) and not from.follows_repair_of(node) { repaired.push(region) }
+  }
+
+  history.descendants_of_any(self, repaired)
 }
 
 // Whether an ancestor of the earlier region stands rejected as a parent of the later one. Links

@@ -28,6 +28,7 @@ pub table Doubt   | message: Str {
   recurrence      | "the earlier region was marked repaired"
   older_damage    | "older damage was outlined there"
   bypass          | "it would bypass a rejection"
+  ancestor_repair | "an ancestor was marked repaired"
 }
 
 // The regions are given by their positions in the list of patches.

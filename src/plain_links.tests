@@ -116,7 +116,19 @@ fn Model.proposal(self, earlier: Int, later: Int) -> Standing? {
     child == later and standing is :rejected(_) and is_ancestor(@links, parent, earlier)
   })
 
-  if is_bypass { :waiting(:bypass) } else { :automatic }
+  if is_bypass { return :waiting(:bypass) }
+  for ancestor, region in @regions {
+    if region.is_repaired_between(from, to) and is_ancestor(@links, ancestor, earlier) {
+      return :waiting(:ancestor_repair)
+    }
+  }
+
+  :automatic
+}
+
+fn Seen.is_repaired_between(self, from: Seen, to: Seen) -> Bool {
+  if @repaired_on is some(day) { return from.surveyed_on < day and day <= to.surveyed_on }
+  @repaired_in is some(marked) and from.imported_in < marked < to.imported_in
 }
 
 // The field is the regions of two surveys that are being matched with each other.

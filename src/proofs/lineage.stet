@@ -108,8 +108,11 @@ spec fn Lineage.bypasses(self, earlier: Size, later: Size, decisions: Decisions)
   }
 }
 
+// An automatic link gets round neither a rejection of an ancestor nor an ancestor's repair.
 spec fn Lineage.is_no_bypass(self, link: Link, decisions: Decisions) -> Bool {
-  link.standing is not :automatic or not @bypasses(link.earlier, link.later, decisions)
+  link.standing is not :automatic
+    or not (@bypasses(link.earlier, link.later, decisions)
+      or @crosses_repair(link.earlier, link.later))
 }
 
 spec fn Lineage.has_no_bypass(self, incoming: [List<Link>], decisions: Decisions) -> Bool {
@@ -118,11 +121,13 @@ spec fn Lineage.has_no_bypass(self, incoming: [List<Link>], decisions: Decisions
   }
 }
 
-// Whether the regions, and the links into the surveys before this one, are as they were.
+// Whether the surveys, the regions and the links into the surveys before this one are as they were.
 spec fn Lineage.only_adds_to(self, before: Lineage, stage: Int) -> Bool {
-  identical(@nodes, before.nodes) and every region, node in @nodes {
-    if node.stage < stage { identical(@incoming[region], before.incoming[region]) }
-  }
+  identical(@stages, before.stages)
+    and identical(@nodes, before.nodes)
+    and every region, node in @nodes {
+      if node.stage < stage { identical(@incoming[region], before.incoming[region]) }
+    }
 }
 
 // Links into a survey give the regions before it no new ancestors.

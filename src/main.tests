@@ -1023,6 +1023,24 @@ test "an undated repair puts in doubt the next import of every piece" with scena
   })
 }
 
+const opposite_rejected = "waits, as the opposite link was rejected"
+
+test "a new date doesn't join two regions that were rejected" with scenarios {
+  same = stain("p", 100, 160)
+  scenarios.run(main, autostart: false, () => {
+    _ = import_survey(Survey { ..survey_in(2000, [same]), id: "a" })
+    _ = import_survey(Survey { ..survey_in(2005, [same]), id: "b" })
+    _ = lineage("reject a/p b/p --by Ana")
+    _ = lineage("redate a 2010-01-01 --by Ana")
+    expect lineage("pending") == "b/p -> a/p: {opposite_rejected} (overlap 100% and 100%)"
+
+    (verdict, origin) = each(("accept", "continues b/p"), ("reject", "appeared"))
+    _ = lineage("{verdict} b/p a/p --by Ben")
+    expect lineage("pending") == "no links are waiting"
+    expect lineage("status a").ends_with("a/p (stain): {origin}; current")
+  })
+}
+
 table Concurrent | arguments: Str {
   second         | "art import 2002.json --by Ana"
   third          | "art import 2003.json --by Ben"

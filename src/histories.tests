@@ -270,6 +270,7 @@ fn History.expect_rules(edit self) -> Standings {
   expect links == links_among(seen, decisions)
   expect_nothing_overlooked(seen, links)
   expect_no_bypass(links)
+  expect_no_rejection_ignored(links, decisions)
   expect_no_repair_crossed(seen, links)
   expect_splits_and_merges(lineage, links)
   expect_absences(lineage, links)
@@ -298,6 +299,16 @@ fn expect_no_bypass(links: Standings) {
     for other in 0..parent {
       expect not (is_ancestor(links, other, parent)
         and links.get((other, child)) is some(:rejected(_)))
+    }
+  }
+}
+
+// Nor does this. Two regions that stand rejected have no automatic link, in either direction.
+fn expect_no_rejection_ignored(links: Standings, decisions: Standings) {
+  for (first, second), standing in decisions {
+    if standing is not :rejected(_) { continue }
+    for ends in [(first, second), (second, first)] {
+      expect links.get(ends) is not some(:automatic)
     }
   }
 }

@@ -185,6 +185,12 @@ pub spec fn Lineage.obeys(self, decision: Decision, entry: Int) -> Bool {
     }
 }
 
+pub spec fn Lineage.links_unasked(self, parent: RegionId, child: RegionId) -> Bool {
+  earlier = @numbers.get(parent) else return false
+  later = @numbers.get(child) else return false
+  any link in @incoming[later] { link.earlier == earlier and link.standing is :automatic }
+}
+
 spec fn Lineage.has_link(self, earlier: Size, later: Size) -> Bool {
   later < @incoming.size and any link in @incoming[later] { link.earlier == earlier }
 }
@@ -249,6 +255,16 @@ pub fn Lineage.of(record: Record) -> Lineage {
       result.obeys(decision, at + 1)
         or (not decision.is_parent
           and record.is_before(decision.later.survey, decision.earlier.survey))
+    }
+  }
+
+  // Two regions that stand rejected aren't linked unasked, whichever of them comes first.
+  claim every at, entry in record.entries {
+    if entry.change is :decision(decision)
+        and not decision.is_parent
+        and decision.is_final(record.entries, at + 1) {
+      not result.links_unasked(decision.earlier, decision.later)
+        and not result.links_unasked(decision.later, decision.earlier)
     }
   }
 

@@ -1,9 +1,7 @@
 # Notes
 
 ## Open questions
-- **Should a new date be able to turn an accepted link round?** Here it's refused, since the acceptance has to stand (rule 5) and a parent comes before its child. Reject the link, and then redate. The acceptance could instead be turned round with the surveys, but nobody decided that.
-- **Does a rejection also rule out the opposite link?** Here it only says that the one region isn't the other's parent. So if a new date swaps their surveys, the two can be linked the other way unasked, as rule 15 has it. That link could wait instead. Refusing the date would leave it wrong for good, since a rejection can only be replaced by an acceptance.
-- **Should a survey be able to move past a repair of one of its own regions?** Here that's refused, since the same repair would be refused if it were typed in afterwards (rule 11). Reopen the region, and then redate.
+There are none.
 
 ## Rules that must always hold
 1. Nothing that I recorded is ever changed or lost, and I can get every outline back exactly as I drew it.
@@ -20,14 +18,15 @@
 12. Nothing on or beyond a photograph's horizon is ever given a place on the object.
 13. Under either mapping, no link holds by itself where the alignment is poor or unchecked.
 14. A suggestion, once I register it, is accepted and gives just the error that it promised.
-15. After a survey's date is corrected, the automatic links are just those that I'd have had if it had been imported with that date.
+15. After a survey's date is corrected, the automatic links are just those that I'd have had if it had been imported with that date. The exception is a link that rule 18 holds back, and what hangs on it, until I accept it.
 16. A survey's tolerance changes only when I give a new one.
 17. No damage continues across its own or an ancestor's repair unless I accept that link.
+18. Two regions that I rejected are never linked to each other unasked, in either direction.
 
 ## Other rules
 - Surveys are ordered by their latest dates, and those of one date by when they were imported. An older survey can be imported later, and the links around it are redone. Redating a survey doesn't count as importing it, for that order or for an undated repair.
 - A refused date names every accepted link that it would turn round, or if there's none, every repair that it would pass. Only the acceptances and repairs that still stand count.
-- While a rejection's two surveys are the other way round, it has no link and answers for nothing, so `redate` prints its link as dropped. It counts again if they're swapped back.
+- While a rejection's two surveys are the other way round, `redate` prints its link as dropped. It counts in full again if they're swapped back, whatever was decided of the opposite link.
 - An outline is a closed polygon, and all that it winds around is inside it. One that encloses no area is refused, so a crack has to be outlined and not drawn as a line.
 - "Exactly as drawn" means the same points in the same order, as 64-bit floats. A number's spelling isn't kept, so 1.50 comes back as 1.5.
 - A survey with an unknown field is refused, and so is one whose landmarks are fewer than three or lie in a line, or that reaches more than a billion from the origin.

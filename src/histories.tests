@@ -121,11 +121,22 @@ fn History.expect_as_if_imported(self) {
   }
 
   expect twin.repairs.size == @record.repairs.size
-  expect unnumbered_links(twin) == unnumbered_links(@record)
+
+  // The twin lacks the rejections that are now swapped. Where one holds a link back, the twin has
+  // made that link, and accepting it in both leaves no difference.
+  var own = copy @record
+  while unnumbered_links(own).first_where(link => link.2 == :waiting(:opposite)) is some(link) {
+    expect unnumbered_links(twin).has((link.0, link.1, :automatic))
+    acceptance = decision(link.0, link.1, true)
+    own.add(acceptance)
+    twin.add(acceptance)
+  }
+
+  expect unnumbered_links(twin) == unnumbered_links(own)
 }
 
 // The twin's entries have other numbers.
-fn unnumbered_links(record: Record) -> List<(Text, Standing)> {
+fn unnumbered_links(record: Record) -> List<(Text, Text, Standing)> {
   lineage = Lineage.of(record)
   lineage.links().map(link => {
     standing: Standing = match link.standing {
@@ -134,7 +145,7 @@ fn unnumbered_links(record: Record) -> List<(Text, Standing)> {
       else => link.standing
     }
 
-    ("{lineage.nodes[link.earlier].id} -> {lineage.nodes[link.later].id}", standing)
+    ("{lineage.nodes[link.earlier].id}", "{lineage.nodes[link.later].id}", standing)
   })
 }
 

@@ -413,7 +413,7 @@ pub fn Stage.regions(self) -> List<Size> {
 }
 
 // For each pair of surveys, the links between them as a conservator last decided them. A pair
-// that a new date has swapped holds only rejections, and gets no links.
+// that a new date has swapped holds only rejections, which get no links of their own.
 type Decisions = Map<(Size, Size), Map<(Size, Size), Ruling>>
 
 data Ruling { entry: EntryNumber, is_parent: Bool }
@@ -579,6 +579,10 @@ fn Lineage.proposals(self, past: Size, stage: Size, decisions: Decisions) -> Lis
     }
 
     if standing is :automatic and treated.has(earlier) { standing = :waiting(:ancestor_repair) }
+    if standing is :automatic and @stands_rejected(later, earlier, decisions) {
+      standing = :waiting(:opposite)
+    }
+
     links.push(Link { earlier, later, standing, overlap })
   }
 
@@ -625,11 +629,13 @@ fn Lineage.has_rejected_ancestor(self, earlier: Size, later: Size, decisions: De
 
   // Finding ancestors is slow, and most regions have no rejection.
   if not @has_rejection(later, decisions) { return false }
-  history.ancestors(self, earlier).any(ancestor => {
-    decisions.get((@nodes[ancestor].stage, @nodes[later].stage)) is some(rulings)
-      and rulings.get((ancestor, later)) is some(ruling)
-      and not ruling.is_parent
-  })
+  history.ancestors(self, earlier).any(ancestor => @stands_rejected(ancestor, later, decisions))
+}
+
+fn Lineage.stands_rejected(self, parent: Size, child: Size, decisions: Decisions) -> Bool {
+  decisions.get((@nodes[parent].stage, @nodes[child].stage)) is some(rulings)
+    and rulings.get((parent, child)) is some(ruling)
+    and not ruling.is_parent
 }
 
 fn Lineage.has_rejection(self, later: Size, decisions: Decisions) -> Bool {

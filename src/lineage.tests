@@ -248,9 +248,27 @@ test "a rejection waits out a swap of its surveys, and stands when they're swapp
   var record = unchanged(2)
   record.add(decision("1/a", "2/a", false))
   record.add(redating("1", new_year(3)))
-  expect links(record) == ["2/a 1/a automatic"]
+  expect links(record) == ["2/a 1/a opposite"]
   record.add(redating("2", new_year(4)))
   expect links(record) == ["1/a 2/a rejected"]
+}
+
+test "a swapped rejection is only about its own two regions" {
+  var record = unchanged(3)
+  record.add(decision("1/a", "2/a", false))
+  record.add(redating("1", new_year(4)))
+  expect links(record) == ["2/a 3/a automatic", "3/a 1/a automatic"]
+}
+
+test "a bypass comes before an ancestor's repair, and that before the opposite rejection" {
+  var record = unchanged(3)
+  record.add(decision("2/a", "3/a", false))
+  record.add(redating("2", new_year(5)))
+  expect links(record) == ["1/a 3/a automatic", "3/a 2/a opposite"]
+  record.add(repair("1/a", new_year(4)))
+  expect links(record) == ["1/a 3/a automatic", "3/a 2/a ancestor_repair"]
+  record.add(decision("1/a", "2/a", false))
+  expect links(record) == ["1/a 3/a automatic", "3/a 2/a bypass", "1/a 2/a rejected"]
 }
 
 test "a survey that's redated to lie in between doesn't bypass a rejection" {

@@ -874,6 +874,11 @@ test "a refused date says what to take back first" with scenarios {
 
     for piece in ["l", "r"] { _ = lineage("reject after/{piece} before/s --by Ana") }
     _ = lineage("redate before 2009-03-02 --by Ana")
+    expect lineage("pending") == """
+      before/s -> after/l: {opposite_rejected} (overlap 42% and 100%)
+      before/s -> after/r: {opposite_rejected} (overlap 42% and 100%)
+      """
+    for piece in ["l", "r"] { _ = lineage("accept before/s after/{piece} --by Ana") }
     expect lineage("status before").ends_with("split into after/l, after/r")
 
     _ = lineage("repair before/s --date 2009-06-01 --by Ana")

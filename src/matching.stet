@@ -29,6 +29,7 @@ pub table Doubt   | message: Str {
   older_damage    | "older damage was outlined there"
   bypass          | "it would bypass a rejection"
   ancestor_repair | "an ancestor was marked repaired"
+  opposite        | "the opposite link was rejected"
 }
 
 // The regions are given by their positions in the list of patches.

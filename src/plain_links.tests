@@ -123,6 +123,7 @@ fn Model.proposal(self, earlier: Int, later: Int) -> Standing? {
     }
   }
 
+  if @decisions.get((later, earlier)) is some(:rejected(_)) { return :waiting(:opposite) }
   :automatic
 }
 

@@ -108,11 +108,12 @@ spec fn Lineage.bypasses(self, earlier: Size, later: Size, decisions: Decisions)
   }
 }
 
-// An automatic link gets round neither a rejection of an ancestor nor an ancestor's repair.
+// An automatic link gets round no rejection or repair of an ancestor, and reverses no rejection.
 spec fn Lineage.is_no_bypass(self, link: Link, decisions: Decisions) -> Bool {
   link.standing is not :automatic
     or not (@bypasses(link.earlier, link.later, decisions)
-      or @crosses_repair(link.earlier, link.later))
+      or @crosses_repair(link.earlier, link.later)
+      or is_rejected(decisions, @nodes, link.later, link.earlier))
 }
 
 spec fn Lineage.has_no_bypass(self, incoming: [List<Link>], decisions: Decisions) -> Bool {

@@ -6,7 +6,8 @@ import time
 import ./record { Correction }
 import ./registration { Landmark, Mapping, Registration }
 import ./samples {
-  entry_for, grid, point, rectangle, shifted, slanted, slanted_panel, sloppy, stain, survey_in,
+  entry_for, grid, outline, point, rectangle, shifted, slanted, slanted_panel, sloppy, stain,
+  survey_in,
 }
 import ./survey { Region }
 
@@ -1043,6 +1044,48 @@ test "a new date doesn't join two regions that were rejected" with scenarios {
     _ = lineage("{verdict} b/p a/p --by Ben")
     expect lineage("pending") == "no links are waiting"
     expect lineage("status a").ends_with("a/p (stain): {origin}; current")
+  })
+}
+
+// Two of this survey's eight landmarks are swapped, so its regions are put far from their places.
+fn swapped_survey(year: Int, take regions: List<Region>) -> Survey {
+  places = rectangle(0, 0, 400, 300) + outline([(190, 20), (215, 280), (25, 140), (380, 165)])
+  var landmarks = places.map(place => Landmark { image: place, shared: place })
+  (landmarks[0].shared, landmarks[2].shared) = (places[2], places[0])
+  Survey { ..survey_in(year, regions), registration: Registration { landmarks } }
+}
+
+const unseen = "in the first survey; not seen since, and not marked repaired"
+
+test "history warns of a poor alignment where damage isn't seen" with scenarios {
+  same = boxed("p", "stain", 100, 100, 160, 130)
+  with_surveys(2000, [[same]], () => {
+    _ = import_survey(survey_in(2005, []))
+    _ = import_survey(swapped_survey(2010, [same]))
+    expect lineage("history 2000/p") == """
+      2000 (2000-01-01)
+        2000/p (stain): {unseen}; 2010 is poorly aligned
+      2005 (2005-01-01)
+        not seen
+      2010 (2010-01-01)
+        alignment is poor: error 214.98, tolerance 2
+        not seen
+      """
+    expect lineage("trace 110 110").contains("2000/p (stain): {unseen}; 2010 is poorly aligned\n")
+  })
+}
+
+test "an unseen region names the first later survey that may have misplaced it" with scenarios {
+  same = boxed("p", "stain", 100, 100, 160, 130)
+  with_surveys(2000, [[same, boxed("c", "crack", 20, 250, 60, 252)]], () => {
+    _ = import_survey(swapped_survey(2020, [same]))
+    _ = import_survey(swapped_survey(2010, [Region { ..same, kind: each("stain", "STAIN") }]))
+    expect lineage("status 2000") == """
+      2000 (2000-01-01)
+        alignment is good: error 0.00, tolerance 2
+        2000/p (stain): {unseen}; 2010 is poorly aligned
+        2000/c (crack): {unseen}
+      """
   })
 }
 

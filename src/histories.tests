@@ -285,6 +285,7 @@ fn History.expect_rules(edit self) -> Standings {
   expect_no_repair_crossed(seen, links)
   expect_splits_and_merges(lineage, links)
   expect_absences(lineage, links)
+  expect_warnings(lineage, seen)
   expect_pending(lineage, seen, links)
   links
 }
@@ -367,6 +368,32 @@ fn expect_absences(lineage: Lineage, links: Standings) {
       says_unseen = text.contains("\n{stage.id} ({stage.date})\n  not seen\n")
       if may_show or region < stage.first { expect says_unseen == (not may_show) }
     }
+  }
+}
+
+// A history gives the alignment of just the surveys that have a poorly aligned region. A region
+// that's not seen since names the first later survey that has one of its kind.
+fn expect_warnings(lineage: Lineage, seen: [Seen]) {
+  statuses = lineage.stages.map(stage => report.surveys(lineage, stage.id))
+  for region, own in seen {
+    lines = report.region_history(lineage, region).lines()
+    for at, text in statuses {
+      heading = lines.find(text.lines()[0]) else continue
+      is_poor = seen.any(other => other.stage == at and other.is_poor)
+      expect (lines[heading + 1] == text.lines()[1]) == is_poor
+    }
+
+    line = statuses[own.stage].lines()[2 + region - lineage.stages[own.stage].first]
+    expect lines.has(line)
+    (_, some(rest)) = line.cut_text("not seen since, and not marked repaired") else continue
+    poor = seen.first_where(other => {
+      other.stage > own.stage and other.kind == own.kind and other.is_poor
+    })
+
+    warning = poor.map(other => "; {lineage.stages[other.stage].id} is poorly aligned") else ""
+    waiting = lineage.incoming[region].count(link => link.is_waiting())
+    tail = if waiting == 0 { "" } else { "; {waiting.with_noun("link waits", "links wait")}" }
+    expect rest == warning + tail
   }
 }
 

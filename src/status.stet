@@ -134,6 +134,16 @@ pub fn fate(lineage: Lineage, region: Size) -> Fate {
       and every link in lineage.outgoing[region] { link.standing is not :waiting(_) }
   }
 
+  // Nor is damage simply unseen if later damage of its kind may have been put in the wrong place.
+  claim if result is :unseen {
+    every other, patch in lineage.patches {
+      if lineage.nodes[other].stage > lineage.nodes[region].stage
+          and patch.kind == lineage.patches[region].kind {
+        not patch.placement.accuracy.is_poor
+      }
+    }
+  }
+
   children = direct_children(lineage, region)
   if children.size > 1 { return :split(children) }
   if children.first() is some(child) {

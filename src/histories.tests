@@ -362,7 +362,8 @@ fn expect_splits_and_merges(lineage: Lineage, links: Standings) {
 // join it to one of that survey's regions. Of a later survey it then has to.
 fn expect_absences(lineage: Lineage, links: Standings) {
   for region in 0..lineage.nodes.size {
-    text = report.region_history(lineage, region)
+    lines = report.region_history(lineage, region).lines()
+    text = lines.filter(line => not line.starts_with("  alignment is poor")).join("\n") + "\n"
     for stage in lineage.stages {
       may_show = stage.regions().any(other => leads(links, min(region, other), max(region, other)))
       says_unseen = text.contains("\n{stage.id} ({stage.date})\n  not seen\n")

@@ -110,6 +110,32 @@ pub spec fn Lineage.crosses_repair(self, earlier: Size, later: Size) -> Bool {
   }
 }
 
+pub spec fn lists_poor_stages(
+  poor: Map<Text, List<Size>>,
+  nodes: [Node],
+  patches: [Patch],
+) -> Bool {
+  every region, patch in patches {
+    if patch.placement.accuracy.is_poor {
+      region < nodes.size
+        and poor.get(patch.kind) is some(stages)
+        and stages.has(nodes[region].stage)
+    }
+  }
+    and every kind, stages in poor {
+      every stage in stages { has_poor(stage, kind, nodes, patches) }
+    }
+}
+
+pub spec fn has_poor(stage: Int, kind: Str, nodes: [Node], patches: [Patch]) -> Bool {
+  any region, patch in patches {
+    patch.placement.accuracy.is_poor
+      and patch.kind == kind
+      and region < nodes.size
+      and nodes[region].stage == stage
+  }
+}
+
 // Every list but `stages` has one item for each region.
 pub type Lineage {
   pub readonly stages: List<Stage>,
@@ -117,6 +143,8 @@ pub type Lineage {
   pub readonly patches: List<Patch>,
   pub readonly incoming: List<List<Link>>,
   pub readonly outgoing: List<List<Link>>,
+  // For each kind, the surveys that have a poorly aligned region of it.
+  pub readonly poor_stages: Map<Text, List<Size>>,
   // The regions that were rejected as a parent of this one, or of one that it may descend from,
   // each with the share of it that was overlapped then.
   ruled_out: List<Map<Size, F64>>,
@@ -129,6 +157,7 @@ pub type Lineage {
   claim every at, stage in @stages { stage.is_number(at, @nodes) }
   claim every node in @nodes { node.stage < @stages.size }
   claim every id, region in @numbers { region < @nodes.size and @nodes[region].id == id }
+  claim lists_poor_stages(@poor_stages, @nodes, @patches)
 
   // A link is listed at both of its ends, and nowhere else.
   claim every region, links in @incoming {
@@ -392,6 +421,7 @@ fn unlinked(record: Record) -> Lineage {
     panic("a record only takes surveys that can be placed")
   }
 
+  poor_stages = poor_stages_of(nodes, patches)
   no_links = List.filled(nodes.size, List<Link>())
   no_shares = List.filled(nodes.size, Map<Size, F64>())
   Lineage {
@@ -400,10 +430,25 @@ fn unlinked(record: Record) -> Lineage {
     patches,
     incoming: no_links,
     outgoing: no_links,
+    poor_stages,
     ruled_out: no_shares,
     ruled_out_ancestors: no_shares,
     numbers: Map.of_pairs(List.filled_by(nodes.size, at => (nodes[at].id, Size(at)))),
   }
+}
+
+fn poor_stages_of(nodes: [Node], patches: [Patch]) -> Map<Text, List<Size>> {
+  claim lists_poor_stages(result, nodes, patches)
+
+  var poor = Map<Text, List<Size>>()
+  for region, patch in patches {
+    invariant lists_poor_stages(poor, nodes, patches[..region])
+
+    if not patch.placement.accuracy.is_poor { continue }
+    _ = poor.get_or_insert(patch.kind, []).push_unique(nodes[region].stage)
+  }
+
+  poor
 }
 
 pub fn Stage.regions(self) -> List<Size> {

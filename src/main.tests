@@ -237,6 +237,7 @@ test "history doesn't call a region unseen while its link waits" with scenarios 
       2001 (2001-01-01)
         2001/a (stain): in the first survey; fate undecided; 1 link waits
       2003 (2003-01-01)
+        alignment is poor: error 3.99, tolerance 2
         undecided, as a link waits
       links
         2001/a -> 2003/m: waits, as the alignment is poor (overlap 100% and 100%)

@@ -89,6 +89,13 @@ fn stage_heading(stage: Stage) -> Text {
   "{stage.id} ({stage.date}){treatment}"
 }
 
+// What a survey seems to show, or not to show, may be down to a poor alignment.
+fn heading_with_warning(stage: Stage) -> List<Text> {
+  var lines: List<Text> = [stage_heading(stage)]
+  if stage.poor_count > 0 { lines.push("  {alignment_text(stage)}") }
+  lines
+}
+
 // How well each of a survey's landmarks agrees with the others, and what would mend a poor fit.
 pub fn landmarks(record: Record, id: Str) -> Text {
   registration = record.registration(id)
@@ -164,9 +171,11 @@ fn origin_text(lineage: Lineage, region: Size) -> Text {
 }
 
 fn fate_text(lineage: Lineage, region: Size) -> Text {
+  unseen = "not seen since, and not marked repaired"
   match status.fate(lineage, region) {
     :current => "current"
-    :unseen => "not seen since, and not marked repaired"
+    :unseen => unseen
+    :unaligned(stage) => "{unseen}; {lineage.stages[stage].id} is poorly aligned"
     :undecided => "fate undecided"
     :repaired(entry) => "marked repaired in #{entry}"
     :continued(child) => "continued as {lineage.nodes[child].id}"
@@ -214,7 +223,7 @@ pub fn region_history(lineage: Lineage, region: Size) -> Text {
   first = lineage.nodes[members[0]].stage
   var lines = List<Text>()
   for stage in lineage.stages[first..] {
-    lines.push(stage_heading(stage))
+    lines.append(heading_with_warning(stage))
     present = members.filter(member => stage.first <= member < stage.end)
     for member in present { lines.push("  {region_text(lineage, member)}") }
     if present.is_empty() {
@@ -234,8 +243,7 @@ pub fn spot_history(lineage: Lineage, spot: Spot) -> Text {
   var lines: List<Text> = ["spot {coordinate(spot.point.x)}, {coordinate(spot.point.y)}{caveat}"]
   for at, sightings in trace_back(lineage, spot) {
     stage = lineage.stages[at]
-    lines.push(stage_heading(stage))
-    if stage.poor_count > 0 { lines.push("  {alignment_text(stage)}") }
+    lines.append(heading_with_warning(stage))
     if sightings.is_empty() { lines.push("  nothing outlined here") }
     for seen in sightings {
       lines.push("  {seen.relation.name}: {region_text(lineage, seen.region)}")

@@ -1,6 +1,6 @@
 // Where each region came from, and what became of it.
 import ./history { is_ancestor }
-import ./lineage { Lineage, Link, is_among, leads_on_before }
+import ./lineage { Lineage, Link, has_poor, is_among, leads_on_before }
 import ./record { EntryNumber, Record, repair_stands }
 
 pub type Origin =
@@ -15,6 +15,7 @@ pub type Origin =
 pub type Fate =
   | current                // It's in the latest survey.
   | unseen                 // No later survey shows it, which doesn't mean that it's gone.
+  | unaligned(Size)        // Likewise, but this later survey has its kind poorly aligned.
   | undecided              // Its only links to later regions are waiting.
   | repaired(EntryNumber)  // It has no children, and this entry marks it repaired.
   | continued(Size)
@@ -33,7 +34,7 @@ pub spec fn Fate.names(self, region: Size) -> Bool {
   match self {
     :continued(child) | :merged(child) => child == region
     :split(children) => children.has(region)
-    :current | :unseen | :undecided | :repaired(_) => false
+    :current | :unseen | :unaligned(_) | :undecided | :repaired(_) => false
   }
 }
 
@@ -127,21 +128,28 @@ pub fn fate(lineage: Lineage, region: Size) -> Fate {
     result.names(child) == is_direct_parent(lineage, region, child)
   }
 
-  // These two never hide a repair or a link that waits, and only the latest survey is current.
-  claim if result is :current | :unseen {
+  // These never hide a repair or a link that waits, and only the latest survey is current.
+  claim if result is :current | :unseen | :unaligned(_) {
     lineage.nodes[region].repair is none
       and (result is :current) == (lineage.nodes[region].stage == lineage.stages.size - 1)
       and every link in lineage.outgoing[region] { link.standing is not :waiting(_) }
   }
 
   // Nor is damage simply unseen if later damage of its kind may have been put in the wrong place.
-  claim if result is :unseen {
+  // The first such survey is named.
+  claim if result is :unseen | :unaligned(_) {
     every other, patch in lineage.patches {
       if lineage.nodes[other].stage > lineage.nodes[region].stage
-          and patch.kind == lineage.patches[region].kind {
-        not patch.placement.accuracy.is_poor
+          and patch.kind == lineage.patches[region].kind
+          and patch.placement.accuracy.is_poor {
+        result is :unaligned(first) and first <= lineage.nodes[other].stage
       }
     }
+  }
+
+  claim if result is :unaligned(first) {
+    first > lineage.nodes[region].stage
+      and has_poor(first, lineage.patches[region].kind, lineage.nodes, lineage.patches)
   }
 
   children = direct_children(lineage, region)
@@ -154,7 +162,10 @@ pub fn fate(lineage: Lineage, region: Size) -> Fate {
 
   if lineage.nodes[region].repair is some(entry) { return :repaired(entry) }
   if lineage.outgoing[region].any(link => link.is_waiting()) { return :undecided }
-  if lineage.nodes[region].stage == lineage.stages.size - 1 { :current } else { :unseen }
+  stage = lineage.nodes[region].stage
+  if stage == lineage.stages.size - 1 { return :current }
+  poor = lineage.poor_stages.get(lineage.patches[region].kind) else return :unseen
+  if poor.filter(other => other > stage).min() is some(first) { :unaligned(first) } else { :unseen }
 }
 
 // Whatever the record holds, a region is only called repaired by a mark that still stands.

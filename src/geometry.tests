@@ -1,4 +1,5 @@
 import math { tau }
+import random
 import ./exact
 import ./samples { is_close, outline, point, rectangle }
 
@@ -245,4 +246,46 @@ test "a pattern is measured rightly, however it falls among the rows" (
   share = F64(strings * count * 2 * half_width * size) / F64(1280 * 1280)
   measured = shape(rectangle(0, 0, 1280, 1280)).share_near(shape(outline(corners)), 0.0)
   expect is_close(measured, share, within: 0.02)
+}
+
+type Steps = Int where 100 <= it <= 250
+type Width = Int where 1 <= it <= 8
+
+// A finely traced crack, which runs level and may then bend upright. If it's narrow, its sides
+// cross.
+data Crack { steps: Steps, width: Width, offset: Place, is_bent: Bool, seed: u8 }
+
+fn Crack.outline(self) -> List<Point> {
+  var rng = random.new(@seed), sides = [List<Point>(), List<Point>()]
+  for step in 0..@steps {
+    for at, edit side in sides {
+      aside = F64(@offset) / 2.0 + F64(at * @width) + 3.0 * rng.float()
+      side.push(
+        if @is_bent and step > 80 {
+          Point { x: 180.0 - aside, y: F64(2 * step - 140) }
+        } else {
+          Point { x: F64(2 * step), y: aside }
+        }
+      )
+    }
+  }
+
+  sides[0] + sides[1].reversed()
+}
+
+fn with_axes_swapped(points: [Point]) -> List<Point> { points.map(p => Point { x: p.y, y: p.x }) }
+
+test "a finely traced crack has the same area and shares, whichever way it runs" (
+  a: Crack,
+  b: Crack,
+  reach: Reach,
+) {
+  set_time_limit(120s)
+  (own, other) = (shape(a.outline()), shape(b.outline()))
+  (upright, other_upright) =
+    (shape(with_axes_swapped(a.outline())), shape(with_axes_swapped(b.outline())))
+  share = own.share_near(other, F64(reach))
+  expect is_close(own.area, upright.area)
+  expect is_close(share, upright.share_near(other_upright, F64(reach)), within: 0.005)
+  expect share <= own.most_share_near(other, F64(reach))
 }

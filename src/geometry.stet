@@ -1,8 +1,9 @@
 // Outlines in a plane, and how much of one lies on or near another.
 //
 // An outline is a closed polygon that may be concave or cross itself, as freehand ones do. Whatever
-// it winds around is inside it. Areas are measured in horizontal rows, so nothing has to be
-// clipped.
+// it winds around is inside it. Areas are measured in horizontal rows, so one outline never has to
+// be clipped to another.
+part strips
 
 // These are far beyond any image or object, and keep every area finite and above zero.
 const max_coordinate = 1e9
@@ -69,7 +70,8 @@ fn Bounds.columns(self, span: Span) -> u64 {
   (u64.max_value() <<% @column_at(span.left)) & (u64.max_value() >> (63 - @column_at(span.right)))
 }
 
-// `winding` is 1 if the edge was drawn from its low end to its high end, and otherwise -1.
+// `winding` is 1 if the edge was drawn from its low end to its high end, and otherwise -1. A
+// strip's seam may stand for several edges.
 data Edge { low: Point, high: Point, winding: Int }
 
 // A stretch of one row, or of an edge.
@@ -81,6 +83,13 @@ const whole_edge = Span { left: 0.0, right: 1.0 }
 // are those of the rows whose middles are in it.
 data Band { columns: u64 = 0, height: F64 = 0.0, area: F64 = 0.0 }
 
+// Adds another strip's part of the same band.
+fn Band.add(edit self, other: Band) {
+  @columns |= other.columns
+  @height = max(@height, other.height)
+  @area += other.area
+}
+
 pub type Shape {
   edges: List<Edge>,  // These are in order of their low ends.
   bounds: Bounds,
@@ -91,36 +100,47 @@ pub type Shape {
 
 // Returns none if the points enclose nothing, or one is out of range.
 pub fn Shape.of(points: [Point]) -> Shape? {
-  first = try points.first()
-  if not points.all(point => point.is_in_range()) { return none }
+  if points.is_empty() or not points.all(point => point.is_in_range()) { return none }
 
-  var edges = List<Edge>()
-  var bounds = Bounds { left: first.x, right: first.x, low: first.y, high: first.y }
-  for at, from in points {
-    to = points[(at + 1) % points.size]
-    edges.push(
-      if from.y <= to.y {
-        Edge { low: from, high: to, winding: 1 }
-      } else {
-        Edge { low: to, high: from, winding: -1 }
-      }
-    )
-
-    bounds = Bounds {
-      left: min(bounds.left, from.x),
-      right: max(bounds.right, from.x),
-      low: min(bounds.low, from.y),
-      high: max(bounds.high, from.y),
-    }
-  }
-
+  var edges =
+    List.filled_by(points.size, at => Edge.of(points[at], points[(at + 1) % points.size], 1))
   edges.sort_by(edge => edge.low.y)
+  bounds = Bounds.of(edges)
   if min(bounds.width(), bounds.height()) < min_extent { return none }
-  var shape = Shape { edges, bounds }
-  (shape.cuts, shape.bands, shape.area) = shape.measure()
+  shape = Shape.within(bounds, edges)
 
   // Rounding can give points on one line a trace of an area.
   if shape.area > 1e-9 * max(bounds.width(), bounds.height()).powi(2) { shape } else { none }
+}
+
+fn Bounds.of(edges: [Edge]) -> Bounds {
+  first = edges[0].low
+  var bounds = Bounds { left: first.x, right: first.x, low: first.y, high: first.y }
+  for edge in edges {
+    bounds = Bounds {
+      left: min(bounds.left, min(edge.low.x, edge.high.x)),
+      right: max(bounds.right, max(edge.low.x, edge.high.x)),
+      low: min(bounds.low, edge.low.y),
+      high: max(bounds.high, edge.high.y),
+    }
+  }
+
+  bounds
+}
+
+fn Shape.within(bounds: Bounds, take edges: List<Edge>) -> Shape {
+  var cuts = List<F64>(), bands = List.filled(band_count, Band {})
+  if strips_of(edges, bounds) is some(strips) {
+    for strip in strips {
+      (own_cuts, own_bands) = bounds.measure(strip.own)
+      cuts.extend(own_cuts)
+      for at, band in own_bands { bands[at].add(band) }
+    }
+  } else {
+    (cuts, bands) = bounds.measure(edges)
+  }
+
+  Shape { edges, bounds, cuts, area: bands.sum(band => band.area), bands }
 }
 
 // The heights at which edges cross each other. They have to be in order of their low ends.
@@ -139,18 +159,18 @@ fn knots_in(edges: [Edge]) -> List<F64> {
   heights
 }
 
-// Returns the cuts, the bands and the whole area.
-fn Shape.measure(self) -> (List<F64>, List<Band>, F64) {
+// Returns the cuts and the bands of an outline that lies within these bounds.
+fn Bounds.measure(self, edges: [Edge]) -> (List<F64>, List<Band>) {
   var bands = List.filled(band_count, Band {}), sweep = Sweep { reach: 0.0 }
-  var cuts = knots_in(@edges), rows = List<(F64, F64, F64)>()
-  @bounds.each_row(@edges, cuts, (y, height) => {
-    sweep.move_to(@edges, y)
-    edit band = bands[@bounds.band_at(y)]
+  var cuts = knots_in(edges), rows = List<(F64, F64, F64)>()
+  @each_row(edges, cuts, (y, height) => {
+    sweep.move_to(edges, y)
+    edit band = bands[@band_at(y)]
     band.height += height
     row_area = height * total_length(sweep.spans)
     band.area += row_area
     rows.push((y - height / 2.0, height, row_area))
-    for span in sweep.spans { band.columns |= @bounds.columns(span) }
+    for span in sweep.spans { band.columns |= @columns(span) }
   })
 
   // Those rows give the exact area, but the fuller ones are too coarse to compare with another
@@ -163,14 +183,14 @@ fn Shape.measure(self) -> (List<F64>, List<Band>, F64) {
   }
 
   // The outline also passes between the middles of rows.
-  for edge in @edges {
-    for at in @bounds.band_at(edge.low.y)..=@bounds.band_at(edge.high.y) {
-      span = edge.between(@bounds.y_of(at) - slack, @bounds.y_of(at + 1) + slack)
-      bands[at].columns |= @bounds.columns(span)
+  for edge in edges {
+    for at in @band_at(edge.low.y)..=@band_at(edge.high.y) {
+      span = edge.between(@y_of(at) - slack, @y_of(at + 1) + slack)
+      bands[at].columns |= @columns(span)
     }
   }
 
-  (cuts, bands, area)
+  (cuts, bands)
 }
 
 // A quick test, which is false only if no part of this shape is within `reach` of the other.
@@ -195,6 +215,11 @@ pub fn Shape.bounds_within(self, reach: F64) -> Bounds {
 // The share of this shape's area, from 0 to 1, that's inside the other or within `reach` of it.
 // Here and below, reach is measured along each axis.
 pub fn Shape.share_near(self, other: Shape, reach: F64) -> F64 {
+  strips = @strips_with(other, reach) else return @area_near(other, reach) / @area
+  @area_near_in(strips, other, reach) / @area
+}
+
+fn Shape.area_near(self, other: Shape, reach: F64) -> F64 {
   var own = Sweep { reach: 0.0 }, theirs = Sweep { reach }, near = [0.0; band_count]
   most = @most_near_by_band(other, reach)
   edges = @edges.filter(edge => {
@@ -213,7 +238,7 @@ pub fn Shape.share_near(self, other: Shape, reach: F64) -> F64 {
       min(near[band] + height * common_length(own.spans, theirs.spans), @bands[band].area)
   })
 
-  near.sum() / @area
+  near.sum()
 }
 
 // The heights at which the part of a row that's near the other shape may change all at once. The
@@ -362,6 +387,14 @@ fn Sweep.move_to(edit self, edges: [Edge], y: F64) {
   }
 
   join_overlaps(edit @spans)
+}
+
+fn Edge.of(from: Point, to: Point, winding: Int) -> Edge {
+  if from.y <= to.y {
+    Edge { low: from, high: to, winding }
+  } else {
+    Edge { low: to, high: from, winding: -winding }
+  }
 }
 
 fn Edge.run(self) -> F64 { @high.x - @low.x }

@@ -248,7 +248,7 @@ test "a pattern is measured rightly, however it falls among the rows" (
   expect is_close(measured, share, within: 0.02)
 }
 
-type Steps = Int where 100 <= it <= 250
+type Steps = Int where 100 <= it <= 600
 type Width = Int where 1 <= it <= 8
 
 // A finely traced crack, which runs level and may then bend upright. If it's narrow, its sides
@@ -261,8 +261,8 @@ fn Crack.outline(self) -> List<Point> {
     for at, edit side in sides {
       aside = F64(@offset) / 2.0 + F64(at * @width) + 3.0 * rng.float()
       side.push(
-        if @is_bent and step > 80 {
-          Point { x: 180.0 - aside, y: F64(2 * step - 140) }
+        if @is_bent and step > @steps / 2 {
+          Point { x: F64(@steps + 20) - aside, y: F64(2 * step - @steps + 20) }
         } else {
           Point { x: F64(2 * step), y: aside }
         }
@@ -286,6 +286,114 @@ test "a finely traced crack has the same area and shares, whichever way it runs"
     (shape(with_axes_swapped(a.outline())), shape(with_axes_swapped(b.outline())))
   share = own.share_near(other, F64(reach))
   expect is_close(own.area, upright.area)
-  expect is_close(share, upright.share_near(other_upright, F64(reach)), within: 0.005)
-  expect share <= own.most_share_near(other, F64(reach))
+  expect is_close(share, upright.share_near(other_upright, F64(reach)), within: 0.02)
+  expect_as_accurate(own, other, F64(reach))
+}
+
+test "a crack's share holds up under a reach that's far longer than its edges" (
+  a: Crack,
+  b: Crack,
+) {
+  set_time_limit(120s)
+  beside = b.outline().map(p => p.plus(point(0, 36)))
+  expect_as_accurate(shape(a.outline()), shape(beside), 35.0)
+}
+
+// Strips may lose half a point against the whole outline. A thousand more rows say what's right.
+fn expect_as_accurate(own: Shape, other: Shape, reach: F64) {
+  var fine = copy own
+  for at in 1..1000 {
+    fine.cuts.push(own.bounds.low + own.bounds.height() * F64(at) / 1000.0)
+  }
+
+  right = fine.area_near(other, reach) / own.area
+  (share, whole) = (own.share_near(other, reach), own.area_near(other, reach) / own.area)
+  expect is_close(share, right, within: (whole - right).abs() + 0.005)
+  expect share <= own.most_share_near(other, reach)
+}
+
+test "a bent crack can be measured more closely in strips than whole" {
+  crack = Crack { steps: 512, width: 1, offset: 0, is_bent: true, seed: 0 }
+  expect_as_accurate(shape(crack.outline()), shape(Crack { ..crack, steps: 513 }.outline()), 0.0)
+}
+
+// Whole numbers put many cuts right through a corner, or along an edge.
+test "any two outlines keep their area and share when they're cut and turned" (
+  a: Corners,
+  b: Corners,
+  reach: Reach,
+  turn: Turn,
+  line: Place,
+) {
+  (first, second, margin) = (drawn(a, turn), drawn(b, turn), F64(reach) / 2.0)
+  own = Shape.of(first) else return
+  other = Shape.of(second) else return
+  var strips = List<Strip>(), area = 0.0
+  for (side, beyond) in [(Side.left, margin), (Side.right, -margin)] {
+    piece = cut(own.edges, F64(line), side)
+    others = cut(other.edges, F64(line) + beyond, side)
+    if piece.is_empty() { continue }
+    area += Shape.piece(piece).area
+    if not others.is_empty() { strips.push(Strip { own: piece, others }) }
+  }
+
+  if each(false, true) {
+    strips =
+      strips.map(strip => Strip { own: transposed(strip.own), others: transposed(strip.others) })
+  }
+
+  expect is_close(area, exact.area(first))
+  expect is_close(
+    own.area_near_in(strips, other, margin) / own.area,
+    exact.share(first, second, margin),
+    within: 0.02,
+  )
+}
+
+// Goes right by whole steps, with many spikes and knots, and then comes back the same way or
+// another.
+fn scribble(edit rng: random.Rng, is_spike: Bool) -> List<Point> {
+  var there = List<Point>(), back = List<Point>(), x = 0
+  for _ in 0..500 {
+    x += rng.below(5) - 1
+    there.push(point(x, rng.below(4)))
+    back.push(if is_spike and x > 100 { there[there.size - 1] } else { point(x, rng.below(7)) })
+  }
+
+  there + back.reversed()
+}
+
+fn check_scribbles(seed: u32, reach: Reach, lift: Reach) {
+  var rng = random.new(seed)
+  crowded = shape(scribble(edit rng, rng.below(2) == 0))
+  partner = shape(match rng.below(3) {
+    0 => rectangle(rng.below(200), 2 * lift, 400, 9)
+    else => scribble(edit rng, rng.below(2) == 0).map(p => p.plus(point(0, 2 * lift)))
+  })
+
+  expect strips_of(crowded.edges, crowded.bounds) is not none
+  expect is_close(crowded.area, crowded.bounds.measure(crowded.edges).1.sum(band => band.area))
+  expect_as_accurate(crowded, partner, F64(reach) / 2.0)
+  expect_as_accurate(partner, crowded, F64(reach) / 2.0)
+}
+
+test "a crowded outline's share is as accurate in strips as whole" (
+  seed: u32,
+  reach: Reach,
+  lift: Reach,
+) {
+  set_time_limit(120s)
+  check_scribbles(seed, reach, lift)
+}
+
+test "a turned piece needs rows between its corners" { check_scribbles(5, 2, 1) }
+
+test "a level crack is turned whole, a bent one is cut, and an upright one is left alone" {
+  level = Crack { steps: 600, width: 4, offset: 0, is_bent: false, seed: 0 }.outline()
+  upright = with_axes_swapped(level)
+  bent = upright[..600].reversed() + level + upright[600..].reversed()
+  counts =
+    [level, upright, bent].map(points => { shape(points).strips_with(shape(points), 1.0)?.size })
+
+  expect counts[0] == 1 and counts[1] is none and counts[2] is some(count) and count > 1
 }

@@ -1,7 +1,7 @@
 import random { Rng }
 import ./lineage { Lineage }
 import ./registration { Landmark }
-import ./samples { entry_for, grid, point, record_of, slanted, slanted_panel, stain, survey_in }
+import ./samples { correction, grid, point, record_of, slanted, slanted_panel, stain, survey_in }
 import ./sketches { pick }
 import ./views { View, jitter }
 
@@ -13,10 +13,7 @@ fn remedies(record: Record) -> List<Remedy> { suggestions(record, "1").map(found
 
 // The survey's error after a real correction. It's none if that's refused or can't be checked.
 fn error_after(take record: Record, take registration: Registration) -> F64? {
-  record.add(entry_for(:correction(Correction { survey: "1", registration }))) catch _ {
-    return none
-  }
-
+  record.add(correction("1", registration)) catch _ { return none }
   Lineage.of(record).stages[0].alignment.error
 }
 

@@ -6,9 +6,11 @@ import ./exact
 import ./lineage { Lineage, Standing }
 import ./matching { Doubt }
 import ./plain_links { Seen, Standings, is_ancestor, leads, links_among }
-import ./record { Correction, Record, Refusal }
+import ./record { Record, Refusal }
 import ./report
-import ./samples { decision, entry_for, is_close, new_year, redating, reopening, repair, survey_in }
+import ./samples {
+  correction, decision, entry_for, is_close, new_year, redating, reopening, repair, survey_in,
+}
 import ./sketches { Camera, Marking, Sketch, pick }
 import ./status
 import ./survey { Region, Survey }
@@ -72,7 +74,7 @@ fn History.correct(edit self, edit rng: Rng) {
   edit visit = @visits[rng.below(@visits.size)]
   visit.marking = Marking.draw(edit rng)
   registration = visit.marking.registration(visit.camera)
-  @record.add(entry_for(:correction(Correction { survey: visit.id, registration })))
+  @record.add(correction(visit.id, registration))
   @shares.clear()
 }
 
@@ -180,30 +182,32 @@ fn History.repair_or_reopen(edit self, edit rng: Rng) {
   @repairs[name] = Marked { entry: @record.entries.size, date }
 }
 
-// Rejects, as a region's parent, an ancestor of a region that has a link to it.
-fn History.reject_forebear(edit self, edit rng: Rng, links: Standings) {
-  var pairs = List<(Int, Int)>()
+// `region` is an ancestor of `parent`, which has a link of any standing to `child`.
+data Forebear { region: Int, parent: Int, child: Int }
+
+fn forebears_in(links: Standings) -> List<Forebear> {
+  var found = List<Forebear>()
   for (parent, child), _ in links {
-    for forebear in 0..parent {
-      if is_ancestor(links, forebear, parent) { pairs.push((forebear, child)) }
+    for region in 0..parent {
+      if is_ancestor(links, region, parent) { found.push(Forebear { region, parent, child }) }
     }
   }
 
-  if pairs.is_empty() { return }
-  (regions, (earlier, later)) = (@regions(), pick(edit rng, pairs))
-  @decide(regions[earlier], regions[later], false)
+  found
+}
+
+// Rejects, as a region's parent, an ancestor of a region that has a link to it.
+fn History.reject_forebear(edit self, edit rng: Rng, links: Standings) {
+  forebears = forebears_in(links)
+  if forebears.is_empty() { return }
+  (regions, forebear) = (@regions(), pick(edit rng, forebears))
+  @decide(regions[forebear.region], regions[forebear.child], false)
 }
 
 // Marks an ancestor of a link's earlier region repaired, on the day of one of the link's surveys.
 fn History.repair_forebear(edit self, edit rng: Rng, links: Standings) {
-  var choices = List<(Int, Int)>()
-  for (parent, child), _ in links {
-    for forebear in 0..parent {
-      if is_ancestor(links, forebear, parent) {
-        choices.extend([(forebear, parent), (forebear, child)])
-      }
-    }
-  }
+  choices = forebears_in(links)
+    .flat_map(found => { [(found.region, found.parent), (found.region, found.child)] })
 
   if choices.is_empty() { return }
   (regions, (forebear, seen)) = (@regions(), pick(edit rng, choices))

@@ -1,7 +1,6 @@
-import ./record { Correction }
 import ./samples {
-  decision, entry_for, id, new_year, record_of, redating, reopening, repair, shifted, sloppy, stain,
-  survey_in, yearly,
+  boxed, correction, decision, entry_for, id, new_year, record_of, redating, reopening, repair,
+  shifted, sloppy, stain, survey_in, yearly,
 }
 import ./survey { Region, Survey }
 
@@ -32,7 +31,7 @@ test "split pieces keep their parent, and a merged region keeps all of its own" 
 
 test "outlines are compared where their registrations put them, whatever their kinds' case" {
   moved = Survey {
-    ..survey_in(2, [Region { ..stain("b", 500, 600), kind: "Stain" }, stain("c", 0, 100)]),
+    ..survey_in(2, [boxed("b", "Stain", 500, 0, 600, 100), stain("c", 0, 100)]),
     registration: shifted(500),
   }
 
@@ -41,8 +40,8 @@ test "outlines are compared where their registrations put them, whatever their k
 
 test "a correction redoes the links, and the old ones can still be seen" {
   var record = yearly([[stain("a", 0, 100)], [stain("b", 0, 100), stain("c", 500, 600)]])
-  record.add(entry_for(:correction(Correction { survey: "2", registration: sloppy() })))
-  record.add(entry_for(:correction(Correction { survey: "2", registration: shifted(500) })))
+  record.add(correction("2", sloppy()))
+  record.add(correction("2", shifted(500)))
   expect links(record) == ["1/a 2/c automatic"]
   expect links(record.as_of(3)) == ["1/a 2/b poor_alignment"]
   expect links(record.as_of(2)) == ["1/a 2/b automatic"]
@@ -62,7 +61,7 @@ test "a region that went unseen is found again" {
 
 test "an unseen region waits if a more recent one fits too" {
   record = yearly([
-    [stain("a", 0, 100), stain("b", 200, 300), Region { ..stain("c", 120, 130), kind: "crack" }],
+    [stain("a", 0, 100), stain("b", 200, 300), boxed("c", "crack", 120, 0, 130, 100)],
     [stain("a", 0, 100)],
     [stain("m", 0, 300)],
   ])
@@ -77,11 +76,11 @@ test "a region whose link waits isn't also matched with that region's descendant
 test "the latest decision counts, and outlasts a correction" {
   var record = yearly([[stain("a", 0, 100)], [stain("b", 60, 160)]])
   record.add(decision("1/a", "2/b", true))
-  record.add(entry_for(:correction(Correction { survey: "2", registration: shifted(500) })))
+  record.add(correction("2", shifted(500)))
   expect links(record) == ["1/a 2/b accepted"] and Lineage.of(record).parents(1) == [0]
 
   record.add(decision("1/a", "2/b", false))
-  record.add(entry_for(:correction(Correction { survey: "2", registration: shifted(60) })))
+  record.add(correction("2", shifted(60)))
   expect links(record) == ["1/a 2/b rejected"] and Lineage.of(record).parents(1) == []
 }
 

@@ -3,11 +3,10 @@ import server/scenarios {
   CommandResult, check_all_or_nothing, check_concurrent, read_file, run_command, write_file,
 }
 import time
-import ./record { Correction }
 import ./registration { Landmark, Mapping, Registration }
 import ./samples {
-  entry_for, grid, outline, point, rectangle, shifted, slanted, slanted_panel, sloppy, stain,
-  survey_in,
+  boxed, correction, grid, outline, pairing, point, rectangle, shifted, slanted, slanted_panel,
+  sloppy, stain, survey_in,
 }
 import ./survey { Region }
 
@@ -392,7 +391,7 @@ test "rejecting a slight overlap doesn't answer for an ancestor that covers more
 }
 
 test "damage of another kind, or in another place, has still appeared" with scenarios {
-  (left, crack) = (stain("l", 0, 40), Region { ..stain("r", 60, 100), kind: "crack" })
+  (left, crack) = (stain("l", 0, 40), boxed("r", "crack", 60, 0, 100, 100))
   with_surveys(2000, [[stain("p", 0, 100)], [left], [left, crack, stain("n", 200, 240)]], () => {
     expect lineage("status 2002") == """
       2002 (2002-01-01)
@@ -404,20 +403,23 @@ test "damage of another kind, or in another place, has still appeared" with scen
   })
 }
 
-fn crack_at(name: Str, x: Int, y: Int) -> Region {
-  Region { id: name, kind: "crack", outline: rectangle(x, y, x + 1, y + 30) }
-}
-
 fn import_survey(survey: Survey) -> Text {
   write_file("in", json.encode(survey))
   lineage("import in --by Ana")
 }
 
 test "a crack beside a stray landmark isn't linked to its neighbor" with scenarios {
-  before =
-    survey_in(2000, [crack_at("a", 180, 105), crack_at("b", 188, 105), crack_at("far", 60, 45)])
-  after =
-    survey_in(2001, [crack_at("a", 172, 105), crack_at("b", 180, 105), crack_at("far", 60, 45)])
+  far = boxed("far", "crack", 60, 45, 61, 75)
+  before = survey_in(2000, [
+    boxed("a", "crack", 180, 105, 181, 135),
+    boxed("b", "crack", 188, 105, 189, 135),
+    far,
+  ])
+  after = survey_in(2001, [
+    boxed("a", "crack", 172, 105, 173, 135),
+    boxed("b", "crack", 180, 105, 181, 135),
+    far,
+  ])
   scenarios.run(main, autostart: false, () => {
     _ = import_survey(Survey { ..before, registration: grid(0) })
     expect import_survey(Survey { ..after, registration: grid(8) }) == """
@@ -438,8 +440,8 @@ test "a crack beside a stray landmark isn't linked to its neighbor" with scenari
 }
 
 test "a stray landmark is named though no region is beside it" with scenarios {
-  middle = Region { ..stain("a", 0, 1), outline: rectangle(160, 100, 200, 140) }
-  corner = Region { ..middle, outline: rectangle(0, 0, 40, 40) }
+  middle = boxed("a", "stain", 160, 100, 200, 140)
+  corner = boxed("a", "stain", 0, 0, 40, 40)
   scenarios.run(main, autostart: false, () => {
     _ = import_survey(Survey { ..survey_in(2000, [middle]), registration: grid(0) })
     _ = import_survey(Survey { ..survey_in(2001, [middle]), registration: grid(3) })
@@ -483,15 +485,11 @@ test "a survey from in between doesn't bypass a rejection" with scenarios {
 }
 
 test "pending names a survey whose fit is too poor to match anything" with scenarios {
-  corner = Region { ..stain("a", 0, 1), outline: rectangle(0, 0, 40, 40) }
-  var landmarks = rectangle(0, 0, 400, 300).map(place => Landmark { image: place, shared: place })
-  landmarks[0].shared.x = 200.0
+  corner = boxed("a", "stain", 0, 0, 40, 40)
+  var registration = pairing(rectangle(0, 0, 400, 300), rectangle(0, 0, 400, 300))
+  registration.landmarks[0].shared.x = 200.0
   with_surveys(2000, [[corner]], () => {
-    _ = import_survey(Survey {
-      ..survey_in(2001, [corner]),
-      registration: Registration { landmarks },
-    })
-
+    _ = import_survey(Survey { ..survey_in(2001, [corner]), registration })
     expect lineage("pending") == """
       2001: alignment is poor: error 200.00, tolerance 2
       no links are waiting
@@ -551,10 +549,6 @@ test "a survey from before a repair isn't in doubt, though it's imported afterwa
         2000/a (stain): in the first survey; continued as 2001/a; though marked repaired in #2
       """
   })
-}
-
-fn boxed(name: Str, kind: Str, left: Int, low: Int, right: Int, high: Int) -> Region {
-  Region { id: name, kind, outline: rectangle(left, low, right, high) }
 }
 
 fn long_crack() -> Region { boxed("c", "crack", 300, 40, 301, 240) }
@@ -926,13 +920,12 @@ test "a correction with no tolerance keeps the survey's own" with scenarios {
 test "a correction that's already recorded keeps its tolerance" with scenarios {
   var survey = survey_in(2010, [stain("p", 100, 160)])
   survey.registration.landmarks[0].shared.x = 1.0
-  correction =
-    entry_for(:correction(Correction { survey: "2010", registration: survey.registration }))
+  recorded = correction("2010", survey.registration)
   with_surveys(2000, [copy survey.regions], () => {
     write_file("in", with_tolerance(survey, 0.2))
     _ = lineage("import in --by Ana")
     saved = read_file("art") else panic("it was imported")
-    entry = with_tolerance(correction, each(some(2.0), none))
+    entry = with_tolerance(recorded, each(some(2.0), none))
     write_file("art", saved + `{"number":3,"entry":` + entry + "}\n")
     expect lineage("status 2010") == """
       2010 (2010-01-01)

@@ -1,10 +1,6 @@
 import random
-import ./samples { is_close, outline, point, rectangle }
+import ./samples { is_close, outline, pairing, point, rectangle }
 import ./views { PlainFit, View, jitter }
-
-fn pairing(image: [Point], shared: [Point]) -> List<Landmark> {
-  List.filled_by(image.size, at => Landmark { image: image[at], shared: shared[at] })
-}
 
 test "any view is found again, and so is its horizon" (seed: u32) {
   var rng = random.new(seed)
@@ -54,7 +50,7 @@ test "a long, thin strip far from the origin is fitted as well" (seed: u32) {
   var rng = random.new(seed)
   (view, far) = (View.draw(edit rng), point(900_000_000, -900_000_000))
   spots = outline([(0, 0), (400, 0), (400, 1), (0, 1), (100, 0), (250, 1), (300, 0)])
-  landmarks = pairing(spots.map(spot => view.shows(spot).times(1000.0).plus(far)), spots)
+  landmarks = pairing(spots.map(spot => view.shows(spot).times(1000.0).plus(far)), spots).landmarks
   fit = Perspective.fit(landmarks[..6])
   expect fit.to_shared(landmarks[6].image).distance_to(spots[6]) < 1e-6
 }
@@ -62,9 +58,9 @@ test "a long, thin strip far from the origin is fitted as well" (seed: u32) {
 test "it takes 4 to 100 landmarks" {
   curve = List.filled_by(each(0, 3, 4, 100, 101), at => point(at * 50, at * at))
   if curve.size is 4 | 100 {
-    _ = Perspective.fit(pairing(curve, curve))
+    _ = Perspective.fit(pairing(curve, curve).landmarks)
   } else {
-    expect Perspective.fit(pairing(curve, curve)) fails :perspective_count
+    expect Perspective.fit(pairing(curve, curve).landmarks) fails :perspective_count
   }
 }
 
@@ -78,27 +74,28 @@ test "landmarks that fix no single mapping are refused" {
     outline([(0, 0), (4, 0), (9, 0), (0, 9), (0, 9)]),
     outline([(7, 7), (7, 7), (7, 7), (7, 7)]),
   )
-  expect Perspective.fit(pairing(bad, bad)) fails :no_single_mapping
-  expect Perspective.fit(pairing(bad, good)) fails :no_single_mapping
-  expect Perspective.fit(pairing(good[..bad.size], bad)) fails :no_single_mapping
+  expect Perspective.fit(pairing(bad, bad).landmarks) fails :no_single_mapping
+  expect Perspective.fit(pairing(bad, good).landmarks) fails :no_single_mapping
+  expect Perspective.fit(pairing(good[..bad.size], bad).landmarks) fails :no_single_mapping
 }
 
 test "a landmark that's out of range is refused" {
   far = rectangle(0, 0, 2_000_000_000, 2_000_000_000)
-  expect Perspective.fit(pairing(far, rectangle(0, 0, 9, 9))) fails :out_of_range
+  expect Perspective.fit(pairing(far, rectangle(0, 0, 9, 9)).landmarks) fails :out_of_range
 }
 
 test "swapped corners, or one inside the others, put the horizon among the landmarks" {
   square = rectangle(0, 0, 9, 9)
   odd = outline(each([(9, 0), (0, 0), (9, 9), (0, 9)], [(0, 0), (9, 0), (2, 3), (0, 9)]))
-  expect Perspective.fit(pairing(square, odd)) fails :beyond_horizon
-  expect Perspective.fit(pairing(odd, square)) fails :beyond_horizon
+  expect Perspective.fit(pairing(square, odd).landmarks) fails :beyond_horizon
+  expect Perspective.fit(pairing(odd, square).landmarks) fails :beyond_horizon
 }
 
 test "a landmark from behind the lens is beyond the horizon" (seed: u32) {
   var rng = random.new(seed)
   view = View { ..View.draw(edit rng), tilt: Point { x: 0.002, y: 0.001 } }
   behind = point(-900, -300).plus(jitter(edit rng, 300.0))
-  landmarks = view.landmarks(edit rng, each(4, 9), 0.0) + pairing([view.shows(behind)], [behind])
+  landmarks =
+    view.landmarks(edit rng, each(4, 9), 0.0) + pairing([view.shows(behind)], [behind]).landmarks
   expect Perspective.fit(landmarks) fails :beyond_horizon
 }

@@ -1,12 +1,8 @@
 import ./samples {
-  decision, entry_for, id, new_year, outline, record_of, redating, reopening, repair, shifted,
-  stain, survey_in, yearly,
+  correction, decision, entry_for, id, new_year, outline, record_of, redating, reopening, repair,
+  shifted, stain, survey_in, yearly,
 }
 import ./survey { BadOutline }
-
-fn correction(survey: Str, registration: Registration) -> Entry {
-  entry_for(:correction(Correction { survey, registration }))
-}
 
 test "a correction takes effect, and leaves the survey as it was drawn" {
   drawn = survey_in(2001, [stain("a", 0, 100), stain("b", 200, 300)])
@@ -29,7 +25,7 @@ test "a survey can't be replaced, or use a name twice" {
 }
 
 test "what can't be placed in the shared coordinates is refused" {
-  line = Region { ..stain("a", 0, 1), outline: outline([(0, 0), (4, 4), (9, 9)]) }
+  line = Region { id: "a", kind: "crack", outline: outline([(0, 0), (4, 4), (9, 9)]) }
   expect record_of([survey_in(2001, [line])]) fails BadOutline { region: "a" }
 
   var record = record_of([survey_in(2001, [stain("far", 900_000_000, 900_000_100)])])

@@ -1,12 +1,6 @@
 import random
-import ./samples { grid, is_close, outline, point, rectangle, shifted, sloppy }
+import ./samples { grid, is_close, outline, pairing, point, rectangle, shifted, sloppy }
 import ./sketches { Camera, Marking, Sketch }
-
-fn pairing(image: [Point], shared: [Point]) -> Registration {
-  Registration {
-    landmarks: List.filled_by(image.size, at => Landmark { image: image[at], shared: shared[at] }),
-  }
-}
 
 type Factor = Int where -5 <= it <= 5
 

@@ -4,8 +4,10 @@
 // library's geometry.
 import ./history
 import ./lineage { Lineage }
-import ./record { Correction, Entry, Record }
-import ./samples { decision, entry_for, id, reopening, repair, shifted, sloppy, stain, survey_in }
+import ./record { Entry, Record }
+import ./samples {
+  correction, decision, entry_for, id, reopening, repair, shifted, sloppy, stain, survey_in,
+}
 import ./status
 import ./survey { Survey }
 
@@ -75,7 +77,7 @@ fn Model.apply(edit self, step: Step) -> (Entry, Bool)? {
       year = (try @pick(choice)).year
       @fits[year] = fit
       registration = with_fit(@surveys[year], fit).registration
-      (entry_for(:correction(Correction { survey: "{year}", registration })), true)
+      (correction("{year}", registration), true)
     }
     :decide(first, second, is_parent) => {
       (earlier, later) = (try @pick(first), try @pick(second))

@@ -1,7 +1,7 @@
 // Sample values that several modules' tests share.
 import time
 import ./geometry { Point }
-import ./record { Change, Decision, Entry, Mark, Record, Redating, Repair }
+import ./record { Change, Correction, Decision, Entry, Mark, Record, Redating, Repair }
 import ./registration { Landmark, Registration }
 import ./survey { Region, RegionId, Survey }
 
@@ -14,6 +14,13 @@ pub fn rectangle(left: Int, low: Int, right: Int, high: Int) -> List<Point> {
 }
 
 pub fn is_close(a: F64, b: F64, within: F64 = 1e-6) -> Bool { (a - b).abs() <= within }
+
+// A landmark for each point of the image, at the shared point that's in the same place in its list.
+pub fn pairing(image: [Point], shared: [Point]) -> Registration {
+  Registration {
+    landmarks: List.filled_by(image.size, at => Landmark { image: image[at], shared: shared[at] }),
+  }
+}
 
 // Four landmarks, for an image in which everything is `shift` to the right of its shared place.
 pub fn shifted(shift: Int) -> Registration {
@@ -52,9 +59,13 @@ pub fn slanted_panel() -> Registration {
   Registration { landmarks, mapping: :perspective }
 }
 
+pub fn boxed(name: Str, kind: Str, left: Int, low: Int, right: Int, high: Int) -> Region {
+  Region { id: name, kind, outline: rectangle(left, low, right, high) }
+}
+
 // A stain from `left` to `right`. All of these are equally tall, so only that range matters.
 pub fn stain(name: Str, left: Int, right: Int) -> Region {
-  Region { id: name, kind: "stain", outline: rectangle(left, 0, right, 100) }
+  boxed(name, "stain", left, 0, right, 100)
 }
 
 pub fn new_year(year: Int) -> time.Date { time.Date.of(year, 1, 1) else panic("that's a date") }
@@ -77,6 +88,10 @@ pub fn record_of(surveys: [Survey]) -> Record {
 // Surveys of the years 1, 2, 3 and so on.
 pub fn yearly(regions: [List<Region>]) -> Record {
   record_of(List.filled_by(regions.size, at => survey_in(at + 1, regions[at])))
+}
+
+pub fn correction(survey: Str, take registration: Registration) -> Entry {
+  entry_for(:correction(Correction { survey, registration }))
 }
 
 pub fn decision(earlier: Str, later: Str, is_parent: Bool) -> Entry {

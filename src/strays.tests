@@ -5,10 +5,9 @@ import ./geometry { Point }
 import ./lineage { Lineage }
 import ./registration { Alignment, Landmark, Registration }
 import ./report
-import ./samples { grid, is_close, point, record_of, rectangle, survey_in }
+import ./samples { boxed, grid, is_close, point, record_of, survey_in }
 import ./sketches { pick }
 import ./spot { Spot }
-import ./survey { Region, Survey }
 
 // The image is sheared, so the nearest landmark in it needn't be the nearest on the object.
 fn sheared_grid() -> List<Landmark> {
@@ -84,7 +83,7 @@ test "a place is as badly aligned as a stray landmark that's nearest to it" (see
   // Many of these corners are halfway between landmarks.
   regions = List.filled_by(12, at => {
     (x, y) = (rng.below(23) * 15, rng.below(15) * 15)
-    Region { id: "{at}", kind: "stain", outline: rectangle(x, y, x + 15, y + 30) }
+    boxed("{at}", "stain", x, y, x + 15, y + 30)
   })
 
   var surveys = [survey_in(1, regions), survey_in(2, regions)]

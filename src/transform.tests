@@ -2,9 +2,7 @@
 import random { Rng }
 import ./lineage { Lineage }
 import ./registration { Alignment, Registration }
-import ./samples {
-  is_close, outline, point, record_of, rectangle, slanted, slanted_panel, survey_in,
-}
+import ./samples { boxed, is_close, outline, point, record_of, slanted, slanted_panel, survey_in }
 import ./sketches { pick }
 import ./survey { Region, Survey }
 import ./views { PlainFit, View, jitter }
@@ -70,7 +68,7 @@ test "a link holds by itself only if its survey's plain error is within the tole
   (view, count) = (View.draw(edit rng), pick(edit rng, [4, 8, 9]))
   noise = pick(edit rng, [0.0, 0.5, 1.0, 3.0])
   landmarks = view.landmarks(edit rng, count, noise)
-  stain = Region { id: "a", kind: "stain", outline: rectangle(170, 120, 230, 180) }
+  stain = boxed("a", "stain", 170, 120, 230, 180)
   drawn = Region { ..stain, outline: stain.outline.map(spot => view.shows(spot)) }
   registration = Registration { landmarks, mapping: :perspective }
   photographed = Survey { ..survey_in(pick(edit rng, [1, 3]), [drawn]), registration }

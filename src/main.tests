@@ -10,9 +10,19 @@ import ./samples {
 }
 import ./survey { Region }
 
+fn with_no_archive(scene: fn()) { scenarios.run(main, autostart: false, scene) }
+
+// Starts with an archive of one survey a year.
+fn with_surveys(first_year: Int, surveys: [List<Region>], scene: fn()) {
+  with_no_archive(() => {
+    for at, regions in surveys { _ = import_survey(survey_in(first_year + at, regions)) }
+    scene()
+  })
+}
+
 // Starts with an archive of one survey, and with files for more.
 fn with_tool(scene: fn()) {
-  scenarios.run(main, autostart: false, () => {
+  with_no_archive(() => {
     write_file("2001.json", json.encode(survey_in(2001, [
       stain("a", 0, 300),
       stain("b", 500, 600),
@@ -37,6 +47,29 @@ fn lineage(arguments: Str) -> Text {
   result = run_command("art {arguments}")
   expect result.stderr == "" and result.exit_code == 0
   result.stdout.replace("{time.date(Clock.now())}", "TODAY").trim_end()
+}
+
+// Each of these four leaves its input in the file "in", and returns what was printed.
+fn import_survey(survey: Survey) -> Text { import_json(json.encode(survey)) }
+
+fn import_json(text: Str) -> Text {
+  write_file("in", text)
+  lineage("import in --by Ana")
+}
+
+fn register(survey: Str, registration: Registration) -> Text {
+  register_json(survey, json.encode(registration))
+}
+
+fn register_json(survey: Str, text: Str) -> Text {
+  write_file("in", text)
+  lineage("register {survey} in --by Ana")
+}
+
+// The JSON of a value whose tolerance is 2, with another in its place or with none.
+fn json_with_tolerance<T: Json>(value: T, tolerance: F64?) -> Text {
+  field = tolerance.map(figure => ",\"tolerance\":{figure}") else ""
+  json.encode(value).replace(`,"tolerance":2`, field)
 }
 
 fn expect_refusal(arguments: Str, message: Str) {
@@ -64,9 +97,8 @@ test "an outline comes back as drawn after a correction" with scenarios {
     region =
       `{"id":"c/1","kind":"Riß","outline":[[0.1,7],[33.333333333333336,-2.5],[9,80],[0.1,7]]}`
     survey = json.encode(survey_in(2005, [])).replace(`"regions":[]`, "\"regions\":[{region}]")
-    write_file("in", survey)
-    _ = lineage("import in --by Ana")
-    _ = lineage("register 2005 sloppy.json --by Ana")
+    _ = import_json(survey)
+    _ = register("2005", sloppy())
     expect lineage("original 2005/c/1") == region
     expect lineage("original 2005") == survey
   })
@@ -75,8 +107,7 @@ test "an outline comes back as drawn after a correction" with scenarios {
 test "an original's note can't drive the terminal" with scenarios {
   with_tool(() => {
     region = Region { ..stain("a", 0, 9), note: "\u{9b}2J\u{202e}ß" }
-    write_file("in", json.encode(survey_in(2005, [region])))
-    _ = lineage("import in --by Ana")
+    _ = import_survey(survey_in(2005, [region]))
     expect lineage("original 2005/a").ends_with(`"note":"\u009b2J\u202eß"}`)
   })
 }
@@ -91,10 +122,8 @@ test "no command prints an unsafe character, and an original loses none" with sc
   var survey = Survey { ..survey_in(2005, [region]), image: text, treatment: text }
   survey.registration.landmarks[0].name = text
   with_tool(() => {
-    write_file("in", json.encode(survey))
-    write_file("odd", json.encode(Survey { ..survey, id: text }))
-    var printed = lineage("import in --by Ana") + lineage("import odd --by Ana")
-    refusal = run_command("art import odd --by Ana").stderr
+    var printed = import_survey(survey) + import_survey(Survey { ..survey, id: text })
+    refusal = run_command("art import in --by Ana").stderr  // That file still has the second.
     printed += refusal.replace("\t", " ")  // A refusal keeps its tabs, which do no harm.
     for question in ["status", "pending", "history 2001/a", "trace 5 5", "log", "original 2005"] {
       printed += lineage(question)
@@ -118,7 +147,10 @@ test "a refusal says why, and changes nothing" with scenarios {
       "register 2001 typo --by Ana",
       "typo: line 1: tolerence isn't allowed here. Did you mean tolerance?",
     )
-    write_file("null", with_tolerance(shifted(0), 1.0).replace(`"tolerance":1`, `"tolerance":null`))
+    write_file(
+      "null",
+      json_with_tolerance(shifted(0), 1.0).replace(`"tolerance":1`, `"tolerance":null`),
+    )
     expect run_command("art register 2001 null --by Ana").exit_code == 1
     expect run_command("art import 2002.json").exit_code == 2
   })
@@ -231,7 +263,7 @@ test "history shows a region's line, and the evidence for it" with scenarios {
 test "history doesn't call a region unseen while its link waits" with scenarios {
   with_tool(() => {
     _ = lineage("import 2003.json --by Ana")
-    _ = lineage("register 2003 sloppy.json --by Ana")
+    _ = register("2003", sloppy())
     expect lineage("history 2001/a") == """
       2001 (2001-01-01)
         2001/a (stain): in the first survey; fate undecided; 1 link waits
@@ -252,8 +284,7 @@ test "trace follows a spot through its treatments" with scenarios {
       registration: shifted(-600),
     }
 
-    write_file("in", json.encode(cleaned))
-    _ = lineage("import in --by Ana")
+    _ = import_survey(cleaned)
     expect lineage("trace -50 20.5 --in 2002") == """
       spot 550.00, 20.50
       2001 (2001-01-01)
@@ -263,7 +294,7 @@ test "trace follows a spot through its treatments" with scenarios {
       """
     expect lineage("trace 550 20.5") == lineage("trace -50 20.5 --in 2002")
 
-    _ = lineage("register 2001 sloppy.json --by Ana")
+    _ = register("2001", sloppy())
     expect lineage("trace 550 50 --in 2001").lines()[0].ends_with(", by a poor alignment")
     expect lineage("trace 550 50").lines()[2].starts_with("  alignment is poor: ")
     expect_refusal("trace 1e12 0", "the spot is more than a billion from the origin")
@@ -280,9 +311,8 @@ test "a change reports each link that it makes, changes or undoes" with scenario
         2001/b -> 2003/n: waits, as the outlines only partly overlap (overlap 40% and 40%)
       """
     expect lineage("import 2002.json --by Ana").ends_with("%)\n  2001/a -> 2003/m: dropped")
-    expect lineage("register 2002 sloppy.json --by Ana").count("waits, as the alignment is poor")
-      == 4
-    expect lineage("register 2002 good.json --by Ana").count(": linked") == 4
+    expect register("2002", sloppy()).count("waits, as the alignment is poor") == 4
+    expect register("2002", shifted(0)).count(": linked") == 4
     expect lineage("accept 2001/b 2003/m --by Ben") == """
       #6 TODAY Ben accepted 2001/b -> 2003/m
         2001/b -> 2003/m: accepted in #6
@@ -295,24 +325,11 @@ test "three landmarks that are each listed twice still can't be checked" with sc
     var survey = survey_in(2002, [stain("a", 0, 300)])
     three = copy survey.registration.landmarks[..3]
     survey.registration.landmarks = three + three
-    write_file("in", json.encode(survey))
-    expect lineage("import in --by Ana") == """
+    expect import_survey(survey) == """
       #2 TODAY Ana imported 2002 (1 region)
         alignment is poor: checking it takes 4 landmarks with no 3 in a line
         2001/a -> 2002/a: waits, as the alignment is poor (overlap 100% and 100%)
       """
-  })
-}
-
-// Starts with an archive of one survey a year.
-fn with_surveys(first_year: Int, surveys: [List<Region>], scene: fn()) {
-  scenarios.run(main, autostart: false, () => {
-    for at, regions in surveys {
-      write_file("in", json.encode(survey_in(first_year + at, regions)))
-      _ = lineage("import in --by Ana")
-    }
-
-    scene()
   })
 }
 
@@ -403,11 +420,6 @@ test "damage of another kind, or in another place, has still appeared" with scen
   })
 }
 
-fn import_survey(survey: Survey) -> Text {
-  write_file("in", json.encode(survey))
-  lineage("import in --by Ana")
-}
-
 test "a crack beside a stray landmark isn't linked to its neighbor" with scenarios {
   far = boxed("far", "crack", 60, 45, 61, 75)
   before = survey_in(2000, [
@@ -420,7 +432,7 @@ test "a crack beside a stray landmark isn't linked to its neighbor" with scenari
     boxed("b", "crack", 180, 105, 181, 135),
     far,
   ])
-  scenarios.run(main, autostart: false, () => {
+  with_no_archive(() => {
     _ = import_survey(Survey { ..before, registration: grid(0) })
     expect import_survey(Survey { ..after, registration: grid(8) }) == """
       #2 TODAY Ana imported 2001 (3 regions)
@@ -442,7 +454,7 @@ test "a crack beside a stray landmark isn't linked to its neighbor" with scenari
 test "a stray landmark is named though no region is beside it" with scenarios {
   middle = boxed("a", "stain", 160, 100, 200, 140)
   corner = boxed("a", "stain", 0, 0, 40, 40)
-  scenarios.run(main, autostart: false, () => {
+  with_no_archive(() => {
     _ = import_survey(Survey { ..survey_in(2000, [middle]), registration: grid(0) })
     _ = import_survey(Survey { ..survey_in(2001, [middle]), registration: grid(3) })
     _ = import_survey(Survey { ..survey_in(2002, [corner]), registration: grid(8) })
@@ -494,8 +506,7 @@ test "pending names a survey whose fit is too poor to match anything" with scena
       2001: alignment is poor: error 200.00, tolerance 2
       no links are waiting
       """
-    write_file("good.json", json.encode(shifted(0)))
-    _ = lineage("register 2001 good.json --by Ana")
+    _ = register("2001", shifted(0))
     expect lineage("pending") == "no links are waiting"
   })
 }
@@ -568,17 +579,12 @@ fn with_slanted(registration: Registration, scene: fn()) {
   })
 }
 
-fn register(registration: Registration) -> Text {
-  write_file("in", json.encode(registration))
-  lineage("register 2001 in --by Ana")
-}
-
 test "a slanted photograph is linked while it's registered as perspective" with scenarios {
   affine = Registration { ..slanted_panel(), mapping: none }
   with_slanted(affine, () => {
     before = lineage("status 2001")
     expect before.lines()[1] == "  alignment is poor: error 26.50, tolerance 2"
-    _ = register(slanted_panel())
+    _ = register("2001", slanted_panel())
     expect lineage("status 2001") == """
       2001 (2001-01-01)
         alignment is good: error 0.00, tolerance 2
@@ -586,7 +592,7 @@ test "a slanted photograph is linked while it's registered as perspective" with 
         2001/r (stain): split from 2000/a; current
         2001/c (crack): continues 2000/c; current
       """
-    _ = register(Registration { ..affine, mapping: each(none, some(Mapping.affine)) })
+    _ = register("2001", Registration { ..affine, mapping: each(none, some(Mapping.affine)) })
     expect lineage("status 2001") == before
   })
 }
@@ -602,8 +608,7 @@ test "an original has its mapping only if one was given" with scenarios {
 test "no other mapping is accepted" with scenarios {
   with_tool(() => {
     text = json.encode(slanted_panel()).replace(`"top left nail"`, "null")
-    write_file("in", text)
-    _ = lineage("register 2001 in --by Ana")
+    _ = register_json("2001", text)
     for other in [`"curved"`, `"Affine"`, `""`, "null", "1", `{"affine":null}`, `{"affine":[]}`] {
       write_file("in", text.replace(`"perspective"`, other))
       result = run_command("art register 2001 in --by Ana")
@@ -679,7 +684,7 @@ test "an import or a correction is refused, naming each region at the horizon" w
     stain("past", 15000, 16000),
   ])
   message = "part of an outline is on or beyond the horizon: wide, on, past"
-  scenarios.run(main, autostart: false, () => {
+  with_no_archive(() => {
     write_file("in", json.encode(Survey { ..survey, registration: slanted_panel() }))
     expect_refusal("import in --by Ana", message)
 
@@ -705,7 +710,7 @@ test "landmarks gives each one's miss, now or as things stood" with scenarios {
   var misplaced = slanted_panel()
   misplaced.landmarks[5].shared.y = 260.0
   with_slanted(Registration { ..slanted_panel(), mapping: none }, () => {
-    _ = register(misplaced)
+    _ = register("2001", misplaced)
     saved = read_file("art")
     expect lineage("landmarks 2001 --as-of 2") == """
       2001 (affine): alignment is poor: error 26.50, tolerance 2
@@ -770,7 +775,7 @@ fn with_misdated(scene: fn(Survey)) {
     treatment: "cleaning",
   }
 
-  scenarios.run(main, autostart: false, () => {
+  with_no_archive(() => {
     for survey in [before, after] { _ = import_survey(survey) }
     scene(before)
   })
@@ -895,20 +900,12 @@ test "a swap and an acceptance at once can't both be entered" with scenarios {
   })
 }
 
-// The JSON of a value whose tolerance is 2, with another in its place or with none.
-fn with_tolerance<T: Json>(value: T, tolerance: F64?) -> Text {
-  field = tolerance.map(figure => ",\"tolerance\":{figure}") else ""
-  json.encode(value).replace(`,"tolerance":2`, field)
-}
-
 test "a correction with no tolerance keeps the survey's own" with scenarios {
   var survey = survey_in(2010, [stain("p", 100, 160)])
   survey.registration.landmarks[0].shared.x = 1.0
   with_surveys(2000, [copy survey.regions], () => {
-    write_file("in", with_tolerance(survey, 0.2))
-    _ = lineage("import in --by Ana")
-    write_file("in", with_tolerance(survey.registration, none))
-    expect lineage("register 2010 in --by Ana") == """
+    _ = import_json(json_with_tolerance(survey, 0.2))
+    expect register_json("2010", json_with_tolerance(survey.registration, none)) == """
       #3 TODAY Ana corrected the registration of 2010
         alignment is poor: error 1.00, tolerance 0.2
       """
@@ -922,10 +919,9 @@ test "a correction that's already recorded keeps its tolerance" with scenarios {
   survey.registration.landmarks[0].shared.x = 1.0
   recorded = correction("2010", survey.registration)
   with_surveys(2000, [copy survey.regions], () => {
-    write_file("in", with_tolerance(survey, 0.2))
-    _ = lineage("import in --by Ana")
+    _ = import_json(json_with_tolerance(survey, 0.2))
     saved = read_file("art") else panic("it was imported")
-    entry = with_tolerance(recorded, each(some(2.0), none))
+    entry = json_with_tolerance(recorded, each(some(2.0), none))
     write_file("art", saved + `{"number":3,"entry":` + entry + "}\n")
     expect lineage("status 2010") == """
       2010 (2010-01-01)
@@ -941,7 +937,7 @@ type Step = survey(Quarters?) | correction(Quarters?, Mapping?) | new_date(Year)
 type Steps = List<(Year, Step)> where it.size <= 8
 
 test "a survey's tolerance changes only when a new one is given" (steps: Steps) with scenarios {
-  scenarios.run(main, autostart: false, () => {
+  with_no_archive(() => {
     var tolerances = Map<Int, F64>()
     opening: List<(Year, Step)> = [(2001, :survey(1))]
     for (year, step) in opening + steps {
@@ -949,12 +945,12 @@ test "a survey's tolerance changes only when a new one is given" (steps: Steps) 
       arguments = match step {
         :survey(quarters) => {
           given = quarters.map(count => F64(count) / 4.0)
-          write_file("in", with_tolerance(survey_in(year, [stain("a", 0, 100)]), given))
+          write_file("in", json_with_tolerance(survey_in(year, [stain("a", 0, 100)]), given))
           "import in"
         }
         :correction(quarters, mapping) => {
           given = quarters.map(count => F64(count) / 4.0)
-          write_file("in", with_tolerance(Registration { ..grid(0), mapping }, given))
+          write_file("in", json_with_tolerance(Registration { ..grid(0), mapping }, given))
           "register {year} in"
         }
         :new_date(other) => "redate {year} {other}-06-01"
@@ -977,8 +973,8 @@ test "a survey's tolerance changes only when a new one is given" (steps: Steps) 
 test "a correction with no tolerance doesn't undo one that's given at the same time"
     with scenarios {
   with_tool(() => {
-    write_file("plain", with_tolerance(sloppy(), none))
-    write_file("strict", with_tolerance(shifted(0), 0.2))
+    write_file("plain", json_with_tolerance(sloppy(), none))
+    write_file("strict", json_with_tolerance(shifted(0), 0.2))
     check_concurrent(
       "art register 2001 plain --by Ana",
       "art register 2001 strict --by Ben",
@@ -1027,7 +1023,7 @@ const opposite_rejected = "waits, as the opposite link was rejected"
 
 test "a new date doesn't join two regions that were rejected" with scenarios {
   same = stain("p", 100, 160)
-  scenarios.run(main, autostart: false, () => {
+  with_no_archive(() => {
     _ = import_survey(Survey { ..survey_in(2000, [same]), id: "a" })
     _ = import_survey(Survey { ..survey_in(2005, [same]), id: "b" })
     _ = lineage("reject a/p b/p --by Ana")

@@ -1,8 +1,8 @@
 // These tests run the real main on a simulated machine.
+import time
 import server/scenarios {
   CommandResult, check_all_or_nothing, check_concurrent, read_file, run_command, write_file,
 }
-import time
 import ./registration { Landmark, Mapping, Registration }
 import ./samples {
   boxed, correction, grid, outline, pairing, point, rectangle, shifted, slanted, slanted_panel,
@@ -10,10 +10,10 @@ import ./samples {
 }
 import ./survey { Region }
 
-fn with_no_archive(scene: fn()) { scenarios.run(main, autostart: false, scene) }
+pub fn with_no_archive(scene: fn()) { scenarios.run(main, autostart: false, scene) }
 
 // Starts with an archive of one survey a year.
-fn with_surveys(first_year: Int, surveys: [List<Region>], scene: fn()) {
+pub fn with_surveys(first_year: Int, surveys: [List<Region>], scene: fn()) {
   with_no_archive(() => {
     for at, regions in surveys { _ = import_survey(survey_in(first_year + at, regions)) }
     scene()
@@ -21,7 +21,7 @@ fn with_surveys(first_year: Int, surveys: [List<Region>], scene: fn()) {
 }
 
 // Starts with an archive of one survey, and with files for more.
-fn with_tool(scene: fn()) {
+pub fn with_tool(scene: fn()) {
   with_no_archive(() => {
     write_file("2001.json", json.encode(survey_in(2001, [
       stain("a", 0, 300),
@@ -43,36 +43,36 @@ fn with_tool(scene: fn()) {
 }
 
 // What a command that has to succeed prints, with TODAY for the date and no last newline.
-fn lineage(arguments: Str) -> Text {
+pub fn lineage(arguments: Str) -> Text {
   result = run_command("art {arguments}")
   expect result.stderr == "" and result.exit_code == 0
   result.stdout.replace("{time.date(Clock.now())}", "TODAY").trim_end()
 }
 
 // Each of these four leaves its input in the file "in", and returns what was printed.
-fn import_survey(survey: Survey) -> Text { import_json(json.encode(survey)) }
+pub fn import_survey(survey: Survey) -> Text { import_json(json.encode(survey)) }
 
-fn import_json(text: Str) -> Text {
+pub fn import_json(text: Str) -> Text {
   write_file("in", text)
   lineage("import in --by Ana")
 }
 
-fn register(survey: Str, registration: Registration) -> Text {
+pub fn register(survey: Str, registration: Registration) -> Text {
   register_json(survey, json.encode(registration))
 }
 
-fn register_json(survey: Str, text: Str) -> Text {
+pub fn register_json(survey: Str, text: Str) -> Text {
   write_file("in", text)
   lineage("register {survey} in --by Ana")
 }
 
 // The JSON of a value whose tolerance is 2, with another in its place or with none.
-fn json_with_tolerance<T: Json>(value: T, tolerance: F64?) -> Text {
+pub fn json_with_tolerance<T: Json>(value: T, tolerance: F64?) -> Text {
   field = tolerance.map(figure => ",\"tolerance\":{figure}") else ""
   json.encode(value).replace(`,"tolerance":2`, field)
 }
 
-fn expect_refusal(arguments: Str, message: Str) {
+pub fn expect_refusal(arguments: Str, message: Str) {
   before = read_file("art")
   expect run_command("art {arguments}")
     == CommandResult { exit_code: 1, stderr: "lineage: {message}\n" }
@@ -202,42 +202,6 @@ test "status and pending show what's settled and what waits" with scenarios {
   })
 }
 
-test "a conservator settles a link that waits" with scenarios {
-  with_tool(() => {
-    _ = lineage("import 2003.json --by Ana")
-    _ = lineage("accept 2001/b 2003/n --by Ben")
-    expect lineage("pending") == "no links are waiting"
-    expect lineage("status 2003").ends_with("2003/n (stain): continues 2001/b; current")
-    _ = lineage("reject 2001/b 2003/n --by Cy")
-    expect lineage("status 2003").ends_with("2003/n (stain): appeared; current")
-    expect lineage("log")
-      .ends_with("#3 TODAY Ben accepted 2001/b -> 2003/n\n#4 TODAY Cy rejected 2001/b -> 2003/n")
-    expect_refusal(
-      "accept 2003/n 2001/b --by Ben",
-      "2003/n isn't from an earlier survey than 2001/b",
-    )
-  })
-}
-
-test "a repair is marked and taken back, and the outline stays" with scenarios {
-  with_tool(() => {
-    drawn = lineage("original 2001")
-    _ = lineage("import 2002.json --by Ana")
-    expect_refusal("reopen 2001/b --by Ben", "2001/b isn't marked repaired")
-    expect_refusal("repair 2001/z --by Ben", "there is no region 2001/z")
-    expect lineage("repair 2001/b --by Ben") == "#3 TODAY Ben marked 2001/b repaired"
-    expect_refusal("repair 2001/b --by Ben", "2001/b is already marked repaired")
-    _ = lineage("repair 2001/a --by Ben")
-    expect lineage("status 2001").lines()[2..].join("\n") == """
-        2001/a (stain): in the first survey; split into 2002/l, 2002/r; though marked repaired in #4
-        2001/b (stain): in the first survey; marked repaired in #3
-      """
-    expect lineage("reopen 2001/b --by Cy") == "#5 TODAY Cy took back the repair of 2001/b"
-    expect lineage("status 2001").ends_with("not seen since, and not marked repaired")
-    expect lineage("original 2001") == drawn
-  })
-}
-
 test "history shows a region's line, and the evidence for it" with scenarios {
   with_tool(() => {
     _ = lineage("import 2002.json --by Ana")
@@ -333,93 +297,6 @@ test "three landmarks that are each listed twice still can't be checked" with sc
   })
 }
 
-const older_damage = "waits, as older damage was outlined there"
-
-test "a piece that one survey missed hasn't appeared" with scenarios {
-  left = stain("l", 0, 40)
-  with_surveys(2000, [[stain("p", 0, 100)], [left], [left, stain("r", 60, 100)]], () => {
-    expect lineage("status 2002") == """
-      2002 (2002-01-01)
-        alignment is good: error 0.00, tolerance 2
-        2002/l (stain): continues 2001/l; current
-        2002/r (stain): origin undecided; current; 1 link waits
-      """
-    expect lineage("pending") == "2000/p -> 2002/r: {older_damage} (overlap 40% and 100%)"
-  })
-}
-
-test "a piece that one survey missed is asked about in a merge" with scenarios {
-  (left, other) = (stain("l", 0, 40), stain("q", 110, 150))
-  surveys: List<List<Region>> = [
-    [stain("p", 0, 100), other],
-    [left, other],
-    [left, stain("m", 60, 150)],
-  ]
-  with_surveys(2000, surveys, () => {
-    expect lineage("pending") == "2000/p -> 2002/m: {older_damage} (overlap 40% and 45%)"
-  })
-}
-
-test "a question about a neighbor doesn't hide a region from later surveys" with scenarios {
-  surveys: List<List<Region>> = [
-    [stain("a", 0, 40), stain("b", 41, 81)],
-    [stain("b", 34, 81)],
-    [stain("a", 0, 32), stain("b", 41, 81)],
-  ]
-  with_surveys(2000, surveys, () => {
-    expect lineage("pending") == """
-      2000/a -> 2001/b: waits, as the outlines only partly overlap (overlap 16% and 14%)
-      2000/a -> 2002/a: {older_damage} (overlap 81% and 100%)
-      """
-  })
-}
-
-test "older damage is asked about once, and either answer settles it" with scenarios {
-  (whole, left, right) = (stain("p", 0, 100), stain("l", 0, 40), stain("r", 60, 100))
-  with_surveys(1999, [[whole], [whole], [left], [left, right], [left, right]], () => {
-    expect lineage("pending") == "2000/p -> 2002/r: {older_damage} (overlap 40% and 100%)"
-    expect lineage("reject 2000/p 2002/r --by Ben") == """
-      #6 TODAY Ben rejected 2000/p -> 2002/r
-        2000/p -> 2002/r: rejected in #6 (overlap 40% and 100%)
-      """
-    expect lineage("pending") == "no links are waiting"
-
-    _ = lineage("accept 2000/p 2002/r --by Cy")
-    expect lineage("pending") == "no links are waiting"
-    expect lineage("status 2002") == """
-      2002 (2002-01-01)
-        alignment is good: error 0.00, tolerance 2
-        2002/l (stain): continues 2001/l; continued as 2003/l
-        2002/r (stain): split from 2000/p; continued as 2003/r
-      """
-  })
-}
-
-test "rejecting a slight overlap doesn't answer for an ancestor that covers more" with scenarios {
-  surveys: List<List<Region>> = [
-    [stain("p", 0, 100)],
-    [stain("l", 0, 66)],
-    [stain("l", 0, 58), stain("r", 60, 100)],
-  ]
-  with_surveys(2000, surveys, () => {
-    _ = lineage("reject 2001/l 2002/r --by Ben")
-    expect lineage("pending") == "2000/p -> 2002/r: {older_damage} (overlap 40% and 100%)"
-  })
-}
-
-test "damage of another kind, or in another place, has still appeared" with scenarios {
-  (left, crack) = (stain("l", 0, 40), boxed("r", "crack", 60, 0, 100, 100))
-  with_surveys(2000, [[stain("p", 0, 100)], [left], [left, crack, stain("n", 200, 240)]], () => {
-    expect lineage("status 2002") == """
-      2002 (2002-01-01)
-        alignment is good: error 0.00, tolerance 2
-        2002/l (stain): continues 2001/l; current
-        2002/r (crack): appeared; current
-        2002/n (stain): appeared; current
-      """
-  })
-}
-
 test "a crack beside a stray landmark isn't linked to its neighbor" with scenarios {
   far = boxed("far", "crack", 60, 45, 61, 75)
   before = survey_in(2000, [
@@ -474,28 +351,6 @@ test "a stray landmark is named though no region is beside it" with scenarios {
   })
 }
 
-test "a survey from in between doesn't bypass a rejection" with scenarios {
-  same = stain("a", 0, 40)
-  with_surveys(2000, [[same]], () => {
-    _ = import_survey(survey_in(2002, [same]))
-    is_rejected_first = each(true, false)
-    if is_rejected_first { _ = lineage("reject 2000/a 2002/a --by Ben") }
-    _ = import_survey(survey_in(2001, [same]))
-    if not is_rejected_first { _ = lineage("reject 2000/a 2002/a --by Ben") }
-    expect lineage("pending")
-      == "2001/a -> 2002/a: waits, as it would bypass a rejection (overlap 100% and 100%)"
-
-    _ = lineage("accept 2001/a 2002/a --by Ben")
-    _ = import_survey(survey_in(2003, [same]))
-    expect lineage("status 2002") == """
-      2002 (2002-01-01)
-        alignment is good: error 0.00, tolerance 2
-        2002/a (stain): continues 2001/a; continued as 2003/a
-      """
-    expect lineage("history 2002/a").contains("2000/a -> 2002/a: rejected in #")
-  })
-}
-
 test "pending names a survey whose fit is too poor to match anything" with scenarios {
   corner = boxed("a", "stain", 0, 0, 40, 40)
   var registration = pairing(rectangle(0, 0, 400, 300), rectangle(0, 0, 400, 300))
@@ -508,57 +363,6 @@ test "pending names a survey whose fit is too poor to match anything" with scena
       """
     _ = register("2001", shifted(0))
     expect lineage("pending") == "no links are waiting"
-  })
-}
-
-test "a repair may have a date, from the day of its survey on" with scenarios {
-  with_tool(() => {
-    expect_refusal(
-      "repair 2001/a --date 2000-12-31 --by Ben",
-      "2001/a can't have been repaired before its survey of 2001-01-01",
-    )
-
-    for date in ["2001-02-29", "2001-13-01", "2001-6-1", "2001-06-01T00:00:00Z", "June"] {
-      expect run_command("art repair 2001/a --date {date} --by Ben").exit_code == 2
-    }
-
-    _ = lineage("repair 2001/a --date 2001-01-01 --by Ben --note filled")
-    _ = lineage("repair 2001/b --by Ben")
-    expect lineage("log").lines()[1..].join("\n") == """
-      #2 TODAY Ben marked 2001/a repaired on 2001-01-01: filled
-      #3 TODAY Ben marked 2001/b repaired
-      """
-    saved = read_file("art") else panic("it was imported")
-    expect saved.contains(`{"type":"repair","region":"2001/a","date":"2001-01-01"}`)
-    expect saved.contains(`{"type":"repair","region":"2001/b"}`)
-    expect run_command("art reopen 2001/a --date 2001-06-01 --by Ben").exit_code == 2
-  })
-}
-
-test "damage that came back waits, though its repair is typed in late" with scenarios {
-  same = stain("a", 0, 40)
-  with_surveys(2000, [[same], []], () => {
-    _ = import_survey(survey_in(2020, [same]))
-    waits =
-      "2000/a -> 2020/a: waits, as the earlier region was marked repaired (overlap 100% and 100%)"
-    expect lineage("repair 2000/a --date 2000-06-01 --by Ben")
-      == "#4 TODAY Ben marked 2000/a repaired on 2000-06-01\n  {waits}"
-    expect lineage("pending") == waits
-    expect lineage("reopen 2000/a --by Ben").contains("2000/a -> 2020/a: linked")
-  })
-}
-
-test "a survey from before a repair isn't in doubt, though it's imported afterwards"
-    with scenarios {
-  same = stain("a", 0, 40)
-  with_surveys(2000, [[same]], () => {
-    _ = lineage("repair 2000/a --date 2001-01-02 --by Ben")
-    _ = import_survey(survey_in(2001, [same]))
-    expect lineage("status 2000") == """
-      2000 (2000-01-01)
-        alignment is good: error 0.00, tolerance 2
-        2000/a (stain): in the first survey; continued as 2001/a; though marked repaired in #2
-      """
   })
 }
 
@@ -876,8 +680,8 @@ test "a refused date says what to take back first" with scenarios {
     for piece in ["l", "r"] { _ = lineage("reject after/{piece} before/s --by Ana") }
     _ = lineage("redate before 2009-03-02 --by Ana")
     expect lineage("pending") == """
-      before/s -> after/l: {opposite_rejected} (overlap 42% and 100%)
-      before/s -> after/r: {opposite_rejected} (overlap 42% and 100%)
+      before/s -> after/l: waits, as the opposite link was rejected (overlap 42% and 100%)
+      before/s -> after/r: waits, as the opposite link was rejected (overlap 42% and 100%)
       """
     for piece in ["l", "r"] { _ = lineage("accept before/s after/{piece} --by Ana") }
     expect lineage("status before").ends_with("split into after/l, after/r")
@@ -980,60 +784,6 @@ test "a correction with no tolerance doesn't undo one that's given at the same t
       "art register 2001 strict --by Ben",
       reads: ["art log", "art status"],
     )
-  })
-}
-
-const ancestor_repaired = "waits, as an ancestor was marked repaired (overlap 100% and 100%)"
-
-test "a survey in between doesn't cancel a dated repair" with scenarios {
-  same = stain("p", 100, 160)
-  with_surveys(2000, [[same]], () => {
-    for year in [2003, 2010] { _ = import_survey(survey_in(year, [same])) }
-    _ = lineage("repair 2000/p --date {each("2003-01-02", "2005-01-01", "2010-01-01")} --by Ana")
-    expect lineage("pending") == "2003/p -> 2010/p: {ancestor_repaired}"
-    expect lineage("status 2003").ends_with("continues 2000/p; fate undecided; 1 link waits")
-
-    _ = lineage("accept 2003/p 2010/p --by Ana")
-    _ = import_survey(survey_in(2020, [same]))
-    expect lineage("status 2010") == """
-      2010 (2010-01-01)
-        alignment is good: error 0.00, tolerance 2
-        2010/p (stain): continues 2003/p; continued as 2020/p
-      """
-  })
-}
-
-test "an undated repair puts in doubt the next import of every piece" with scenarios {
-  pieces: List<Region> = [stain("l", 100, 125), stain("r", 135, 160)]
-  with_surveys(2000, [[stain("p", 100, 160)], pieces], () => {
-    _ = lineage("repair 2000/p --by Ana")
-    _ = import_survey(survey_in(2010, pieces))
-    expect lineage("pending") == """
-      2001/l -> 2010/l: {ancestor_repaired}
-      2001/r -> 2010/r: {ancestor_repaired}
-      """
-    _ = lineage("reopen 2000/p --by Ana")
-    expect lineage("pending") == "no links are waiting"
-    _ = lineage("repair 2000/p --by Ana")
-    expect lineage("pending") == "no links are waiting"
-  })
-}
-
-const opposite_rejected = "waits, as the opposite link was rejected"
-
-test "a new date doesn't join two regions that were rejected" with scenarios {
-  same = stain("p", 100, 160)
-  with_no_archive(() => {
-    _ = import_survey(Survey { ..survey_in(2000, [same]), id: "a" })
-    _ = import_survey(Survey { ..survey_in(2005, [same]), id: "b" })
-    _ = lineage("reject a/p b/p --by Ana")
-    _ = lineage("redate a 2010-01-01 --by Ana")
-    expect lineage("pending") == "b/p -> a/p: {opposite_rejected} (overlap 100% and 100%)"
-
-    (verdict, origin) = each(("accept", "continues b/p"), ("reject", "appeared"))
-    _ = lineage("{verdict} b/p a/p --by Ben")
-    expect lineage("pending") == "no links are waiting"
-    expect lineage("status a").ends_with("a/p (stain): {origin}; current")
   })
 }
 

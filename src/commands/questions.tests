@@ -1,0 +1,114 @@
+// What `status`, `pending`, `history` and `trace` answer, and what a change prints.
+import server/scenarios
+import /src/main { expect_refusal, import_survey, lineage, register, with_tool }
+import /src/samples { shifted, sloppy, survey_in }
+import /src/survey { Survey }
+
+test "status and pending show what's settled and what waits" with scenarios {
+  with_tool(() => {
+    expect lineage("pending") == "no links are waiting"
+    _ = lineage("import 2002.json --by Ana")
+    _ = lineage("import 2003.json --by Ana")
+    expect lineage("status") == """
+      2001 (2001-01-01)
+        alignment is good: error 0.00, tolerance 2
+        2001/a (stain): in the first survey; split into 2002/l, 2002/r
+        2001/b (stain): in the first survey; fate undecided; 1 link waits
+      2002 (2002-01-01)
+        alignment is good: error 0.00, tolerance 2
+        2002/l (stain): split from 2001/a; merged into 2003/m
+        2002/r (stain): split from 2001/a; merged into 2003/m
+      2003 (2003-01-01)
+        alignment is good: error 0.00, tolerance 2
+        2003/m (stain): merged from 2002/l, 2002/r; current
+        2003/n (stain): origin undecided; current; 1 link waits
+      """
+    expect lineage("pending")
+      == "2001/b -> 2003/n: waits, as the outlines only partly overlap (overlap 40% and 40%)"
+    expect lineage("status 2001 --as-of 2").lines()[3]
+      == "  2001/b (stain): in the first survey; not seen since, and not marked repaired"
+    expect_refusal("status 2003 --as-of 2", "there is no survey 2003")
+  })
+}
+
+test "a change reports each link that it makes, changes or undoes" with scenarios {
+  with_tool(() => {
+    expect lineage("import 2003.json --by Ana") == """
+      #2 TODAY Ana imported 2003 (2 regions)
+        alignment is good: error 0.00, tolerance 2
+        2001/a -> 2003/m: linked (overlap 100% and 100%)
+        2001/b -> 2003/n: waits, as the outlines only partly overlap (overlap 40% and 40%)
+      """
+    expect lineage("import 2002.json --by Ana").ends_with("%)\n  2001/a -> 2003/m: dropped")
+    expect register("2002", sloppy()).count("waits, as the alignment is poor") == 4
+    expect register("2002", shifted(0)).count(": linked") == 4
+    expect lineage("accept 2001/b 2003/m --by Ben") == """
+      #6 TODAY Ben accepted 2001/b -> 2003/m
+        2001/b -> 2003/m: accepted in #6
+      """
+  })
+}
+
+test "history shows a region's line, and the evidence for it" with scenarios {
+  with_tool(() => {
+    _ = lineage("import 2002.json --by Ana")
+    _ = lineage("import 2003.json --by Ana")
+    expect lineage("history 2002/l") == """
+      2001 (2001-01-01)
+        2001/a (stain): in the first survey; split into 2002/l, 2002/r
+      2002 (2002-01-01)
+        2002/l (stain): split from 2001/a; merged into 2003/m
+      2003 (2003-01-01)
+        2003/m (stain): merged from 2002/l, 2002/r; current
+      links
+        2001/a -> 2002/l: linked (overlap 33% and 100%)
+        2001/a -> 2002/r: linked (overlap 33% and 100%)
+        2002/l -> 2003/m: linked (overlap 100% and 33%)
+        2002/r -> 2003/m: linked (overlap 100% and 33%)
+      """
+    expect lineage("history 2001/b").contains("2002 (2002-01-01)\n  not seen\n")
+    expect_refusal("history 2001/z", "there is no region 2001/z")
+  })
+}
+
+test "history doesn't call a region unseen while its link waits" with scenarios {
+  with_tool(() => {
+    _ = lineage("import 2003.json --by Ana")
+    _ = register("2003", sloppy())
+    expect lineage("history 2001/a") == """
+      2001 (2001-01-01)
+        2001/a (stain): in the first survey; fate undecided; 1 link waits
+      2003 (2003-01-01)
+        alignment is poor: error 3.99, tolerance 2
+        undecided, as a link waits
+      links
+        2001/a -> 2003/m: waits, as the alignment is poor (overlap 100% and 100%)
+      """
+  })
+}
+
+test "trace follows a spot through its treatments" with scenarios {
+  with_tool(() => {
+    cleaned = Survey {
+      ..survey_in(2002, []),
+      treatment: "cleaning\u{1b}[2J",
+      registration: shifted(-600),
+    }
+
+    _ = import_survey(cleaned)
+    expect lineage("trace -50 20.5 --in 2002") == """
+      spot 550.00, 20.50
+      2001 (2001-01-01)
+        here: 2001/b (stain): in the first survey; not seen since, and not marked repaired
+      2002 (2002-01-01), after cleaning\u{fffd}[2J
+        nothing outlined here
+      """
+    expect lineage("trace 550 20.5") == lineage("trace -50 20.5 --in 2002")
+
+    _ = register("2001", sloppy())
+    expect lineage("trace 550 50 --in 2001").lines()[0].ends_with(", by a poor alignment")
+    expect lineage("trace 550 50").lines()[2].starts_with("  alignment is poor: ")
+    expect_refusal("trace 1e12 0", "the spot is more than a billion from the origin")
+    expect_refusal("trace 0 0 --in 1999", "there is no survey 1999")
+  })
+}

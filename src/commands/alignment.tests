@@ -97,6 +97,25 @@ test "pending names a survey whose fit is too poor to match anything" with scena
   })
 }
 
+test "an old survey that can't be checked withholds \"appeared\" from its own kinds"
+    with scenarios {
+  var unchecked = survey_in(2000, [boxed("c", "crack", 10, 10, 50, 50)])
+  unchecked.registration.landmarks.truncate(3)
+  later = [boxed("c", "Crack", 300, 200, 340, 240), boxed("s", "stain", 100, 100, 160, 140)]
+  with_no_archive(() => {
+    for survey in [unchecked, survey_in(2005, []), survey_in(2010, later)] {
+      _ = import_survey(survey)
+    }
+
+    expect lineage("status 2010") == """
+      2010 (2010-01-01)
+        alignment is good: error 0.00, tolerance 2
+        2010/c (Crack): no earlier match, but the alignment is poor; current
+        2010/s (stain): appeared; current
+      """
+  })
+}
+
 test "history warns of a poor alignment where damage isn't seen" with scenarios {
   same = boxed("p", "stain", 100, 100, 160, 130)
   with_surveys(2000, [[same]], () => {

@@ -4,7 +4,8 @@ import server/scenarios {
   check_all_or_nothing, check_concurrent, read_file, run_command, write_file,
 }
 import /src/main {
-  expect_refusal, import_json, import_survey, json_with_tolerance, lineage, register, with_tool,
+  expect_refusal, import_json, import_survey, json_with_tolerance, lineage, register, with_surveys,
+  with_tool,
 }
 import /src/samples { shifted, sloppy, stain, survey_in }
 import /src/survey { Region, Survey }
@@ -27,6 +28,25 @@ test "each change is logged, and only adds to the file" with scenarios {
       """
     expect lineage("log --as-of 1") == "#1 TODAY Ana imported 2001 (2 regions)"
     expect read_file("art") is some(after) and after.starts_with(before)
+  })
+}
+
+test "the log keeps the entries that later ones took back" with scenarios {
+  with_surveys(2000, [[stain("a", 10, 110)]], () => {
+    _ = import_survey(survey_in(2010, [stain("a", 70, 170)]))
+    for verdict in ["accept", "reject"] { _ = lineage("{verdict} 2000/a 2010/a --by Ana") }
+    _ = lineage("repair 2000/a --date 2005-06-01 --by Ana")
+    _ = lineage("reopen 2000/a --by Ana")
+    _ = register("2010", shifted(60))
+    expect lineage("log") == """
+      #1 TODAY Ana imported 2000 (1 region)
+      #2 TODAY Ana imported 2010 (1 region)
+      #3 TODAY Ana accepted 2000/a -> 2010/a
+      #4 TODAY Ana rejected 2000/a -> 2010/a
+      #5 TODAY Ana marked 2000/a repaired on 2005-06-01
+      #6 TODAY Ana took back the repair of 2000/a
+      #7 TODAY Ana corrected the registration of 2010
+      """
   })
 }
 
@@ -110,6 +130,18 @@ test "a damaged archive is reported, and isn't written over" with scenarios {
     write_file("art", saved.trim_end())  // An editor may drop the last newline, which does no harm.
     _ = lineage("import 2002.json --by Ana")
     expect lineage("log").lines().size == 2
+  })
+}
+
+test "an archive that has lost a line from its middle takes no more entries" with scenarios {
+  with_surveys(2000, [[stain("a", 10, 110)], [stain("a", 70, 170)]], () => {
+    for verdict in ["accept", "reject"] { _ = lineage("{verdict} 2000/a 2001/a --by Ana") }
+    saved = read_file("art") else panic("it was imported")
+    write_file("art", saved.replace("{saved.lines()[2]}\n", ""))
+    expect_refusal(
+      "repair 2000/a --by Ana",
+      "the archive is damaged at entry 3: its line is numbered 4",
+    )
   })
 }
 

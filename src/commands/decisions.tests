@@ -23,6 +23,46 @@ test "a conservator settles a link that waits" with scenarios {
   })
 }
 
+test "history lists a region's decided links, and the one that waits" with scenarios {
+  with_surveys(2000, [[stain("a", 10, 110), stain("b", 300, 350)]], () => {
+    _ = import_survey(survey_in(2005, [stain("a", 70, 170)]))
+    _ = import_survey(survey_in(2010, [stain("a", 130, 230)]))
+    _ = lineage("accept 2000/a 2005/a --by Ana")
+    _ = lineage("reject 2000/b 2005/a --by Ana")
+    expect lineage("history 2005/a") == """
+      2000 (2000-01-01)
+        2000/a (stain): in the first survey; continued as 2005/a
+      2005 (2005-01-01)
+        2005/a (stain): continues 2000/a; fate undecided; 1 link waits
+      2010 (2010-01-01)
+        undecided, as a link waits
+      links
+        2000/a -> 2005/a: accepted in #4 (overlap 40% and 40%)
+        2000/b -> 2005/a: rejected in #5
+        2005/a -> 2010/a: waits, as the outlines only partly overlap (overlap 40% and 40%)
+      """
+  })
+}
+
+test "a survey that fills in an accepted link shows one line of descent" with scenarios {
+  with_surveys(2000, [[stain("a", 10, 110)]], () => {
+    _ = import_survey(survey_in(2010, [stain("a", 70, 170)]))
+    _ = lineage("accept 2000/a 2010/a --by Ana")
+    _ = import_survey(survey_in(2005, [stain("a", 40, 140)]))
+    expect lineage("status") == """
+      2000 (2000-01-01)
+        alignment is good: error 0.00, tolerance 2
+        2000/a (stain): in the first survey; continued as 2005/a
+      2005 (2005-01-01)
+        alignment is good: error 0.00, tolerance 2
+        2005/a (stain): continues 2000/a; continued as 2010/a
+      2010 (2010-01-01)
+        alignment is good: error 0.00, tolerance 2
+        2010/a (stain): continues 2005/a; current
+      """
+  })
+}
+
 test "a survey from in between doesn't bypass a rejection" with scenarios {
   same = stain("a", 0, 40)
   with_surveys(2000, [[same]], () => {

@@ -1,8 +1,8 @@
 // What `status`, `pending`, `history` and `trace` answer, and what a change prints.
 import server/scenarios
-import /src/main { expect_refusal, import_survey, lineage, register, with_tool }
-import /src/samples { shifted, sloppy, survey_in }
-import /src/survey { Survey }
+import /src/main { expect_refusal, import_survey, lineage, register, with_surveys, with_tool }
+import /src/samples { boxed, shifted, sloppy, stain, survey_in }
+import /src/survey { Region, Survey }
 
 test "status and pending show what's settled and what waits" with scenarios {
   with_tool(() => {
@@ -28,6 +28,46 @@ test "status and pending show what's settled and what waits" with scenarios {
     expect lineage("status 2001 --as-of 2").lines()[3]
       == "  2001/b (stain): in the first survey; not seen since, and not marked repaired"
     expect_refusal("status 2003 --as-of 2", "there is no survey 2003")
+  })
+}
+
+test "pending words a change of kind or size, a rival and a tangle" with scenarios {
+  before: List<Region> = [
+    boxed("f", "flaking", 10, 10, 50, 50),
+    boxed("s", "stain", 100, 10, 200, 50),
+    boxed("r", "stain", 250, 10, 350, 50),
+    boxed("a", "stain", 10, 100, 210, 140),
+    boxed("b", "stain", 220, 100, 270, 140),
+  ]
+  after: List<Region> = [
+    boxed("f", "loss", 10, 10, 50, 50),
+    boxed("s", "stain", 100, 10, 110, 50),
+    boxed("r1", "stain", 250, 10, 330, 50),
+    boxed("r2", "stain", 270, 10, 350, 50),
+    boxed("x", "stain", 10, 100, 60, 140),
+    boxed("y", "stain", 70, 100, 270, 140),
+  ]
+  with_surveys(2000, [before], () => {
+    _ = import_survey(survey_in(2010, after))
+    expect lineage("pending") == """
+      2000/f -> 2010/f: waits, as the kind of damage differs (overlap 100% and 100%)
+      2000/s -> 2010/s: waits, as the size has changed drastically (overlap 10% and 100%)
+      2000/r -> 2010/r1: waits, as another region accounts for the same area (overlap 80% and 100%)
+      2000/r -> 2010/r2: waits, as another region accounts for the same area (overlap 80% and 100%)
+      2000/a -> 2010/x: waits, as several regions overlap several others (overlap 25% and 100%)
+      2000/a -> 2010/y: waits, as several regions overlap several others (overlap 70% and 70%)
+      2000/b -> 2010/y: waits, as several regions overlap several others (overlap 100% and 25%)
+      """
+  })
+}
+
+test "pending says that a region went unseen, if a more recent one fits too" with scenarios {
+  with_surveys(2000, [[stain("a", 50, 150), stain("b", 200, 250)]], () => {
+    _ = import_survey(survey_in(2005, [stain("a", 50, 150)]))
+    _ = import_survey(survey_in(2010, [stain("m", 50, 250)]))
+    expect lineage("pending")
+      == "2000/b -> 2010/m: waits, as it went unseen, and a more recent region fits too "
+        + "(overlap 100% and 25%)"
   })
 }
 
@@ -110,5 +150,24 @@ test "trace follows a spot through its treatments" with scenarios {
     expect lineage("trace 550 50").lines()[2].starts_with("  alignment is poor: ")
     expect_refusal("trace 1e12 0", "the spot is more than a billion from the origin")
     expect_refusal("trace 0 0 --in 1999", "there is no survey 1999")
+  })
+}
+
+test "trace maps a spot as things stood, and shows what's near it" with scenarios {
+  with_surveys(2000, [[stain("a", 100, 200), stain("b", 220, 300)]], () => {
+    _ = import_survey(survey_in(2005, []))
+    merged = survey_in(2010, [stain("m", 50, 250)])
+    _ = import_survey(Survey { ..merged, registration: shifted(-50) })
+    _ = register("2010", shifted(0))
+    expect lineage("trace 150.3 20 --in 2010 --as-of 3") == """
+      spot 200.30, 20.00
+      2000 (2000-01-01)
+        near: 2000/a (stain): in the first survey; merged into 2010/m
+        ancestor: 2000/b (stain): in the first survey; merged into 2010/m
+      2005 (2005-01-01)
+        nothing outlined here
+      2010 (2010-01-01)
+        here: 2010/m (stain): merged from 2000/a, 2000/b; current
+      """
   })
 }

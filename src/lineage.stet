@@ -4,12 +4,13 @@
 // can't form a cycle. A lineage is never saved, and never changes once it's built.
 part proofs/lineage
 
-import bitset { BitSet }
 import time
 import unicode
 import ./history { is_ancestor }
 import ./layout { Layout }
-import ./matching { Doubt, Match, Overlap, Patch, is_convincing, is_measured }
+import ./lineage/chains { Chains }
+import ./lineage/ruled_out { RuledOut }
+import ./matching { Doubt, Match, Overlap, Pair, Patch, is_convincing, is_measured }
 import ./record { Decision, Entry, EntryNumber, Record, Refusal, date_stands, repair_stands }
 import ./registration { Alignment }
 import ./survey { RegionId }
@@ -145,11 +146,6 @@ pub type Lineage {
   pub readonly outgoing: List<List<Link>>,
   // For each kind, the surveys that have a poorly aligned region of it.
   pub readonly poor_stages: Map<Text, List<Size>>,
-  // The regions that were rejected as a parent of this one, or of one that it may descend from,
-  // each with the share of it that was overlapped then.
-  ruled_out: List<Map<Size, F64>>,
-  // The ancestors of those regions, each with the rejected child's share on the rejected parent.
-  ruled_out_ancestors: List<Map<Size, F64>>,
   numbers: Map<RegionId, Size>,
 }
   claim @patches.size == @nodes.size
@@ -340,7 +336,7 @@ pub fn Lineage.of(record: Record) -> Lineage {
   // What's compared is what the record holds.
   claim every at, node in result.nodes { is_patch_of(result.patches[at], record, node.id) }
 
-  var lineage = unlinked(record)
+  var lineage = unlinked(record), ruled_out = RuledOut.new(lineage.nodes.size)
   decisions = lineage.latest_decisions(record)
   for stage in 1..lineage.stages.size {
     invariant lineage.stops_at(stage, stage) and lineage.obeys_up_to(stage, stage, decisions)
@@ -349,7 +345,7 @@ pub fn Lineage.of(record: Record) -> Lineage {
 
     // The most recent surveys come first, so that they get the first claim on each region.
     for past in reverse 0..stage {
-      lineage.connect_surveys(past, stage, chains, decisions)
+      lineage.connect_surveys(past, stage, decisions, chains, edit ruled_out)
       chains.extend_through(lineage, past)
     }
   }
@@ -423,7 +419,6 @@ fn unlinked(record: Record) -> Lineage {
 
   poor_stages = poor_stages_of(nodes, patches)
   no_links = List.filled(nodes.size, List<Link>())
-  no_shares = List.filled(nodes.size, Map<Size, F64>())
   Lineage {
     stages,
     nodes,
@@ -431,8 +426,6 @@ fn unlinked(record: Record) -> Lineage {
     incoming: no_links,
     outgoing: no_links,
     poor_stages,
-    ruled_out: no_shares,
-    ruled_out_ancestors: no_shares,
     numbers: Map.of_pairs(List.filled_by(nodes.size, at => (nodes[at].id, Size(at)))),
   }
 }
@@ -491,36 +484,13 @@ fn Lineage.latest_decisions(self, record: Record) -> Decisions {
   decisions
 }
 
-// For each region before one survey, the regions of that survey to which links that hold or wait
-// lead from it. Those are counted from the survey's `first`.
-type Chains { first: Size, ends: List<BitSet> }
-
-fn Chains.new(stage: Stage) -> Chains {
-  Chains { first: stage.first, ends: List.filled(stage.first, BitSet.new()) }
-}
-
-fn Chains.has(self, earlier: Size, later: Size) -> Bool { @ends[earlier].has(later - @first) }
-
-// Adds the chains that pass through a past survey. The more recent ones have to be added first.
-fn Chains.extend_through(edit self, lineage: Lineage, past: Size) {
-  for region in lineage.stages[past].regions() {
-    for link in lineage.outgoing[region] {
-      if link.later >= @first and not link.is_rejected() { @ends[region].add(link.later - @first) }
-    }
-
-    for link in lineage.incoming[region] {
-      if link.is_rejected() { continue }
-      @ends.edit_two(link.earlier, region, (earlier, own) => earlier.add_all(own))
-    }
-  }
-}
-
 fn Lineage.connect_surveys(
   edit self,
   past: Size,
   stage: Size,
-  chains: Chains,
   decisions: Decisions,
+  chains: Chains,
+  edit ruled_out: RuledOut,
 ) {
   proved require past < stage and @stops_at(past, stage) and is_filed(decisions, @nodes)
   proved require @obeys_up_to(past + 1, stage, decisions)
@@ -530,7 +500,7 @@ fn Lineage.connect_surveys(
     no_new_bypass(old self, self, past, stage, decisions)
   }
 
-  links = @links_between(past, stage, chains, decisions)
+  links = @links_between(past, stage, decisions, chains, ruled_out)
   for at, link in links {
     invariant @stops_at(past, stage) and @obeys_up_to(past + 1, stage, decisions)
     invariant every done in links[..at] { @has_link(done.earlier, done.later) }
@@ -540,6 +510,7 @@ fn Lineage.connect_surveys(
     invariant @only_adds_to(old self, stage) and (old self).has_no_bypass(@incoming, decisions)
 
     @connect(link)
+    ruled_out.add(self, link)
   }
 }
 
@@ -548,8 +519,9 @@ fn Lineage.links_between(
   self,
   past: Size,
   stage: Size,
-  chains: Chains,
   decisions: Decisions,
+  chains: Chains,
+  ruled_out: RuledOut,
 ) -> List<Link> {
   proved require is_filed(decisions, @nodes)
   claim every link in result { @admits(link, past, stage) }
@@ -557,7 +529,8 @@ fn Lineage.links_between(
   claim every link in result { @is_no_bypass(link, decisions) }
   claim if decisions.get((past, stage)) is some(rulings) { has_each(result, rulings) }
 
-  proposed = @proposals(past, stage, decisions) + @older_damage(past, stage, chains)
+  proposed =
+    @proposals(past, stage, decisions, ruled_out) + @older_damage(past, stage, chains, ruled_out)
   rulings = decisions.get((past, stage)) else return proposed
   overrule(proposed, rulings)
 }
@@ -599,7 +572,13 @@ fn Lineage.is_open(self, region: Size) -> Bool { @outgoing[region].all(link => l
 
 // Compares a survey with the regions of a past one that have no successor yet. A region may only
 // have been hidden or out of the picture, so it's looked for in every later survey.
-fn Lineage.proposals(self, past: Size, stage: Size, decisions: Decisions) -> List<Link> {
+fn Lineage.proposals(
+  self,
+  past: Size,
+  stage: Size,
+  decisions: Decisions,
+  ruled_out: RuledOut,
+) -> List<Link> {
   claim every link in result { @is_no_bypass(link, decisions) }
   claim every link in result { @admits(link, past, stage) }
   claim every link in result { link.standing is :automatic | :waiting(_) }
@@ -612,8 +591,8 @@ fn Lineage.proposals(self, past: Size, stage: Size, decisions: Decisions) -> Lis
 
   treated = @descendants_of_repairs(past, stage)
   for found in matches {
-    matching.Pair { earlier, later, overlap } = found.pair
-    if @was_answered(found.pair) { continue }
+    Pair { earlier, later, overlap } = found.pair
+    if ruled_out.answers(found.pair) { continue }
     is_explained = @incoming[later].any(link => not link.is_rejected())
     if is_explained and found.doubt is some(:different_kind) { continue }
 
@@ -702,7 +681,13 @@ fn Lineage.has_rejection(self, later: Size, decisions: Decisions) -> Bool {
 
 // Asks about the past survey's other regions. Their successors needn't account for all of them, so
 // each is a possible parent of any later region of its kind that it overlaps and doesn't lead to.
-fn Lineage.older_damage(self, past: Size, stage: Size, chains: Chains) -> List<Link> {
+fn Lineage.older_damage(
+  self,
+  past: Size,
+  stage: Size,
+  chains: Chains,
+  ruled_out: RuledOut,
+) -> List<Link> {
   // Only a conservator can make one of these hold.
   claim every link in result { link.standing is :waiting(:older_damage) }
   claim every link in result { @admits(link, past, stage) }
@@ -723,27 +708,13 @@ fn Lineage.older_damage(self, past: Size, stage: Size, chains: Chains) -> List<L
 
     // Measuring is slow, and an answer that covers the largest possible overlap covers any.
     most = matching.most_overlap_of(from.placement, to.placement) else continue
-    if @was_older_damage_answered(matching.Pair { earlier, later, overlap: most }) { continue }
+    if ruled_out.answers_older_damage(Pair { earlier, later, overlap: most }) { continue }
     overlap = matching.overlap_of(from.placement, to.placement) else continue
-    if @was_older_damage_answered(matching.Pair { earlier, later, overlap }) { continue }
+    if ruled_out.answers_older_damage(Pair { earlier, later, overlap }) { continue }
     links.push(Link { earlier, later, standing: :waiting(:older_damage), overlap })
   }
 
   links
-}
-
-// A rejection carries over to the later region's descendants, so that it isn't asked about at every
-// survey. But one that has spread further over the rejected region may have merged with it.
-fn Lineage.was_answered(self, pair: matching.Pair) -> Bool {
-  @ruled_out[pair.later].get(pair.earlier) is some(share)
-    and pair.overlap.of_earlier < share + matching.slight
-}
-
-// A rejection also answers for the parent's ancestors, unless more of the later region lies on one.
-fn Lineage.was_older_damage_answered(self, pair: matching.Pair) -> Bool {
-  if @was_answered(pair) { return true }
-  @ruled_out_ancestors[pair.later].get(pair.earlier) is some(share)
-    and pair.overlap.of_later < share + matching.slight
 }
 
 // `is_explained` says that the later region also matches one from a more recent survey, and
@@ -761,29 +732,6 @@ fn Lineage.connect(edit self, link: Link) {
 
   @incoming[link.later].push(link)
   @outgoing[link.earlier].push(link)
-  if link.is_rejected() {
-    rule_out(edit @ruled_out[link.later], link.earlier, link.overlap?.of_earlier else 0.0)
-
-    // A pair that wasn't proposed has no overlap to read this from.
-    share = matching.share_on(@patches[link.later].placement, @patches[link.earlier].placement)
-    for ancestor in history.ancestors(self, link.earlier) {
-      rule_out(edit @ruled_out_ancestors[link.later], ancestor, share)
-    }
-  } else {
-    carry_over(edit @ruled_out, link)
-    carry_over(edit @ruled_out_ancestors, link)
-  }
-}
-
-fn carry_over(edit ruled_out: List<Map<Size, F64>>, link: Link) {
-  for region, share in copy ruled_out[link.earlier] {
-    rule_out(edit ruled_out[link.later], region, share)
-  }
-}
-
-fn rule_out(edit shares: Map<Size, F64>, region: Size, share: F64) {
-  edit largest = shares.get_or_insert(region, share)
-  largest = max(largest, share)
 }
 
 // The number of the region with this id.

@@ -494,10 +494,10 @@ fn Lineage.connect_surveys(
 ) {
   proved require past < stage and @stops_at(past, stage) and is_filed(decisions, @nodes)
   proved require @obeys_up_to(past + 1, stage, decisions)
-  proved require @has_no_bypass(@incoming, decisions)
+  proved require @all_heed_conservator(@incoming, decisions)
   claim @stops_at(past, stage) and @obeys_up_to(past, stage, decisions)
-  claim @has_no_bypass(@incoming, decisions) by {
-    no_new_bypass(old self, self, past, stage, decisions)
+  claim @all_heed_conservator(@incoming, decisions) by {
+    conservator_is_still_heeded(old self, self, past, stage, decisions)
   }
 
   links = @links_between(past, stage, decisions, chains, ruled_out)
@@ -506,8 +506,9 @@ fn Lineage.connect_surveys(
     invariant every done in links[..at] { @has_link(done.earlier, done.later) }
     invariant every due in links { @admits(due, past, stage) }
 
-    // Bypasses were judged by the ancestors from before this loop, which it leaves alone.
-    invariant @only_adds_to(old self, stage) and (old self).has_no_bypass(@incoming, decisions)
+    // The links were judged by the ancestors from before this loop, which it leaves alone.
+    invariant @only_adds_to(old self, stage)
+      and (old self).all_heed_conservator(@incoming, decisions)
 
     @connect(link)
     ruled_out.add(self, link)
@@ -526,7 +527,7 @@ fn Lineage.links_between(
   proved require is_filed(decisions, @nodes)
   claim every link in result { @admits(link, past, stage) }
   claim every link in result { link.agrees_with(decisions, @nodes) }
-  claim every link in result { @is_no_bypass(link, decisions) }
+  claim every link in result { @heeds_conservator(link, decisions) }
   claim if decisions.get((past, stage)) is some(rulings) { has_each(result, rulings) }
 
   proposed =
@@ -579,7 +580,7 @@ fn Lineage.proposals(
   decisions: Decisions,
   ruled_out: RuledOut,
 ) -> List<Link> {
-  claim every link in result { @is_no_bypass(link, decisions) }
+  claim every link in result { @heeds_conservator(link, decisions) }
   claim every link in result { @admits(link, past, stage) }
   claim every link in result { link.standing is :automatic | :waiting(_) }
 
@@ -593,24 +594,31 @@ fn Lineage.proposals(
   for found in matches {
     Pair { earlier, later, overlap } = found.pair
     if ruled_out.answers(found.pair) { continue }
-    is_explained = @incoming[later].any(link => not link.is_rejected())
-    if is_explained and found.doubt is some(:different_kind) { continue }
-
-    is_back = @stages[stage].follows_repair_of(@nodes[earlier])
-    var standing = standing_of(found.doubt, is_explained, is_back)
-    if standing is :automatic and @has_rejected_ancestor(earlier, later, decisions) {
-      standing = :waiting(:bypass)
-    }
-
-    if standing is :automatic and treated.has(earlier) { standing = :waiting(:ancestor_repair) }
-    if standing is :automatic and @stands_rejected(later, earlier, decisions) {
-      standing = :waiting(:opposite)
-    }
-
+    if found.doubt is some(:different_kind) and @is_explained(later) { continue }
+    doubt = @reason_to_wait(found, treated, decisions)
+    standing: Standing = if doubt is some(reason) { :waiting(reason) } else { :automatic }
     links.push(Link { earlier, later, standing, overlap })
   }
 
   links
+}
+
+// A link gives only the first of these reasons that applies, and holds by itself if none does.
+// `treated` has the regions with an ancestor that was repaired between the link's two surveys.
+fn Lineage.reason_to_wait(self, found: Match, treated: Set<Size>, decisions: Decisions) -> Doubt? {
+  Pair { earlier, later, .. } = found.pair
+  if found.doubt is some(from_outlines) { return from_outlines }
+  if @stages[@nodes[later].stage].follows_repair_of(@nodes[earlier]) { return :recurrence }
+  if @is_explained(later) { return :gap }
+  if @has_rejected_ancestor(earlier, later, decisions) { return :bypass }
+  if treated.has(earlier) { return :ancestor_repair }
+  if @stands_rejected(later, earlier, decisions) { return :opposite }
+  none
+}
+
+// Whether a link that holds or waits already leads to a region, from a more recent survey.
+fn Lineage.is_explained(self, region: Size) -> Bool {
+  @incoming[region].any(link => not link.is_rejected())
 }
 
 // A repair with no date only puts in doubt the surveys that come in after it, so it cuts no link.
@@ -715,14 +723,6 @@ fn Lineage.older_damage(
   }
 
   links
-}
-
-// `is_explained` says that the later region also matches one from a more recent survey, and
-// `is_back` that it's where a repaired one was.
-fn standing_of(doubt: Doubt?, is_explained: Bool, is_back: Bool) -> Standing {
-  if doubt is some(reason) { return :waiting(reason) }
-  if is_back { return :waiting(:recurrence) }
-  if is_explained { :waiting(:gap) } else { :automatic }
 }
 
 fn Lineage.connect(edit self, link: Link) {

@@ -109,16 +109,16 @@ spec fn Lineage.bypasses(self, earlier: Size, later: Size, decisions: Decisions)
 }
 
 // An automatic link gets round no rejection or repair of an ancestor, and reverses no rejection.
-spec fn Lineage.is_no_bypass(self, link: Link, decisions: Decisions) -> Bool {
+spec fn Lineage.heeds_conservator(self, link: Link, decisions: Decisions) -> Bool {
   link.standing is not :automatic
     or not (@bypasses(link.earlier, link.later, decisions)
       or @crosses_repair(link.earlier, link.later)
       or is_rejected(decisions, @nodes, link.later, link.earlier))
 }
 
-spec fn Lineage.has_no_bypass(self, incoming: [List<Link>], decisions: Decisions) -> Bool {
+spec fn Lineage.all_heed_conservator(self, incoming: [List<Link>], decisions: Decisions) -> Bool {
   every links in incoming {
-    every link in links { @is_no_bypass(link, decisions) }
+    every link in links { @heeds_conservator(link, decisions) }
   }
 }
 
@@ -152,7 +152,7 @@ proof fn no_new_ancestor(before: Lineage, after: Lineage, stage: Int, ancestor: 
   }
 }
 
-proof fn no_new_bypass(
+proof fn conservator_is_still_heeded(
   before: Lineage,
   after: Lineage,
   past: Int,
@@ -160,8 +160,8 @@ proof fn no_new_bypass(
   decisions: Decisions,
 ) {
   require after.only_adds_to(before, stage) and after.stops_at(past, stage)
-  require before.has_no_bypass(after.incoming, decisions)
-  claim after.has_no_bypass(after.incoming, decisions)
+  require before.all_heed_conservator(after.incoming, decisions)
+  claim after.all_heed_conservator(after.incoming, decisions)
 
   prove every region, node in after.nodes {
     every ancestor: Size {
@@ -176,7 +176,7 @@ proof fn no_new_bypass(
 
 // What holds of the decisions holds of the rejected links.
 proof fn rejections_hold(lineage: Lineage, decisions: Decisions) {
-  require lineage.has_no_bypass(lineage.incoming, decisions)
+  require lineage.all_heed_conservator(lineage.incoming, decisions)
   require every links in lineage.incoming {
     every link in links { link.agrees_with(decisions, lineage.nodes) }
   }

@@ -2,7 +2,10 @@
 //
 // Regions are numbered in order of time, and a link always leads to a higher number, so the links
 // can't form a cycle. A lineage is never saved, and never changes once it's built.
-part proofs/lineage
+//
+// This file says what a lineage is, and what's proved of it. Its parts place the surveys, index the
+// decisions, make the links and compare two lineages.
+part lineage/placing, lineage/decisions, lineage/linking, lineage/comparing, proofs/lineage
 
 import time
 import unicode
@@ -26,6 +29,12 @@ pub data Stage {
   end: Size,
   poor_count: Size,  // This many of its regions are poorly aligned.
   layout: Layout,
+}
+
+pub fn Stage.regions(self) -> List<Size> {
+  claim every region in result { @first <= region < @end }
+
+  List.filled_by(@end - @first, at => Size(@first + at))
 }
 
 // `repair` is the entry that marks this very region repaired. Its descendants aren't marked by it.
@@ -210,6 +219,14 @@ pub spec fn Lineage.obeys(self, decision: Decision, entry: Int) -> Bool {
     }
 }
 
+spec fn Link.follows(self, entry: Int, is_parent: Bool) -> Bool {
+  match @standing {
+    :accepted(number) => number == entry and is_parent
+    :rejected(number) => number == entry and not is_parent
+    :automatic | :waiting(_) => false
+  }
+}
+
 pub spec fn Lineage.links_unasked(self, parent: RegionId, child: RegionId) -> Bool {
   earlier = @numbers.get(parent) else return false
   later = @numbers.get(child) else return false
@@ -354,386 +371,6 @@ pub fn Lineage.of(record: Record) -> Lineage {
   lineage
 }
 
-fn unlinked(record: Record) -> Lineage {
-  claim every node in result.nodes { result.stages[node.stage].id == node.id.survey }
-  claim every stage in result.stages { imports(record.entries, stage.entry, stage.id) }
-  claim is_in_order(result.nodes, record)
-  claim every links in result.incoming { links.is_empty() }
-  claim every node in result.nodes { node.repair == record.repairs.get(node.id) }
-  claim every node in result.nodes { node.has_repair_date(record.entries) }
-  claim every stage in result.stages { stage.has_survey_date(record.entries) }
-  claim every at, node in result.nodes { is_patch_of(result.patches[at], record, node.id) }
-
-  var stages = List<Stage>(), nodes = List<Node>(), patches = List<Patch>()
-  timeline = record.timeline()
-  {
-    for position, id in timeline {
-      invariant stages.size == position
-
-      survey = record.survey(id)
-      alignment = Alignment.fit(record.registration(id))
-      first = nodes.size
-      for region in survey.regions {
-        invariant every node in nodes { timeline.get(node.stage) == node.id.survey }
-        invariant every at, stage in stages { stage.is_number(at, nodes) }
-        invariant every node in nodes { node.stage <= stages.size }
-        invariant first <= nodes.size
-          and every at in first..nodes.size { nodes[at].stage == stages.size }
-        invariant patches.size == nodes.size
-
-        // The step at the end of this loop shows this of each new patch.
-        invariant every at, node in nodes { is_patch_of(patches[at], record, node.id) }
-
-        region_id = RegionId { survey: id, region: region.id }
-        nodes.push(Node {
-          id: region_id,
-          kind: region.kind,
-          stage: stages.size,
-          repair: record.repairs.get(region_id),
-          repair_date: record.repair_date(region_id),
-        })
-
-        patches.push(Patch {
-          kind: unicode.name_key(region.kind),
-          placement: region.placed(alignment),
-        })
-
-        prove record.region(nodes[nodes.size - 1].id) returns drawn and identical(drawn, region)
-      }
-
-      stages.push(Stage {
-        id,
-        entry: record.imported_in(id),
-        date: record.date(id),
-        treatment: survey.treatment,
-        alignment,
-        first,
-        end: nodes.size,
-        poor_count: patches[first..].count(patch => patch.placement.accuracy.is_poor),
-        layout: Layout.of(patches, List.filled_by(nodes.size - first, at => Size(first + at))),
-      })
-    }
-  } catch _ {
-    panic("a record only takes surveys that can be placed")
-  }
-
-  poor_stages = poor_stages_of(nodes, patches)
-  no_links = List.filled(nodes.size, List<Link>())
-  Lineage {
-    stages,
-    nodes,
-    patches,
-    incoming: no_links,
-    outgoing: no_links,
-    poor_stages,
-    numbers: Map.of_pairs(List.filled_by(nodes.size, at => (nodes[at].id, Size(at)))),
-  }
-}
-
-fn poor_stages_of(nodes: [Node], patches: [Patch]) -> Map<Text, List<Size>> {
-  claim lists_poor_stages(result, nodes, patches)
-
-  var poor = Map<Text, List<Size>>()
-  for region, patch in patches {
-    invariant lists_poor_stages(poor, nodes, patches[..region])
-
-    if not patch.placement.accuracy.is_poor { continue }
-    _ = poor.get_or_insert(patch.kind, []).push_unique(nodes[region].stage)
-  }
-
-  poor
-}
-
-pub fn Stage.regions(self) -> List<Size> {
-  claim every region in result { @first <= region < @end }
-
-  List.filled_by(@end - @first, at => Size(@first + at))
-}
-
-// For each pair of surveys, the links between them as a conservator last decided them. A pair
-// that a new date has swapped holds only rejections, which get no links of their own.
-type Decisions = Map<(Size, Size), Map<(Size, Size), Ruling>>
-
-data Ruling { entry: EntryNumber, is_parent: Bool }
-
-spec fn Link.follows(self, entry: Int, is_parent: Bool) -> Bool {
-  match @standing {
-    :accepted(number) => number == entry and is_parent
-    :rejected(number) => number == entry and not is_parent
-    :automatic | :waiting(_) => false
-  }
-}
-
-fn Lineage.latest_decisions(self, record: Record) -> Decisions {
-  claim is_filed(result, @nodes)
-  claim @has_final_rulings(result, record.entries, record.entries.size)
-  claim is_entered(result, record.entries, @nodes)
-
-  var decisions: Decisions = Map()
-  for at, entry in record.entries {
-    invariant is_filed(decisions, @nodes)
-    invariant @has_final_rulings(decisions, record.entries, at)
-    invariant is_entered(decisions, record.entries, @nodes)
-
-    :decision(decision) = entry.change else continue
-    (earlier, later) = (@numbers[decision.earlier], @numbers[decision.later])
-    edit rulings = decisions.get_or_insert((@nodes[earlier].stage, @nodes[later].stage), Map())
-    rulings[(earlier, later)] = Ruling { entry: at + 1, is_parent: decision.is_parent }
-  }
-
-  decisions
-}
-
-fn Lineage.connect_surveys(
-  edit self,
-  past: Size,
-  stage: Size,
-  decisions: Decisions,
-  chains: Chains,
-  edit ruled_out: RuledOut,
-) {
-  proved require past < stage and @stops_at(past, stage) and is_filed(decisions, @nodes)
-  proved require @obeys_up_to(past + 1, stage, decisions)
-  proved require @all_heed_conservator(@incoming, decisions)
-  claim @stops_at(past, stage) and @obeys_up_to(past, stage, decisions)
-  claim @all_heed_conservator(@incoming, decisions) by {
-    conservator_is_still_heeded(old self, self, past, stage, decisions)
-  }
-
-  links = @links_between(past, stage, decisions, chains, ruled_out)
-  for at, link in links {
-    invariant @stops_at(past, stage) and @obeys_up_to(past + 1, stage, decisions)
-    invariant every done in links[..at] { @has_link(done.earlier, done.later) }
-    invariant every due in links { @admits(due, past, stage) }
-
-    // The links were judged by the ancestors from before this loop, which it leaves alone.
-    invariant @only_adds_to(old self, stage)
-      and (old self).all_heed_conservator(@incoming, decisions)
-
-    @connect(link)
-    ruled_out.add(self, link)
-  }
-}
-
-// The links from one survey to a later one. A decision overrides whatever was proposed.
-fn Lineage.links_between(
-  self,
-  past: Size,
-  stage: Size,
-  decisions: Decisions,
-  chains: Chains,
-  ruled_out: RuledOut,
-) -> List<Link> {
-  proved require is_filed(decisions, @nodes)
-  claim every link in result { @admits(link, past, stage) }
-  claim every link in result { link.agrees_with(decisions, @nodes) }
-  claim every link in result { @heeds_conservator(link, decisions) }
-  claim if decisions.get((past, stage)) is some(rulings) { has_each(result, rulings) }
-
-  proposed =
-    @proposals(past, stage, decisions, ruled_out) + @older_damage(past, stage, chains, ruled_out)
-  rulings = decisions.get((past, stage)) else return proposed
-  overrule(proposed, rulings)
-}
-
-fn overrule(proposed: [Link], rulings: Map<(Size, Size), Ruling>) -> List<Link> {
-  claim has_each(result, rulings)
-  claim every link in result {
-    if rulings.get((link.earlier, link.later)) is some(ruling) {
-      link.follows(ruling.entry, ruling.is_parent)
-    } else {
-      is_among(link, proposed)
-    }
-  }
-
-  claim every link in result {
-    link.overlap is none or any source in proposed {
-      source.earlier == link.earlier
-        and source.later == link.later
-        and identical(source.overlap, link.overlap)
-    }
-  }
-
-  overlaps = Map.of(proposed, link => ((link.earlier, link.later), link.overlap))
-  var links = proposed.filter(link => not rulings.has((link.earlier, link.later)))
-  for (earlier, later), ruling in rulings {
-    links.push(Link {
-      earlier,
-      later,
-      standing: if ruling.is_parent { :accepted(ruling.entry) } else { :rejected(ruling.entry) },
-      overlap: overlaps.get((earlier, later)) else none,
-    })
-  }
-
-  links
-}
-
-// Whether a region has neither a successor nor a link that waits, among the links made so far.
-fn Lineage.is_open(self, region: Size) -> Bool { @outgoing[region].all(link => link.is_rejected()) }
-
-// Compares a survey with the regions of a past one that have no successor yet. A region may only
-// have been hidden or out of the picture, so it's looked for in every later survey.
-fn Lineage.proposals(
-  self,
-  past: Size,
-  stage: Size,
-  decisions: Decisions,
-  ruled_out: RuledOut,
-) -> List<Link> {
-  claim every link in result { @heeds_conservator(link, decisions) }
-  claim every link in result { @admits(link, past, stage) }
-  claim every link in result { link.standing is :automatic | :waiting(_) }
-
-  open = @stages[past].regions().filter(region => @is_open(region))
-  var links = List<Link>()
-  if open.is_empty() { return links }
-  matches = matching.compare(@patches, open, @stages[stage].regions())
-  if matches.is_empty() { return links }
-
-  treated = @descendants_of_repairs(past, stage)
-  for found in matches {
-    Pair { earlier, later, overlap } = found.pair
-    if ruled_out.answers(found.pair) { continue }
-    if found.doubt is some(:different_kind) and @is_explained(later) { continue }
-    doubt = @reason_to_wait(found, treated, decisions)
-    standing: Standing = if doubt is some(reason) { :waiting(reason) } else { :automatic }
-    links.push(Link { earlier, later, standing, overlap })
-  }
-
-  links
-}
-
-// A link gives only the first of these reasons that applies, and holds by itself if none does.
-// `treated` has the regions with an ancestor that was repaired between the link's two surveys.
-fn Lineage.reason_to_wait(self, found: Match, treated: Set<Size>, decisions: Decisions) -> Doubt? {
-  Pair { earlier, later, .. } = found.pair
-  if found.doubt is some(from_outlines) { return from_outlines }
-  if @stages[@nodes[later].stage].follows_repair_of(@nodes[earlier]) { return :recurrence }
-  if @is_explained(later) { return :gap }
-  if @has_rejected_ancestor(earlier, later, decisions) { return :bypass }
-  if treated.has(earlier) { return :ancestor_repair }
-  if @stands_rejected(later, earlier, decisions) { return :opposite }
-  none
-}
-
-// Whether a link that holds or waits already leads to a region, from a more recent survey.
-fn Lineage.is_explained(self, region: Size) -> Bool {
-  @incoming[region].any(link => not link.is_rejected())
-}
-
-// A repair with no date only puts in doubt the surveys that come in after it, so it cuts no link.
-fn Stage.follows_repair_of(self, node: Node) -> Bool {
-  marked = node.repair else return false
-  if node.repair_date is some(day) { day <= @date } else { marked < @entry }
-}
-
-// The regions that have an ancestor which was repaired between these two surveys.
-fn Lineage.descendants_of_repairs(self, past: Size, stage: Size) -> Set<Size> {
-  require past < @stages.size and stage < @stages.size
-  claim every ancestor, node in @nodes {
-    if node.was_repaired_before(@stages[stage]) and not node.was_repaired_before(@stages[past]) {
-      every region: Size {
-        if is_ancestor(self, ancestor, region) { result.has(region) }
-      }
-    }
-  }
-
-  from = @stages[past]
-  to = @stages[stage]
-  var repaired = List<Size>()
-  for region, node in @nodes {
-    invariant every at in 0..region {
-      if @nodes[at].was_repaired_before(to) and not @nodes[at].was_repaired_before(from) {
-        repaired.has(at)
-      }
-    }
-
-    if to.follows_repair_of(node) and not from.follows_repair_of(node) { repaired.push(region) }
-  }
-
-  history.descendants_of_any(self, repaired)
-}
-
-// Whether an ancestor of the earlier region stands rejected as a parent of the later one. Links
-// from older surveys haven't been made yet, so this goes by the decisions.
-fn Lineage.has_rejected_ancestor(self, earlier: Size, later: Size, decisions: Decisions) -> Bool {
-  claim result == @bypasses(earlier, later, decisions)
-
-  // Finding ancestors is slow, and most regions have no rejection.
-  if not @has_rejection(later, decisions) { return false }
-  history.ancestors(self, earlier).any(ancestor => @stands_rejected(ancestor, later, decisions))
-}
-
-fn Lineage.stands_rejected(self, parent: Size, child: Size, decisions: Decisions) -> Bool {
-  decisions.get((@nodes[parent].stage, @nodes[child].stage)) is some(rulings)
-    and rulings.get((parent, child)) is some(ruling)
-    and not ruling.is_parent
-}
-
-fn Lineage.has_rejection(self, later: Size, decisions: Decisions) -> Bool {
-  claim every earlier in 0..@nodes.size {
-    if is_rejected(decisions, @nodes, earlier, later) { result }
-  }
-
-  for past in 0..@stages.size {
-    invariant every earlier, node in @nodes {
-      if node.stage < past { not is_rejected(decisions, @nodes, earlier, later) }
-    }
-
-    rulings = decisions.get((past, @nodes[later].stage)) else continue
-    if rulings.any((ends, ruling) => ends.1 == later and not ruling.is_parent) { return true }
-  }
-
-  false
-}
-
-// Asks about the past survey's other regions. Their successors needn't account for all of them, so
-// each is a possible parent of any later region of its kind that it overlaps and doesn't lead to.
-fn Lineage.older_damage(
-  self,
-  past: Size,
-  stage: Size,
-  chains: Chains,
-  ruled_out: RuledOut,
-) -> List<Link> {
-  // Only a conservator can make one of these hold.
-  claim every link in result { link.standing is :waiting(:older_damage) }
-  claim every link in result { @admits(link, past, stage) }
-
-  var unjoined = List<(Size, Size)>(), links = List<Link>()
-  @stages[stage].layout.each_touching(@stages[past].layout, (later, earlier) => {
-    invariant every pair in unjoined {
-      @stages[stage].first <= pair.0 < @stages[stage].end
-        and @stages[past].first <= pair.1 < @stages[past].end
-    }
-
-    if not chains.has(earlier, later) { unjoined.push((later, earlier)) }
-  })
-
-  for (later, earlier) in unjoined.sorted() {
-    (from, to) = (@patches[earlier], @patches[later])
-    if @is_open(earlier) or from.kind != to.kind { continue }
-
-    // Measuring is slow, and an answer that covers the largest possible overlap covers any.
-    most = matching.most_overlap_of(from.placement, to.placement) else continue
-    if ruled_out.answers_older_damage(Pair { earlier, later, overlap: most }) { continue }
-    overlap = matching.overlap_of(from.placement, to.placement) else continue
-    if ruled_out.answers_older_damage(Pair { earlier, later, overlap }) { continue }
-    links.push(Link { earlier, later, standing: :waiting(:older_damage), overlap })
-  }
-
-  links
-}
-
-fn Lineage.connect(edit self, link: Link) {
-  proved require link.later < @nodes.size and @nodes[link.earlier].stage < @nodes[link.later].stage
-  proved require @stops_at(@nodes[link.earlier].stage, @nodes[link.later].stage)
-  proved require @admits(link, @nodes[link.earlier].stage, @nodes[link.later].stage)
-
-  @incoming[link.later].push(link)
-  @outgoing[link.earlier].push(link)
-}
-
 // The number of the region with this id.
 pub fn Lineage.find(self, id: RegionId) -> Size {
   claim if succeeds { result < @nodes.size and @nodes[result].id == id }
@@ -770,21 +407,4 @@ pub fn Lineage.children(self, region: Size) -> List<Size> {
   claim every other: Size { result.has(other) == @is_parent(region, other) }
 
   @outgoing[region].filter(link => link.holds()).map(link => link.later)
-}
-
-// The links that the other lineage doesn't have, or has with another standing.
-pub fn Lineage.links_changed_from(self, other: Lineage) -> List<Link> {
-  @links().filter(link => other.counterpart(self, link)?.standing != link.standing)
-}
-
-// The links that the other lineage doesn't have at all.
-pub fn Lineage.links_missing_from(self, other: Lineage) -> List<Link> {
-  @links().filter(link => other.counterpart(self, link) is none)
-}
-
-// Finds a link of another lineage in this one, where the regions may have other numbers.
-fn Lineage.counterpart(self, source: Lineage, link: Link) -> Link? {
-  earlier = try @numbers.get(source.nodes[link.earlier].id)
-  later = try @numbers.get(source.nodes[link.later].id)
-  @incoming[later].first_where(own => own.earlier == earlier)
 }

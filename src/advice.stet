@@ -55,7 +55,7 @@ fn Remedy.try_on(self, survey: Survey, take registration: Registration) -> Sugge
   alignment = Alignment.fit(registration) catch _ { return none }
   error = try alignment.error
   if not error <= registration.tolerance { return none }
-  survey.check_placement(alignment) catch _ { return none }
+  _ = survey.check_placement(alignment) catch _ { return none }
   Suggestion { remedy: self, registration, error }
 }
 

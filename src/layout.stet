@@ -4,7 +4,7 @@ import ./matching { Patch }
 
 data Plot { region: Size, bounds: Bounds }
 
-// Where one survey's regions may be, allowing for misalignment.
+// Where one survey's regions may be, allowing for the alignment's error.
 pub type Layout { plots: List<Plot> }  // These are in order of their left sides.
 
 pub spec fn Layout.is_within(self, first: Int, end: Int) -> Bool {

@@ -31,6 +31,9 @@ pub data Stage {
   layout: Layout,
 }
 
+// A survey is poorly aligned if any of its regions is.
+pub fn Stage.is_poorly_aligned(self) -> Bool { @poor_count > 0 }
+
 pub fn Stage.regions(self) -> List<Size> {
   claim every region in result { @first <= region < @end }
 

@@ -1,7 +1,7 @@
 // Compares the aligned regions of two surveys, and says which pairs may be the same damage.
 import ./survey { Placement }
 
-// Each threshold is a share of a region's area that lies on another, allowing for misalignment.
+// Each threshold is a share of a region that lies on another, allowing for the alignments' errors.
 pub const slight = 0.1  // If both shares are below this, the regions are just neighbors.
 const clear = 0.6  // If either share reaches this, one region lies mostly on the other.
 const whole = 0.9  // One partner that covers this much of a region leaves no room for a second.

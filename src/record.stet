@@ -78,6 +78,7 @@ data Filing {
   dated_in: EntryNumber,
   regions: Map<Text, Size>,
   registered_in: EntryNumber,
+  poor_count: Size,  // That registration leaves this many of the regions poorly aligned.
 }
 
 pub type Record {
@@ -238,18 +239,22 @@ pub fn Record.add(edit self, take entry: Entry) {
     :survey(survey) => {
       if @filings.has(survey.id) { fail Refusal.survey_exists(survey.id) }
       regions = index_regions(survey)
-      survey.check_placement(Alignment.fit(survey.registration))
+      poor_count = survey.check_placement(Alignment.fit(survey.registration))
       @filings[survey.id] = Filing {
         entry: number,
         date: survey.date,
         dated_in: number,
         regions,
         registered_in: number,
+        poor_count,
       }
     }
     :correction(correction) => {
-      @survey(correction.survey).check_placement(Alignment.fit(correction.registration))
-      @filings[correction.survey].registered_in = number
+      poor_count =
+        @survey(correction.survey).check_placement(Alignment.fit(correction.registration))
+      edit filing = @filings[correction.survey]
+      filing.registered_in = number
+      filing.poor_count = poor_count
     }
     :decision(decision) => {
       (_, _) = (@region(decision.earlier), @region(decision.later))
@@ -373,6 +378,9 @@ pub fn Record.imported_in(self, id: Str) -> EntryNumber { @filing(id).entry }
 
 // The latest date of a survey.
 pub fn Record.date(self, id: Str) -> time.Date { @filing(id).date }
+
+// How many of a survey's regions are poorly aligned, under its latest registration.
+pub fn Record.poor_count(self, id: Str) -> Size { @filing(id).poor_count }
 
 fn Record.filing(self, id: Str) -> read Filing {
   @filings.get(id) else fail Refusal.no_such_survey(id)

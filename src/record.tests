@@ -1,6 +1,6 @@
 import ./samples {
   correction, decision, entry_for, id, new_year, outline, record_of, redating, reopening, repair,
-  shifted, stain, survey_in, yearly,
+  shifted, sloppy, stain, survey_in, yearly,
 }
 import ./survey { BadOutline }
 
@@ -12,6 +12,14 @@ test "a correction takes effect, and leaves the survey as it was drawn" {
   expect record.survey("2001") == drawn
   expect record.region(id("2001/b")) == stain("b", 200, 300)
   expect record.as_of(1).registration("2001") == shifted(0)
+}
+
+test "the count of poorly aligned regions follows the latest registration" {
+  var record = record_of([survey_in(2001, [stain("a", 0, 100), stain("far", 90_000, 90_100)])])
+  record.add(correction("2001", sloppy()))
+  expect record.poor_count("2001") == 2 and record.as_of(1).poor_count("2001") == 1
+  record.add(correction("2001", shifted(0)))
+  expect record.poor_count("2001") == 1
 }
 
 test "a survey can't be replaced, or use a name twice" {

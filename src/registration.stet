@@ -56,7 +56,7 @@ pub Unfit is Shown {
   fn text(self) -> Text { @message }
 }
 
-// How far to look around a place to allow for misalignment, and whether to trust what's found.
+// How far to look around a place for the alignment's error, and whether to trust what's found.
 pub data Accuracy { reach: F64, is_poor: Bool }
 
 // A stray landmark. They're numbered from 1, as the registration lists them.
@@ -159,7 +159,7 @@ pub fn Alignment.accuracy(self, points: [Point]) -> Accuracy {
   // So is one that's beside a stray landmark.
   claim if any point in points { @has_stray_nearest(point) } { result.is_poor }
 
-  // Where a link may hold by itself, no more than the tolerance is allowed for misalignment.
+  // Where a link may hold by itself, no more than the tolerance is allowed for the error.
   claim if not result.is_poor { result.reach <= @tolerance }
 
   overall = @overall_accuracy(points)

@@ -39,8 +39,9 @@ pub fn latest_entry(record: Record) -> Text {
   (before, after) = (Lineage.of(record.as_of(number - 1)), Lineage.of(record))
   var lines: List<Text> = [entry_line(record, number)]
   match record.entry(number).change {
-    :survey(survey) => lines.push("  {alignment_text(after.stage(survey.id))}")
-    :correction(correction) => lines.push("  {alignment_text(after.stage(correction.survey))}")
+    :survey(survey) => lines.push("  {stage_alignment_text(after.stage(survey.id))}")
+    :correction(correction) =>
+      lines.push("  {stage_alignment_text(after.stage(correction.survey))}")
     :decision(_) | :repair(_) | :reopening(_) | :redating(_) => {}
   }
 
@@ -79,7 +80,7 @@ pub fn surveys(lineage: Lineage, only: Text?) -> Text {
 }
 
 fn stage_lines(lineage: Lineage, stage: Stage) -> List<Text> {
-  var lines: List<Text> = [stage_heading(stage), "  {alignment_text(stage)}"]
+  var lines: List<Text> = [stage_heading(stage), "  {stage_alignment_text(stage)}"]
   for region in stage.regions() { lines.push("  {region_text(lineage, region)}") }
   lines
 }
@@ -92,7 +93,7 @@ fn stage_heading(stage: Stage) -> Text {
 // What a survey seems to show, or not to show, may be down to a poor alignment.
 fn heading_with_warning(stage: Stage) -> List<Text> {
   var lines: List<Text> = [stage_heading(stage)]
-  if stage.poor_count > 0 { lines.push("  {alignment_text(stage)}") }
+  if stage.is_poorly_aligned() { lines.push("  {stage_alignment_text(stage)}") }
   lines
 }
 
@@ -100,10 +101,8 @@ fn heading_with_warning(stage: Stage) -> List<Text> {
 pub fn landmarks(record: Record, id: Str) -> Text {
   registration = record.registration(id)
   alignment = Alignment.fit(registration)
-  poor_count = record.survey(id).regions.count(region => alignment.accuracy(region.outline).is_poor)
-  var lines: List<Text> = [
-    "{id} ({alignment.mapping.name}): {alignment_line(alignment, poor_count)}",
-  ]
+  summary = alignment_text(alignment, record.poor_count(id))
+  var lines: List<Text> = ["{id} ({alignment.mapping.name}): {summary}"]
   for at, mark in registration.landmarks {
     name = mark.name.map(text => " ({text})") else ""
     verdict =
@@ -123,9 +122,9 @@ fn suggestion_text(suggestion: Suggestion) -> Text {
   "{change} the error would be {suggestion.error.to_fixed(2)}"
 }
 
-fn alignment_text(stage: Stage) -> Text { alignment_line(stage.alignment, stage.poor_count) }
+fn stage_alignment_text(stage: Stage) -> Text { alignment_text(stage.alignment, stage.poor_count) }
 
-fn alignment_line(alignment: Alignment, poor_count: Size) -> Text {
+fn alignment_text(alignment: Alignment, poor_count: Size) -> Text {
   needed = alignment.mapping.to_check
   error = alignment.error
     else return "alignment is poor: checking it takes {needed} landmarks with no 3 in a line"
@@ -162,7 +161,7 @@ fn origin_text(lineage: Lineage, region: Size) -> Text {
   match status.origin(lineage, region) {
     :baseline => "in the first survey"
     :appeared => "appeared"
-    :unaligned => "no earlier match, but the alignment is poor"
+    :poorly_aligned => "no earlier match, but the alignment is poor"
     :undecided => "origin undecided"
     :continued(parent) => "continues {lineage.nodes[parent].id}"
     :split(parent) => "split from {lineage.nodes[parent].id}"
@@ -175,7 +174,7 @@ fn fate_text(lineage: Lineage, region: Size) -> Text {
   match status.fate(lineage, region) {
     :current => "current"
     :unseen => unseen
-    :unaligned(stage) => "{unseen}; {lineage.stages[stage].id} is poorly aligned"
+    :poorly_aligned(stage) => "{unseen}; {lineage.stages[stage].id} is poorly aligned"
     :undecided => "fate undecided"
     :repaired(entry) => "marked repaired in #{entry}"
     :continued(child) => "continued as {lineage.nodes[child].id}"
@@ -186,8 +185,8 @@ fn fate_text(lineage: Lineage, region: Size) -> Text {
 
 // A poor alignment may match nothing, and so leave no link to wait. Its survey is listed anyway.
 pub fn pending(lineage: Lineage) -> Text {
-  poor = lineage.stages.filter(stage => stage.poor_count > 0)
-  var lines = poor.map(stage => "{stage.id}: {alignment_text(stage)}")
+  poor = lineage.stages.filter(stage => stage.is_poorly_aligned())
+  var lines = poor.map(stage => "{stage.id}: {stage_alignment_text(stage)}")
   waiting = lineage.links().filter(link => link.is_waiting())
   if waiting.is_empty() { lines.push("no links are waiting") }
   page(lines + waiting.map(link => link_text(lineage, link)))

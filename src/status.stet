@@ -6,7 +6,7 @@ import ./record { EntryNumber, Record, repair_stands }
 pub type Origin =
   | baseline         // It's in the first survey.
   | appeared         // Nothing earlier was there.
-  | unaligned        // Nothing earlier was found, but the alignment is too poor to be sure.
+  | poorly_aligned   // Nothing earlier was found, but the alignment is too poor to be sure.
   | undecided        // Its only links to earlier regions are waiting.
   | continued(Size)  // It's the only child of its one parent.
   | split(Size)      // Its one parent has other children too.
@@ -15,7 +15,7 @@ pub type Origin =
 pub type Fate =
   | current                // It's in the latest survey.
   | unseen                 // No later survey shows it, which doesn't mean that it's gone.
-  | unaligned(Size)        // Likewise, but this later survey has its kind poorly aligned.
+  | poorly_aligned(Size)   // Likewise, but this later survey has its kind poorly aligned.
   | undecided              // Its only links to later regions are waiting.
   | repaired(EntryNumber)  // It has no children, and this entry marks it repaired.
   | continued(Size)
@@ -26,7 +26,7 @@ pub spec fn Origin.names(self, region: Size) -> Bool {
   match self {
     :continued(parent) | :split(parent) => parent == region
     :merged(parents) => parents.has(region)
-    :baseline | :appeared | :unaligned | :undecided => false
+    :baseline | :appeared | :poorly_aligned | :undecided => false
   }
 }
 
@@ -34,7 +34,7 @@ pub spec fn Fate.names(self, region: Size) -> Bool {
   match self {
     :continued(child) | :merged(child) => child == region
     :split(children) => children.has(region)
-    :current | :unseen | :unaligned(_) | :undecided | :repaired(_) => false
+    :current | :unseen | :poorly_aligned(_) | :undecided | :repaired(_) => false
   }
 }
 
@@ -104,19 +104,10 @@ pub fn origin(lineage: Lineage, region: Size) -> Origin {
   if lineage.incoming[region].any(link => link.is_waiting()) { return :undecided }
   stage = lineage.nodes[region].stage
   if stage == 0 { return :baseline }
-  is_poor = lineage.patches[region].placement.accuracy.is_poor
-  if is_poor or lineage.stages[stage - 1].poor_count > 0 { return :unaligned }
-  if has_misaligned(lineage, lineage.patches[region].kind, stage) { :unaligned } else { :appeared }
-}
-
-// Whether any survey before this one has a poorly aligned region of the kind.
-fn has_misaligned(lineage: Lineage, kind: Str, stage: Size) -> Bool {
-  for region, patch in lineage.patches {
-    is_poor = patch.placement.accuracy.is_poor
-    if is_poor and lineage.nodes[region].stage < stage and patch.kind == kind { return true }
-  }
-
-  false
+  is_in_doubt = lineage.patches[region].placement.accuracy.is_poor
+    or lineage.stages[stage - 1].is_poorly_aligned()
+    or poor_stages_for(lineage, region).any(other => other < stage)
+  if is_in_doubt { :poorly_aligned } else { :appeared }
 }
 
 pub fn fate(lineage: Lineage, region: Size) -> Fate {
@@ -129,7 +120,7 @@ pub fn fate(lineage: Lineage, region: Size) -> Fate {
   }
 
   // These never hide a repair or a link that waits, and only the latest survey is current.
-  claim if result is :current | :unseen | :unaligned(_) {
+  claim if result is :current | :unseen | :poorly_aligned(_) {
     lineage.nodes[region].repair is none
       and (result is :current) == (lineage.nodes[region].stage == lineage.stages.size - 1)
       and every link in lineage.outgoing[region] { link.standing is not :waiting(_) }
@@ -137,17 +128,17 @@ pub fn fate(lineage: Lineage, region: Size) -> Fate {
 
   // Nor is damage simply unseen if later damage of its kind may have been put in the wrong place.
   // The first such survey is named.
-  claim if result is :unseen | :unaligned(_) {
+  claim if result is :unseen | :poorly_aligned(_) {
     every other, patch in lineage.patches {
       if lineage.nodes[other].stage > lineage.nodes[region].stage
           and patch.kind == lineage.patches[region].kind
           and patch.placement.accuracy.is_poor {
-        result is :unaligned(first) and first <= lineage.nodes[other].stage
+        result is :poorly_aligned(first) and first <= lineage.nodes[other].stage
       }
     }
   }
 
-  claim if result is :unaligned(first) {
+  claim if result is :poorly_aligned(first) {
     first > lineage.nodes[region].stage
       and has_poor(first, lineage.patches[region].kind, lineage.nodes, lineage.patches)
   }
@@ -164,8 +155,13 @@ pub fn fate(lineage: Lineage, region: Size) -> Fate {
   if lineage.outgoing[region].any(link => link.is_waiting()) { return :undecided }
   stage = lineage.nodes[region].stage
   if stage == lineage.stages.size - 1 { return :current }
-  poor = lineage.poor_stages.get(lineage.patches[region].kind) else return :unseen
-  if poor.filter(other => other > stage).min() is some(first) { :unaligned(first) } else { :unseen }
+  later = poor_stages_for(lineage, region).filter(other => other > stage)
+  if later.min() is some(first) { :poorly_aligned(first) } else { :unseen }
+}
+
+// The surveys that have a poorly aligned region of this one's kind.
+fn poor_stages_for(lineage: Lineage, region: Size) -> [Size] {
+  lineage.poor_stages.get(lineage.patches[region].kind) else []
 }
 
 // Whatever the record holds, a region is only called repaired by a mark that still stands.

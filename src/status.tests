@@ -27,16 +27,15 @@ test "with a poor alignment on either side, nothing is said to continue or appea
   ]
   surveys[each(0, 1)].registration = sloppy()
   lineage = Lineage.of(record_of(surveys))
-  expect origins(lineage) == [:baseline, :undecided, :unaligned]
+  expect origins(lineage) == [:baseline, :undecided, :poorly_aligned]
   expect fates(lineage) == [:undecided, :current, :current]
 }
 
-test "misaligned damage hasn't appeared, though a survey between missed it" {
-  var misaligned = survey_in(1, [stain("a", 900, 910)])
-  misaligned.registration.landmarks[1].shared.x += 80.0
-  lineage =
-    Lineage.of(record_of([misaligned, survey_in(2, []), survey_in(3, [stain("a", 900, 910)])]))
-  expect origins(lineage) == [:baseline, :unaligned]
+test "poorly aligned damage hasn't appeared, though a survey between missed it" {
+  var poor = survey_in(1, [stain("a", 900, 910)])
+  poor.registration.landmarks[1].shared.x += 80.0
+  lineage = Lineage.of(record_of([poor, survey_in(2, []), survey_in(3, [stain("a", 900, 910)])]))
+  expect origins(lineage) == [:baseline, :poorly_aligned]
 }
 
 test "a later survey's poor alignment, or an old one's of another kind, hides no new damage" {

@@ -88,8 +88,9 @@ pub spec fn Survey.can_take(self, registration: Registration) -> Bool {
   Alignment.fit(registration) returns alignment and @check_placement(alignment) returns _
 }
 
-// Fails unless every region can be placed. All those that reach the horizon are named at once.
-pub fn Survey.check_placement(self, alignment: Alignment) {
+// Fails unless every region can be placed, and returns how many of them are poorly aligned. All
+// those that reach the horizon are named at once.
+pub fn Survey.check_placement(self, alignment: Alignment) -> Size {
   claim every region in @regions {
     if any point in region.outline { not alignment.shows(point) } { fails BeyondHorizon }
   }
@@ -99,5 +100,5 @@ pub fn Survey.check_placement(self, alignment: Alignment) {
     fail BeyondHorizon { regions: beyond.map(region => "{region.id}") }
   }
 
-  for region in @regions { _ = region.placed(alignment) }
+  @regions.count(region => region.placed(alignment).accuracy.is_poor)
 }

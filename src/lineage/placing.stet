@@ -56,7 +56,7 @@ fn unlinked(record: Record) -> Lineage {
         alignment,
         first,
         end: nodes.size,
-        poor_count: patches[first..].count(patch => patch.placement.accuracy.is_poor),
+        poor_count: record.poor_count(id),
         layout: Layout.of(patches, List.filled_by(nodes.size - first, at => Size(first + at))),
       })
     }

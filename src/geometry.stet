@@ -93,7 +93,7 @@ fn Band.add(edit self, other: Band) {
 pub type Shape {
   edges: List<Edge>,  // These are in order of their low ends.
   bounds: Bounds,
-  cuts: List<F64> = [],  // Rows end at these heights, besides those of the corners and the bands.
+  row_ends: List<F64> = [],  // Rows end at these heights, and at every corner and band.
   bands: List<Band> = [],
   pub readonly area: F64 = 0.0,
 }
@@ -107,7 +107,7 @@ pub fn Shape.of(points: [Point]) -> Shape? {
   edges.sort_by(edge => edge.low.y)
   bounds = Bounds.of(edges)
   if min(bounds.width(), bounds.height()) < min_extent { return none }
-  shape = Shape.within(bounds, edges)
+  shape = Shape.measure(edges, bounds)
 
   // Rounding can give points on one line a trace of an area.
   if shape.area > 1e-9 * max(bounds.width(), bounds.height()).powi(2) { shape } else { none }
@@ -128,19 +128,19 @@ fn Bounds.of(edges: [Edge]) -> Bounds {
   bounds
 }
 
-fn Shape.within(bounds: Bounds, take edges: List<Edge>) -> Shape {
-  var cuts = List<F64>(), bands = List.filled(band_count, Band {})
+fn Shape.measure(take edges: List<Edge>, bounds: Bounds) -> Shape {
+  var row_ends = List<F64>(), bands = List.filled(band_count, Band {})
   if strips_of(edges, bounds) is some(strips) {
     for strip in strips {
-      (own_cuts, own_bands) = bounds.measure(strip.own)
-      cuts.extend(own_cuts)
+      (own_row_ends, own_bands) = bounds.measure(strip.own)
+      row_ends.extend(own_row_ends)
       for at, band in own_bands { bands[at].add(band) }
     }
   } else {
-    (cuts, bands) = bounds.measure(edges)
+    (row_ends, bands) = bounds.measure(edges)
   }
 
-  Shape { edges, bounds, cuts, area: bands.sum(band => band.area), bands }
+  Shape { edges, bounds, row_ends, area: bands.sum(band => band.area), bands }
 }
 
 // The heights at which edges cross each other. They have to be in order of their low ends.
@@ -159,11 +159,11 @@ fn knots_in(edges: [Edge]) -> List<F64> {
   heights
 }
 
-// Returns the cuts and the bands of an outline that lies within these bounds.
+// Returns the row ends and the bands of an outline that lies within these bounds.
 fn Bounds.measure(self, edges: [Edge]) -> (List<F64>, List<Band>) {
   var bands = List.filled(band_count, Band {}), sweep = Sweep { reach: 0.0 }
-  var cuts = knots_in(edges), rows = List<(F64, F64, F64)>()
-  @each_row(edges, cuts, (y, height) => {
+  var row_ends = knots_in(edges), rows = List<(F64, F64, F64)>()
+  @each_row(edges, row_ends, (y, height) => {
     sweep.move_to(edges, y)
     edit band = bands[@band_at(y)]
     band.height += height
@@ -179,7 +179,7 @@ fn Bounds.measure(self, edges: [Edge]) -> (List<F64>, List<Band>) {
   for (bottom, height, row_area) in rows {
     if row_area <= area * row_share { continue }
     steps = (row_area / area / row_share).round().to_int() else panic("a row is a part of the area")
-    for step in 1..steps { cuts.push(bottom + height * F64(step) / F64(steps)) }
+    for step in 1..steps { row_ends.push(bottom + height * F64(step) / F64(steps)) }
   }
 
   // The outline also passes between the middles of rows.
@@ -190,7 +190,7 @@ fn Bounds.measure(self, edges: [Edge]) -> (List<F64>, List<Band>) {
     }
   }
 
-  (cuts, bands)
+  (row_ends, bands)
 }
 
 // A quick test, which is false only if no part of this shape is within `reach` of the other.
@@ -202,7 +202,7 @@ pub fn Shape.may_touch(self, other: Shape, reach: F64) -> Bool {
 }
 
 // Holds everything within `reach` of this shape.
-pub fn Shape.bounds_within(self, reach: F64) -> Bounds {
+pub fn Shape.padded_bounds(self, reach: F64) -> Bounds {
   margin = reach + slack
   Bounds {
     left: @bounds.left - margin,
@@ -226,7 +226,7 @@ fn Shape.area_near(self, other: Shape, reach: F64) -> F64 {
     most[@bounds.band_at(edge.low.y)..@bounds.band_at(edge.high.y) + 1].any(area => area > 0.0)
   })
 
-  @bounds.each_row(edges, @sudden_changes(edges, other, reach) + @cuts, (y, height) => {
+  @bounds.each_row(edges, @sudden_changes(edges, other, reach) + @row_ends, (y, height) => {
     band = @bounds.band_at(y)
     if most[band] == 0.0 { return }
     theirs.move_to(other.edges, y)
@@ -254,8 +254,8 @@ fn Shape.sudden_changes(self, edges: [Edge], other: Shape, reach: F64) -> List<F
   is_fine = fine_ratio * other.area < @area
     or others.sum(edge => edge.run().abs()) > fine_ratio * @bounds.width()
   if is_fine {
-    heights.extend(other.cuts)
-    for band in 1..band_count { heights.push(other.bounds_within(reach).y_of(band)) }
+    heights.extend(other.row_ends)
+    for band in 1..band_count { heights.push(other.padded_bounds(reach).y_of(band)) }
   }
 
   for edge in others {
@@ -342,13 +342,13 @@ pub fn Shape.is_near(self, point: Point, reach: F64) -> Bool {
 
 // Passes on the middle and the height of each row, from the lowest. Rows end at the given heights,
 // at every band, and at both ends of each edge.
-fn Bounds.each_row(self, edges: [Edge], take cuts: List<F64>, visit: fn(F64, F64)) {
-  for band in 1..band_count { cuts.push(@y_of(band)) }
-  for edge in edges { cuts.extend([edge.low.y, edge.high.y]) }
-  cuts.sort_by(y => y)
-  for at in 1..cuts.size {
-    height = cuts[at] - cuts[at - 1]
-    if height > 0.0 { visit(cuts[at - 1] + height / 2.0, height) }
+fn Bounds.each_row(self, edges: [Edge], take row_ends: List<F64>, visit: fn(F64, F64)) {
+  for band in 1..band_count { row_ends.push(@y_of(band)) }
+  for edge in edges { row_ends.extend([edge.low.y, edge.high.y]) }
+  row_ends.sort_by(y => y)
+  for at in 1..row_ends.size {
+    height = row_ends[at] - row_ends[at - 1]
+    if height > 0.0 { visit(row_ends[at - 1] + height / 2.0, height) }
   }
 }
 
@@ -408,14 +408,14 @@ fn Edge.side_of(self, point: Point) -> F64 {
 // The part of this edge that's within `reach` of the other, from 0 at its low end to 1 at its high.
 fn Edge.part_near(self, other: Edge, reach: F64) -> Span? {
   offset = @low.minus(other.low.plus(other.high).times(0.5))
-  above = try whole_edge.within(offset.x, @run(), other.run().abs() / 2.0 + reach)
-  boxed = try above.within(offset.y, @rise(), other.rise() / 2.0 + reach)
+  above = try whole_edge.narrowed(offset.x, @run(), other.run().abs() / 2.0 + reach)
+  boxed = try above.narrowed(offset.y, @rise(), other.rise() / 2.0 + reach)
   (start, end) = (other.side_of(@low), other.side_of(@high))
-  boxed.within(start, end - start, reach * (other.rise() + other.run().abs()))
+  boxed.narrowed(start, end - start, reach * (other.rise() + other.run().abs()))
 }
 
 // The part of the span in which `start + slope * it` is no further than `limit` from 0.
-fn Span.within(self, start: F64, slope: F64, limit: F64) -> Span? {
+fn Span.narrowed(self, start: F64, slope: F64, limit: F64) -> Span? {
   (first, last) = (start + slope * @left, start + slope * @right)
   if (first > limit and last > limit) or (first < -limit and last < -limit) { return none }
   if slope == 0.0 { return self }

@@ -97,8 +97,8 @@ fn placed(corners: Corners, turn: Turn, origin: Point) -> Shape? {
 // Measures every row, with no help from the quick estimate.
 fn plain_share(own: Shape, other: Shape, reach: F64) -> F64 {
   var inside = Sweep { reach: 0.0 }, around = Sweep { reach }, near = [0.0; band_count]
-  cuts = own.sudden_changes(own.edges, other, reach) + own.cuts
-  own.bounds.each_row(own.edges, cuts, (y, height) => {
+  row_ends = own.sudden_changes(own.edges, other, reach) + own.row_ends
+  own.bounds.each_row(own.edges, row_ends, (y, height) => {
     inside.move_to(own.edges, y)
     around.move_to(other.edges, y)
     near[own.bounds.band_at(y)] += height * common_length(inside.spans, around.spans)
@@ -303,7 +303,7 @@ test "a crack's share holds up under a reach that's far longer than its edges" (
 fn expect_as_accurate(own: Shape, other: Shape, reach: F64) {
   var fine = copy own
   for at in 1..1000 {
-    fine.cuts.push(own.bounds.low + own.bounds.height() * F64(at) / 1000.0)
+    fine.row_ends.push(own.bounds.low + own.bounds.height() * F64(at) / 1000.0)
   }
 
   right = fine.area_near(other, reach) / own.area

@@ -16,7 +16,7 @@ pub fn Layout.of(patches: [Patch], regions: [Size]) -> Layout {
 
   var plots = regions.map(region => {
     placement = patches[region].placement
-    Plot { region, bounds: placement.shape.bounds_within(placement.accuracy.reach) }
+    Plot { region, bounds: placement.shape.padded_bounds(placement.accuracy.reach) }
   })
 
   plots.sort_by(plot => plot.bounds.left)

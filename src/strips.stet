@@ -24,6 +24,10 @@ const least_rise = 1.0 / 16.0
 // Crowds are estimated from one edge in this many.
 const stride = 16
 
+// Multiplying by a large prime scatters the edges that are picked from one crowd after another, so
+// that they don't all lie in the same part of their crowds. Any such prime would do.
+const scatter = 7919
+
 // The part of one outline that's in a strip, and the part of another that's within reach of that.
 // Each is a closed outline, with its edges in order of their low ends.
 data Strip { own: List<Edge>, others: List<Edge> }
@@ -39,7 +43,7 @@ fn strips_of(edges: [Edge], bounds: Bounds) -> List<Strip>? {
 // Divides two shapes likewise, but may turn a strip, and leaves out those that only one is in.
 fn Shape.strips_with(self, other: Shape, reach: F64) -> List<Strip>? {
   if @edges.size + other.edges.size <= few_edges { return none }
-  window = @bounds_within(reach).common(other.bounds_within(reach))
+  window = @padded_bounds(reach).common(other.padded_bounds(reach))
   Cutter { reach, window, is_pair: true }.divide(@edges, other.edges)
 }
 
@@ -59,7 +63,7 @@ fn Strip.area_near(take self, reach: F64) -> F64 {
     if edge.rise() < least_rise * reach { continue }
     for y in [edge.low.y, edge.low.y + edge.rise() / 2.0, edge.high.y] {
       for height in [y - reach, y + reach] {
-        if piece.bounds.low < height < piece.bounds.high { piece.cuts.push(height) }
+        if piece.bounds.low < height < piece.bounds.high { piece.row_ends.push(height) }
       }
     }
   }
@@ -68,7 +72,10 @@ fn Strip.area_near(take self, reach: F64) -> F64 {
 }
 
 // A piece may be only a spike, with no area and no width or height.
-fn Shape.piece(take edges: List<Edge>) -> Shape { Shape.within(Bounds.of(edges), edges) }
+fn Shape.piece(take edges: List<Edge>) -> Shape {
+  bounds = Bounds.of(edges)
+  Shape.measure(edges, bounds)
+}
 
 // Rows that miss the window take next to no time.
 data Cutter { reach: F64, window: Bounds, is_pair: Bool }
@@ -135,7 +142,7 @@ fn Cutter.crowd_of(self, edge: Edge, edges: [Edge], margin: F64, seed: Int) -> C
   first = edges.partition_point(other => other.low.y < edge.low.y - margin)
   count = edges[first..].partition_point(other => other.low.y <= edge.high.y + margin)
   if count == 0 { return Crowd { x } }
-  picked = edges[first + seed * 7919 % count]
+  picked = edges[first + seed * scatter % count]
   apart = (picked.low.x + picked.high.x - edge.low.x - edge.high.x).abs()
   gap = (apart - picked.run().abs() - edge.run().abs()) / 2.0
   if gap > distant_ratio * margin {

@@ -3,7 +3,10 @@
 // An outline is a closed polygon that may be concave or cross itself, as freehand ones do. Whatever
 // it winds around is inside it. Areas are measured in horizontal rows, so one outline never has to
 // be clipped to another.
-part strips
+//
+// Each shape is measured once by itself, which gives its profile. Crowded outlines, whose rows
+// would each meet many edges, are first cut into strips.
+part profile, strips
 
 // These are far beyond any image or object, and keep every area finite and above zero.
 const max_coordinate = 1e9
@@ -12,9 +15,6 @@ const min_extent = 1e-9
 // A shape's bounds are cut into this many bands, and each band into a u64's worth of columns.
 const band_count = 32
 const column_count = 64
-
-// No row holds much more of a shape's area than this.
-const row_share = 1.0 / 64.0
 
 // An edge is nearly level if it's this many times flatter than the diagonal of a shape's bounds.
 const level_ratio = 8.0
@@ -79,17 +79,6 @@ data Span { left: F64, right: F64 }
 
 const whole_edge = Span { left: 0.0, right: 1.0 }
 
-// `columns` has a bit for each column in which the shape touches the band. The height and the area
-// are those of the rows whose middles are in it.
-data Band { columns: u64 = 0, height: F64 = 0.0, area: F64 = 0.0 }
-
-// Adds another strip's part of the same band.
-fn Band.add(edit self, other: Band) {
-  @columns |= other.columns
-  @height = max(@height, other.height)
-  @area += other.area
-}
-
 pub type Shape {
   edges: List<Edge>,  // These are in order of their low ends.
   bounds: Bounds,
@@ -129,68 +118,14 @@ fn Bounds.of(edges: [Edge]) -> Bounds {
 }
 
 fn Shape.measure(take edges: List<Edge>, bounds: Bounds) -> Shape {
-  var row_ends = List<F64>(), bands = List.filled(band_count, Band {})
-  if strips_of(edges, bounds) is some(strips) {
-    for strip in strips {
-      (own_row_ends, own_bands) = bounds.measure(strip.own)
-      row_ends.extend(own_row_ends)
-      for at, band in own_bands { bands[at].add(band) }
-    }
+  profile = if strips_of(edges, bounds) is some(strips) {
+    Profile.of_strips(strips, bounds)
   } else {
-    (row_ends, bands) = bounds.measure(edges)
+    Profile.of(edges, bounds)
   }
 
-  Shape { edges, bounds, row_ends, area: bands.sum(band => band.area), bands }
-}
-
-// The heights at which edges cross each other. They have to be in order of their low ends.
-fn knots_in(edges: [Edge]) -> List<F64> {
-  var heights = List<F64>()
-  for at, edge in edges {
-    for other in edges[at + 1..] {
-      if other.low.y >= edge.high.y { break }
-      (start, end) = (other.side_of(edge.low), other.side_of(edge.high))
-      if start * end < 0.0 and edge.side_of(other.low) * edge.side_of(other.high) < 0.0 {
-        heights.push(edge.low.y + edge.rise() * start / (start - end))
-      }
-    }
-  }
-
-  heights
-}
-
-// Returns the row ends and the bands of an outline that lies within these bounds.
-fn Bounds.measure(self, edges: [Edge]) -> (List<F64>, List<Band>) {
-  var bands = List.filled(band_count, Band {}), sweep = Sweep { reach: 0.0 }
-  var row_ends = knots_in(edges), rows = List<(F64, F64, F64)>()
-  @each_row(edges, row_ends, (y, height) => {
-    sweep.move_to(edges, y)
-    edit band = bands[@band_at(y)]
-    band.height += height
-    row_area = height * total_length(sweep.spans)
-    band.area += row_area
-    rows.push((y - height / 2.0, height, row_area))
-    for span in sweep.spans { band.columns |= @columns(span) }
-  })
-
-  // Those rows give the exact area, but the fuller ones are too coarse to compare with another
-  // shape.
-  area = bands.sum(band => band.area)
-  for (bottom, height, row_area) in rows {
-    if row_area <= area * row_share { continue }
-    steps = (row_area / area / row_share).round().to_int() else panic("a row is a part of the area")
-    for step in 1..steps { row_ends.push(bottom + height * F64(step) / F64(steps)) }
-  }
-
-  // The outline also passes between the middles of rows.
-  for edge in edges {
-    for at in @band_at(edge.low.y)..=@band_at(edge.high.y) {
-      span = edge.between(@y_of(at) - slack, @y_of(at + 1) + slack)
-      bands[at].columns |= @columns(span)
-    }
-  }
-
-  (row_ends, bands)
+  Profile { row_ends, bands } = take profile
+  Shape { edges, bounds, row_ends, area: total_area(bands), bands }
 }
 
 // A quick test, which is false only if no part of this shape is within `reach` of the other.

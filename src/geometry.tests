@@ -372,7 +372,7 @@ fn check_scribbles(seed: u32, reach: Reach, lift: Reach) {
   })
 
   expect strips_of(crowded.edges, crowded.bounds) is not none
-  expect is_close(crowded.area, crowded.bounds.measure(crowded.edges).1.sum(band => band.area))
+  expect is_close(crowded.area, total_area(Profile.of(crowded.edges, crowded.bounds).bands))
   expect_as_accurate(crowded, partner, F64(reach) / 2.0)
   expect_as_accurate(partner, crowded, F64(reach) / 2.0)
 }

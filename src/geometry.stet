@@ -6,7 +6,7 @@
 //
 // Each shape is measured once by itself, which gives its profile. Crowded outlines, whose rows
 // would each meet many edges, are first cut into strips.
-part profile, strips
+part profile, strips, crowds
 
 // These are far beyond any image or object, and keep every area finite and above zero.
 const max_coordinate = 1e9
@@ -118,8 +118,8 @@ fn Bounds.of(edges: [Edge]) -> Bounds {
 }
 
 fn Shape.measure(take edges: List<Edge>, bounds: Bounds) -> Shape {
-  profile = if strips_of(edges, bounds) is some(strips) {
-    Profile.of_strips(strips, bounds)
+  profile = if pieces_of(edges) is some(pieces) {
+    Profile.of_pieces(pieces, bounds)
   } else {
     Profile.of(edges, bounds)
   }

@@ -371,7 +371,7 @@ fn check_scribbles(seed: u32, reach: Reach, lift: Reach) {
     else => scribble(edit rng, rng.below(2) == 0).map(p => p.plus(point(0, 2 * lift)))
   })
 
-  expect strips_of(crowded.edges, crowded.bounds) is not none
+  expect pieces_of(crowded.edges) is not none
   expect is_close(crowded.area, total_area(Profile.of(crowded.edges, crowded.bounds).bands))
   expect_as_accurate(crowded, partner, F64(reach) / 2.0)
   expect_as_accurate(partner, crowded, F64(reach) / 2.0)

@@ -8,7 +8,7 @@ const row_share = 1.0 / 64.0
 // are those of the rows whose middles are in it.
 data Band { columns: u64 = 0, height: F64 = 0.0, area: F64 = 0.0 }
 
-// Adds another strip's part of the same band.
+// Adds another piece's part of the same band.
 fn Band.add(edit self, other: Band) {
   @columns |= other.columns
   @height = max(@height, other.height)
@@ -29,10 +29,10 @@ fn Profile.of(edges: [Edge], bounds: Bounds) -> Profile {
   Profile { row_ends, bands }
 }
 
-fn Profile.of_strips(strips: [Strip], bounds: Bounds) -> Profile {
+fn Profile.of_pieces(pieces: [List<Edge>], bounds: Bounds) -> Profile {
   var whole = Profile { row_ends: [], bands: List.filled(band_count, Band {}) }
-  for strip in strips {
-    piece = Profile.of(strip.own, bounds)
+  for edges in pieces {
+    piece = Profile.of(edges, bounds)
     whole.row_ends.extend(piece.row_ends)
     for at, band in piece.bands { whole.bands[at].add(band) }
   }

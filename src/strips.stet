@@ -14,19 +14,24 @@ const few_edges = 512
 const max_crowd = 16
 const max_pair_crowd = 96
 
-// Two edges are distant if they're this many times further apart than the margin that a cut leaves
-// between them. That's the reach, unless both are of the outline that's being measured.
-const distant_ratio = 2.0
-
 // An edge that rises by less than this share of the reach is lost in the margin around it.
 const least_rise = 1.0 / 16.0
 
-// Crowds are estimated from one edge in this many.
-const stride = 16
+// Cuts one outline into pieces, and turns none. Returns none if it's best measured whole.
+fn pieces_of(edges: [Edge]) -> List<List<Edge>>? {
+  if edges.size <= few_edges { none } else { divide_outline(edges) }
+}
 
-// Multiplying by a large prime scatters the edges that are picked from one crowd after another, so
-// that they don't all lie in the same part of their crowds. Any such prime would do.
-const scatter = 7919
+// Cuts a crowded outline through the middle of its crowds, and then each piece likewise.
+fn divide_outline(edges: [Edge]) -> List<List<Edge>>? {
+  crowds = crowds_in(edges)
+  if not is_crowded(crowds, max_crowd * edges.size) { return none }
+
+  x = middle_of(crowds)
+  (left, right) = (cut(edges, x, :left), cut(edges, x, :right))
+  if max(left.size, right.size) >= edges.size { return none }
+  (divide_outline(left) else [left]) + (divide_outline(right) else [right])
+}
 
 // The part of one outline that's in a strip, and the part of another that's within reach of that.
 // Each is a closed outline, with its edges in order of their low ends.
@@ -34,17 +39,12 @@ data Strip { own: List<Edge>, others: List<Edge> }
 
 fn Strip.size(self) -> Int { @own.size + @others.size }
 
-// Divides one outline, and turns no strip. Returns none if it's best measured whole.
-fn strips_of(edges: [Edge], bounds: Bounds) -> List<Strip>? {
-  if edges.size <= few_edges { return none }
-  Cutter { reach: 0.0, window: bounds, is_pair: false }.divide(edges, [])
-}
-
-// Divides two shapes likewise, but may turn a strip, and leaves out those that only one is in.
+// Divides two shapes together, and leaves out the strips that only one is in. Returns none if
+// they're best compared whole.
 fn Shape.strips_with(self, other: Shape, reach: F64) -> List<Strip>? {
   if @edges.size + other.edges.size <= few_edges { return none }
   window = @padded_bounds(reach).common(other.padded_bounds(reach))
-  Cutter { reach, window, is_pair: true }.divide(@edges, other.edges)
+  Cutter { reach, window }.divide(@edges, other.edges)
 }
 
 // The strips' small errors could add up to more than the quick estimate, which is then closer.
@@ -77,24 +77,19 @@ fn Shape.piece(take edges: List<Edge>) -> Shape {
   Shape.measure(edges, bounds)
 }
 
-// Rows that miss the window take next to no time.
-data Cutter { reach: F64, window: Bounds, is_pair: Bool }
+// Divides a pair of outlines. They can only be near each other inside the window.
+data Cutter { reach: F64, window: Bounds }
 
 // Turns a crowded strip if that halves its crowds, and otherwise cuts it through their middle.
 fn Cutter.divide(self, own: [Edge], others: [Edge]) -> List<Strip>? {
   size = own.size + others.size
-  crowds = @crowds_in(own, others)
-  (distant, close) = (distant_in(crowds), crowds.sum(crowd => crowd.close))
-  limit = if @is_pair { max_pair_crowd } else { max_crowd }
-  if distant <= close + limit * size { return none }
+  crowds = crowds_in_pair(own, others, @reach, @window)
+  if not is_crowded(crowds, max_pair_crowd * size) { return none }
 
-  if @is_pair {
-    cutter = Cutter { ..self, window: @window.transposed() }
-    strip = Strip { own: transposed(own), others: transposed(others) }
-    if 2 * distant_in(cutter.crowds_in(strip.own, strip.others)) < distant {
-      return cutter.strips_in(strip)
-    }
-  }
+  cutter = Cutter { ..self, window: @window.transposed() }
+  turned = Strip { own: transposed(own), others: transposed(others) }
+  turned_crowds = crowds_in_pair(turned.own, turned.others, @reach, cutter.window)
+  if 2 * distant_in(turned_crowds) < distant_in(crowds) { return cutter.strips_in(turned) }
 
   x = middle_of(crowds)
   left = Strip { own: cut(own, x, :left), others: cut(others, x + @reach, :left) }
@@ -104,52 +99,8 @@ fn Cutter.divide(self, own: [Edge], others: [Edge]) -> List<Strip>? {
 }
 
 fn Cutter.strips_in(self, take strip: Strip) -> List<Strip> {
-  if strip.own.is_empty() or (@is_pair and strip.others.is_empty()) { return [] }
+  if strip.own.is_empty() or strip.others.is_empty() { return [] }
   @divide(strip.own, strip.others) else [strip]
-}
-
-// Some edges at `x` share their rows with this many others in all.
-data Crowd { x: F64, close: Int = 0, distant: Int = 0 }
-
-fn distant_in(crowds: [Crowd]) -> Int { crowds.sum(crowd => crowd.distant) }
-
-// The place that divides the crowds evenly.
-fn middle_of(crowds: [Crowd]) -> F64 {
-  var rest = distant_in(crowds) / 2
-  for crowd in crowds.sorted_by(crowd => crowd.x) {
-    rest -= crowd.distant
-    if rest <= 0 { return crowd.x }
-  }
-
-  panic("half of the sum is reached")
-}
-
-fn Cutter.crowds_in(self, own: [Edge], others: [Edge]) -> List<Crowd> {
-  var crowds = List<Crowd>()
-  for at in 0..own.size + others.size by stride {
-    (edge, margin) = if at < own.size { (own[at], 0.0) } else { (others[at - own.size], @reach) }
-    if edge.high.y < @window.low or edge.low.y > @window.high { continue }
-    crowds.extend([@crowd_of(edge, own, margin, at), @crowd_of(edge, others, @reach, at)])
-  }
-
-  crowds
-}
-
-// Counts the edges that begin within `margin` of this one's heights. One of them, which the seed
-// picks, says whether they're all close or distant.
-fn Cutter.crowd_of(self, edge: Edge, edges: [Edge], margin: F64, seed: Int) -> Crowd {
-  x = edge.low.x
-  first = edges.partition_point(other => other.low.y < edge.low.y - margin)
-  count = edges[first..].partition_point(other => other.low.y <= edge.high.y + margin)
-  if count == 0 { return Crowd { x } }
-  picked = edges[first + seed * scatter % count]
-  apart = (picked.low.x + picked.high.x - edge.low.x - edge.high.x).abs()
-  gap = (apart - picked.run().abs() - edge.run().abs()) / 2.0
-  if gap > distant_ratio * margin {
-    Crowd { x, distant: stride * count }
-  } else {
-    Crowd { x, close: stride * count }
-  }
 }
 
 fn Bounds.common(self, other: Bounds) -> Bounds {

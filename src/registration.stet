@@ -3,6 +3,7 @@
 // The mapping is affine or perspective. It's fitted by least squares, and checked by how far each
 // landmark would be missed by a fit to all the others.
 import json { Json }
+import ./cross_check { CrossCheck }
 import ./geometry { Point }
 import ./transform { Transform }
 
@@ -70,8 +71,8 @@ pub type Alignment {
   // checked against the others, as when there are just three.
   pub readonly error: F64?,
   // Each landmark's own miss, in the registration's order. It's none if that can't be checked.
-  pub readonly misses: List<F64?> = [],
-  pub readonly strays: List<Stray> = [],
+  pub readonly misses: List<F64?>,
+  pub readonly strays: List<Stray>,
   landmarks: List<Landmark>,
 }
 
@@ -83,55 +84,27 @@ pub fn Alignment.fit(registration: Registration) -> Alignment {
 
   Registration { landmarks, tolerance, .. } = registration
   mapping = registration.mapping else Mapping.affine
-  var fit = least_squares(mapping, landmarks, tolerance)
-  fit.misses = fit.misses_of(landmarks)
+  if not 0.0 < tolerance <= 1e9 { fail Unfit.bad_tolerance }
+  transform = Transform.fit(mapping, landmarks)
+  CrossCheck { error, misses } = CrossCheck.of(transform, mapping, landmarks)
+  strays = strays_among(landmarks, misses, tolerance)
+  Alignment { transform, mapping, tolerance, error, misses, strays, landmarks }
+}
 
-  // A landmark that's listed twice would vouch for itself, so they're also checked without repeats.
-  firsts = without_repeats(landmarks)
-  if firsts.size < landmarks.size {
-    strict: Alignment? = least_squares(mapping, firsts, tolerance) catch Unfit(_) { none }
-    if fit.error is some(error) { fit.error = (strict?.error).map(other => max(error, other)) }
-    if strict is some(other) {
-      for at, miss in other.misses_of(landmarks) { fit.misses[at] = larger(fit.misses[at], miss) }
-    }
-  }
-
+fn strays_among(landmarks: [Landmark], misses: [F64?], tolerance: F64) -> List<Stray> {
+  var strays = List<Stray>()
   for at, mark in landmarks {
-    miss = fit.misses[at] else continue
+    miss = misses[at] else continue
     if not is_at_most(miss, stray_miss * tolerance) {
-      fit.strays.push(Stray { number: at + 1, image: mark.image, miss })
+      strays.push(Stray { number: at + 1, image: mark.image, miss })
     }
   }
 
-  fit
+  strays
 }
 
 fn is_at_most(length: F64, limit: F64) -> Bool {
   length <= limit or length - limit <= rounding * limit
-}
-
-fn larger(first: F64?, second: F64?) -> F64? {
-  if first is some(a) and second is some(b) { max(a, b) } else { first else second }
-}
-
-// A landmark repeats an earlier one if they have the same position, in the image or shared.
-fn without_repeats(landmarks: [Landmark]) -> List<Landmark> {
-  var in_image = Set<(u64, u64)>(), in_shared = Set<(u64, u64)>(), kept = List<Landmark>()
-  for mark in landmarks {
-    is_new_in_image = in_image.add(mark.image.key())
-    is_new_in_shared = in_shared.add(mark.shared.key())
-    if is_new_in_image and is_new_in_shared { kept.push(mark) }
-  }
-
-  kept
-}
-
-fn least_squares(mapping: Mapping, landmarks: [Landmark], tolerance: F64) -> Alignment {
-  if not 0.0 < tolerance <= 1e9 { fail Unfit.bad_tolerance }
-  transform = Transform.fit(mapping, landmarks)
-  var fit = Alignment { transform, mapping, tolerance, error: none, landmarks }
-  fit.error = fit.leave_one_out_error()
-  fit
 }
 
 // Whether a point of the image has a place on the object. Nothing on or beyond the horizon does.
@@ -200,27 +173,4 @@ fn Alignment.overall_accuracy(self, points: [Point]) -> Accuracy {
     reach: min(local_error, longest_reach * @tolerance),
     is_poor: not (error <= @tolerance and local_error <= @tolerance),
   }
-}
-
-fn Alignment.leave_one_out_error(self) -> F64? {
-  var squares = 0.0
-  for at in 0..@landmarks.size {
-    miss = try @transform.leave_one_out(@landmarks, at)
-    squares += miss.dot(miss)
-  }
-
-  (squares / F64(@landmarks.size)).sqrt()
-}
-
-// How far each of these is missed by a fit to the landmarks that have neither of its positions.
-fn Alignment.misses_of(self, marks: [Landmark]) -> List<F64?> {
-  positions = List.filled_by(@landmarks.size, at => Size(at))
-  in_image = positions.group_by(at => @landmarks[at].image.key())
-  in_shared = positions.group_by(at => @landmarks[at].shared.key())
-  marks.map(mark => {
-    same_image = in_image.get(mark.image.key()) else []
-    same_shared = in_shared.get(mark.shared.key()) else []
-    left_out = same_image + same_shared.filter(at => @landmarks[at].image != mark.image)
-    @transform.miss_without(mark, @landmarks, left_out).map(miss => miss.length())
-  })
 }

@@ -57,16 +57,26 @@ pub fn Transform.leverage(self, point: Point) -> F64 {
   }
 }
 
-// How far one of the fitted landmarks is missed by a fit to all the others. This and the next
-// return none if the others fix no mapping, or put a landmark on or beyond their horizon.
-pub fn Transform.leave_one_out(self, fitted: [Landmark], at: Size) -> Point? {
-  match self {
-    :affine(fit) => fit.leave_one_out(fitted[at])
-    :perspective(_, _) => @miss_without(fitted[at], fitted, [at])
+// The fit's overall error: the root mean square of each landmark's miss by a fit to all the others,
+// its own repeats included. It's none if any of those misses is.
+pub fn Transform.error(self, fitted: [Landmark]) -> F64? {
+  var squares = 0.0
+  for at, mark in fitted {
+    // An affine fit has a shorter formula for leaving out just one. It rounds differently from the
+    // general one, which could tip an error that's just at the tolerance.
+    miss = try match self {
+      :affine(fit) => fit.leave_one_out(mark)
+      :perspective(_, _) => @miss_without(mark, fitted, [at])
+    }
+
+    squares += miss.dot(miss)
   }
+
+  (squares / F64(fitted.size)).sqrt()
 }
 
-// How far a landmark is missed by a fit that leaves out some of the fitted ones.
+// How far a landmark, which needn't be a fitted one, is missed by a fit that leaves out some of the
+// fitted ones. It's none if the rest fix no mapping, or put a landmark on or beyond their horizon.
 pub fn Transform.miss_without(
   self,
   mark: Landmark,

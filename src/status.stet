@@ -51,26 +51,13 @@ pub spec fn is_direct_parent(lineage: Lineage, parent: Int, child: Int) -> Bool 
 
 pub fn origin(lineage: Lineage, region: Size) -> Origin {
   // Every parent is named, unless it's also an ancestor of another, and nothing else is.
-  claim every link in lineage.incoming[region] {
-    if link.standing is :automatic { result.names(link.earlier) }
-  }
-
-  claim every link in lineage.incoming[region] {
-    if link.standing is :accepted(_) and not is_shortcut(lineage, link) {
-      result.names(link.earlier)
-    }
-  }
-
-  claim every parent: Size {
-    if result.names(parent) {
-      any link in lineage.incoming[region] {
-        link.earlier == parent and link.standing is :automatic | :accepted(_)
-      }
-    }
-  }
-
   claim every parent: Size {
     result.names(parent) == is_direct_parent(lineage, parent, region)
+  }
+
+  // That exception never applies to an automatic link.
+  claim every link in lineage.incoming[region] {
+    if link.standing is :automatic { result.names(link.earlier) }
   }
 
   // Damage is only called new if it's well aligned, and no link to it holds or waits.
@@ -201,7 +188,7 @@ fn is_direct(lineage: Lineage, link: Link) -> Bool {
 
 // Whether a link skips over a line of descent between the same two regions. An accepted one comes
 // to do that when a survey from between them is imported, and it's neither a split nor a merge.
-pub fn is_shortcut(lineage: Lineage, link: Link) -> Bool {
+fn is_shortcut(lineage: Lineage, link: Link) -> Bool {
   claim result == is_forebear(lineage, link.earlier, link.later)
 
   proof ancestors_lead_on(lineage, link.earlier)

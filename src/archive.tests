@@ -1,8 +1,16 @@
+import system { FakeDisk }
 import ./geometry { Point }
 import ./lineage { Lineage }
 import ./samples { entry_for, stain, survey_in }
 
 fn reread(entry: Entry) -> Record { parse(with_line([], json.encode(Line { number: 1, entry }))) }
+
+test "an appended entry is loaded again" with Fs, Disk, FileInfo, FileControl = FakeDisk.new() {
+  entries = [2001, 2002].map(year => entry_for(:survey(survey_in(year, [stain("a", 0, 100)]))))
+  expect append("art", entries[0]).entries == entries[..1]
+  expect append("art", entries[1]).entries == entries
+  expect load("art").entries == entries
+}
 
 test "an outline is saved bit for bit, with its note" (x: F64, y: F64, note: Text?) {
   var region = stain("a", 0, 100)

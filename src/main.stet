@@ -27,14 +27,14 @@ type Command =
   | redate(survey: Text, date: time.Date, Signature)  // correct a survey's date
   | accept(earlier: RegionId, later: RegionId, Signature)  // make one region another's parent
   | reject(earlier: RegionId, later: RegionId, Signature)  // rule that it isn't
-  | repair(region: RegionId, Repairing)  // mark a region repaired
+  | repair(region: RegionId, Signature, Repairing)  // mark a region repaired
   | reopen(region: RegionId, Signature)  // take that mark back
   | original(name: Text)  // print SURVEY or SURVEY/REGION as drawn
   | status(survey: Text?, View)  // show what became of each region, in one survey or all
   | pending(View)  // list poorly aligned surveys, and the links that wait for a decision
   | landmarks(survey: Text, View)  // show each landmark's miss, and what would mend a poor fit
   | history(region: RegionId, View)  // show a region's ancestors and descendants
-  | trace_spot(x: F64, y: F64, Trace)  // follow a spot back through its treatments
+  | trace_spot(x: F64, y: F64, Trace, View)  // follow a spot back through its treatments
   | log(View)  // list the record's entries
 
 data Signature {
@@ -43,8 +43,6 @@ data Signature {
 }
 
 data Repairing {
-  by: Name,          // who is making this entry
-  note: Text?,       // why, or what was done
   date: time.Date?,  // the day of the repair, such as 2010-09-14
 }
 
@@ -54,15 +52,14 @@ data View {
 
 data Trace {
   image: Text?,  // take X and Y from this survey's image, and not the shared coordinates
-  as_of: Int?,   // answer as the record stood after this entry
 }
 
 Options is cli.Cli { archive as "ARCHIVE", command as "COMMAND" }
 Command is cli.Cli { import_survey as "import", trace_spot as "trace" }
 Signature is cli.Cli { by as "--by NAME" }
-Repairing is cli.Cli { by as "--by NAME", date as "--date DATE" }
+Repairing is cli.Cli { date as "--date DATE" }
 View is cli.Cli { as_of as "--as-of ENTRY" }
-Trace is cli.Cli { image as "--in SURVEY", as_of as "--as-of ENTRY" }
+Trace is cli.Cli { image as "--in SURVEY" }
 
 // The archive is only ever written by adding an entry.
 claim never uses files except [files.read, archive.append_with]
@@ -79,19 +76,20 @@ fn read_json<T: Json + Owned>(file: cli.File) -> T {
   json.decode_strict<T>(contents) catch e { fail BadInput { file: file.text(), reason: "{e}" } }
 }
 
-fn Signature.entry(self, at: Moment, take change: Change) -> Entry {
-  Entry { at, by: @by, note: @note, change }
-}
-
-fn add(path: Path, signature: Signature, take change: Change) -> Text {
-  report.latest_entry(archive.append(path, signature.entry(Clock.now(), change)))
-}
-
-fn correct(path: Path, signature: Signature, survey: Str, revision: Revision) -> Text {
+// Signs, saves and reports a change, which may depend on the record as it then stands.
+fn add_with<E>(
+  path: Path,
+  signature: Signature,
+  change_for: readonly fn(Record) -> Change fails E,
+) -> Text {
   now = Clock.now()
   report.latest_entry(archive.append_with(path, record => {
-    signature.entry(now, :correction(record.correction(survey, revision)))
+    Entry { at: now, by: signature.by, note: signature.note, change: change_for(record) }
   }))
+}
+
+fn add(path: Path, signature: Signature, change: Change) -> Text {
+  add_with(path, signature, _ => change)
 }
 
 fn load(path: Path, view: View) -> Record {
@@ -113,8 +111,10 @@ fn run(options: Options) -> Text {
   path = options.archive.path()
   match options.command {
     :import_survey(file, signature) => add(path, signature, :survey(read_json<Survey>(file)))
-    :register(survey, file, signature) =>
-      correct(path, signature, survey, read_json<Revision>(file))
+    :register(survey, file, signature) => {
+      revision = read_json<Revision>(file)
+      add_with(path, signature, record => :correction(record.correction(survey, revision)))
+    }
     :redate(survey, date, signature) => add(path, signature, :redating(Redating { survey, date }))
     :accept(earlier, later, signature) => {
       add(path, signature, :decision(Decision { earlier, later, is_parent: true }))
@@ -122,8 +122,8 @@ fn run(options: Options) -> Text {
     :reject(earlier, later, signature) => {
       add(path, signature, :decision(Decision { earlier, later, is_parent: false }))
     }
-    :repair(region, Repairing { by, note, date }) => {
-      add(path, Signature { by, note }, :repair(Repair { region, date }))
+    :repair(region, signature, Repairing { date }) => {
+      add(path, signature, :repair(Repair { region, date }))
     }
     :reopen(region, signature) => add(path, signature, :reopening(Mark { region }))
     :original(name) => original(archive.load(path), name)
@@ -134,8 +134,8 @@ fn run(options: Options) -> Text {
       lineage = Lineage.of(load(path, view))
       report.region_history(lineage, lineage.find(id))
     }
-    :trace_spot(x, y, Trace { image, as_of }) => {
-      trace_spot(Lineage.of(load(path, View { as_of })), Point { x, y }, image)
+    :trace_spot(x, y, Trace { image }, view) => {
+      trace_spot(Lineage.of(load(path, view)), Point { x, y }, image)
     }
     :log(view) => report.log(load(path, view))
   }

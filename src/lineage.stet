@@ -370,6 +370,7 @@ pub fn Lineage.of(record: Record) -> Lineage {
     }
   }
 
+  proof decisions_hold(lineage, decisions, record)
   proof rejections_hold(lineage, decisions)
   lineage
 }

@@ -174,6 +174,20 @@ proof fn conservator_is_still_heeded(
   }
 }
 
+// Once every link is made, each final decision has its link, unless its surveys have been swapped.
+proof fn decisions_hold(lineage: Lineage, decisions: Decisions, record: Record) {
+  require is_in_order(lineage.nodes, record)
+  require lineage.has_final_rulings(decisions, record.entries, record.entries.size)
+  require lineage.obeys_up_to(lineage.stages.size, lineage.stages.size, decisions)
+  claim every at, entry in record.entries {
+    if entry.change is :decision(decision)
+        and decision.is_final(record.entries, at + 1)
+        and record.is_before(decision.earlier.survey, decision.later.survey) {
+      lineage.obeys(decision, at + 1)
+    }
+  }
+}
+
 // What holds of the decisions holds of the rejected links.
 proof fn rejections_hold(lineage: Lineage, decisions: Decisions) {
   require lineage.all_heed_conservator(lineage.incoming, decisions)
